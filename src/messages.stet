@@ -1,0 +1,46 @@
+// What a shelter and a reader tell each other. Each message has running totals, and not the
+// difference from the one before, so it's harmless to lose it, repeat it or deliver it late.
+import ./register { Beds }
+
+// From a shelter to a reader.
+pub data Report {
+  accepted: Size,  // How many changes the shelter has accepted.
+  free: Beds,      // Its free beds after those changes.
+  released: Size,  // All the share that it has ever given up.
+}
+
+// From a reader to a shelter.
+pub data Terms {
+  acknowledged: Size,  // How many of the shelter's changes the reader has saved.
+  granted: Size,       // All the share that the reader has ever given it.
+  recalled: Size,      // All the share that the reader has ever asked for back.
+}
+
+// The share that the reader lets the shelter use for new changes.
+pub fn Terms.allowance(self) -> Int { @granted - @recalled }
+
+// Combines two of a shelter's reports, whichever was sent first.
+pub fn Report.merged(self, other: Report) -> Report {
+  latest = if other.accepted > @accepted { other } else { self }
+  Report { ..latest, released: max(@released, other.released) }
+}
+
+pub fn Terms.merged(self, other: Terms) -> Terms {
+  Terms {
+    acknowledged: max(@acknowledged, other.acknowledged),
+    granted: max(@granted, other.granted),
+    recalled: max(@recalled, other.recalled),
+  }
+}
+
+// Whether a shelter that now reports `later` could have sent this. Each change in between has moved
+// its count by at most one bed.
+pub spec fn Report.precedes(self, later: Report) -> Bool {
+  between = later.accepted - @accepted
+  -between <= later.free - @free <= between and @released <= later.released
+}
+
+// Whether a reader that now offers `later` could have sent this.
+pub spec fn Terms.precedes(self, later: Terms) -> Bool {
+  @acknowledged <= later.acknowledged and @granted <= later.granted and @recalled <= later.recalled
+}

@@ -1,0 +1,108 @@
+// The rules that a shelter's node follows. What it hears waits in memory, and has no effect until
+// `save` writes it to disk. It accepts changes and reports only by what's on disk.
+import ./messages { Report, Terms }
+import ./register { Beds, Change, Register, net_effect }
+
+// A shelter's part of one reader's tolerance.
+pub data Share { terms: Terms, released: Size = 0 }
+
+// The share that the shelter has yet to give up. It's above the allowance while some of what was
+// recalled is still in use.
+pub fn Share.held(self) -> Int { @terms.granted - @released }
+
+pub fn Share.unacknowledged(self, accepted: Size) -> Int { accepted - @terms.acknowledged }
+
+// The count of accepted changes at which the allowance is used up.
+pub fn Share.ceiling(self) -> Int { @terms.acknowledged + @terms.allowance() }
+
+pub spec fn Share.covers(self, accepted: Size) -> Bool {
+  @unacknowledged(accepted) <= @held() and @released <= @terms.recalled
+}
+
+// Takes up newer terms, and gives up as much of what they recall as isn't in use.
+fn Share.renewed(self, terms: Terms, accepted: Size) -> Share {
+  unused = terms.granted - (accepted - terms.acknowledged)
+  Share { terms, released: max(@released, min(terms.recalled, unused)) }
+}
+
+pub type Shelter {
+  pub readonly register: Register,
+
+  // On disk. The register's first `accepted` changes are accepted, and the rest are pending.
+  pub readonly accepted: Size,
+  pub readonly free: Beds,
+  pub readonly shares: List<Share>,  // By reader.
+
+  // In memory.
+  pub readonly heard: List<Terms>,  // By reader.
+  pub readonly is_up: Bool,
+}
+  claim @accepted <= @register.changes.size and @heard.size == @shares.size
+  claim @free == @register.opening_free + net_effect(@register.changes[..@accepted])
+  claim @free <= @register.capacity
+  claim every share in @shares { share.covers(@accepted) }
+  claim every reader, share in @shares { share.terms.precedes(@heard[reader]) }
+
+// `terms` has each reader's opening terms.
+pub fn Shelter.new(take register: Register, terms: [Terms]) -> Shelter {
+  free = register.opening_free
+  shares = terms.map(opening => Share { terms: opening })
+  Shelter { register, accepted: 0, free, shares, heard: terms, is_up: true }
+}
+
+pub fn Shelter.pending(self) -> [Change] { @register.changes[@accepted..] }
+
+// Adds a change to the end of the pending list, even while the node is down. Returns false if the
+// register refuses it.
+pub fn Shelter.record(edit self, change: Change) -> Bool {
+  claim @register.changes
+    == if result { old @register.changes + [change] } else { old @register.changes }
+  claim @register.capacity == old @register.capacity
+  claim @accepted == old @accepted and @free == old @free
+  claim @shares == old @shares and @heard == old @heard
+
+  @register.record(change)
+}
+
+pub fn Shelter.hear(edit self, reader: Size, terms: Terms) {
+  if @is_up { @heard[reader] = @heard[reader].merged(terms) }
+}
+
+// One atomic write, which takes up the terms that were heard, gives up recalled share, and accepts
+// the pending changes that every reader has room for.
+pub fn Shelter.save(edit self) {
+  claim @register == old @register and @accepted >= old @accepted
+
+  // A change is left pending only if some reader's allowance is used up.
+  claim if @is_up and @pending().size > 0 {
+    any share in @shares { share.unacknowledged(@accepted) >= share.terms.allowance() }
+  }
+
+  if not @is_up { return }
+  for reader in 0..@shares.size {
+    @shares[reader] = @shares[reader].renewed(@heard[reader], @accepted)
+  }
+
+  while @accepted < @register.changes.size and @shares.all(share => @accepted < share.ceiling()) {
+    @free += @register.changes[@accepted].effect
+    @accepted += 1
+  }
+}
+
+pub fn Shelter.report(self, reader: Size) -> Report {
+  Report { accepted: @accepted, free: @free, released: @shares[reader].released }
+}
+
+// A shelter pushes once half of an allowance is in use, so that the acknowledgment can be on its
+// way while it uses the rest.
+pub fn Shelter.must_push(self, reader: Size) -> Bool {
+  share = @shares[reader]
+  2 * share.unacknowledged(@accepted) >= share.terms.allowance()
+}
+
+pub fn Shelter.crash(edit self) {
+  @heard = @shares.map(share => share.terms)
+  @is_up = false
+}
+
+pub fn Shelter.restart(edit self) { @is_up = true }
