@@ -14,6 +14,7 @@ pub data Terms {
   acknowledged: Size,  // How many of the shelter's changes the reader has saved.
   granted: Size,       // All the share that the reader has ever given it.
   recalled: Size,      // All the share that the reader has ever asked for back.
+  reclaimed: Size,     // How much of that it knows was given up.
 }
 
 // The share that the reader lets the shelter use for new changes.
@@ -30,6 +31,7 @@ pub fn Terms.merged(self, other: Terms) -> Terms {
     acknowledged: max(@acknowledged, other.acknowledged),
     granted: max(@granted, other.granted),
     recalled: max(@recalled, other.recalled),
+    reclaimed: max(@reclaimed, other.reclaimed),
   }
 }
 

@@ -7,10 +7,21 @@ import ./register { Beds, Register }
 pub data Range { low: Int, high: Int }
 
 // What a reader keeps about one shelter.
-pub data Account { capacity: Beds, report: Report, granted: Size, recalled: Size = 0 }
+pub data Account {
+  capacity: Beds,
+  report: Report,
+  target: Size,  // The share that it's meant to have, once every shift is complete.
+  granted: Size,
+  recalled: Size = 0,
+}
 
 pub fn Account.terms(self) -> Terms {
-  Terms { acknowledged: @report.accepted, granted: @granted, recalled: @recalled }
+  Terms {
+    acknowledged: @report.accepted,
+    granted: @granted,
+    recalled: @recalled,
+    reclaimed: @report.released,
+  }
 }
 
 // The most share that the shelter may be holding. What's recalled still counts, until the shelter
@@ -20,6 +31,22 @@ pub fn Account.reserved(self) -> Int { @granted - @report.released }
 // A shelter can't have fewer free beds than none, or more than it has beds.
 pub fn Account.low(self) -> Int { max(@report.free - @reserved(), 0) }
 pub fn Account.high(self) -> Int { min(@report.free + @reserved(), @capacity) }
+
+// Recalls what's above the target, or grants what's missing, as far as `spare` goes. Returns how
+// much it granted.
+fn Account.approach_target(edit self, spare: Int) -> Int {
+  missing = @target - @terms().allowance()
+  if missing <= 0 {
+    @recalled -= missing
+    return 0
+  }
+
+  grant = min(missing, spare)
+  @granted += grant
+  grant
+}
+
+pub type Shift = begun | reader_is_down | leaves_no_share
 
 pub type Reader {
   // On disk.
@@ -46,7 +73,7 @@ pub fn Reader.new(tolerance: Beds, registers: [Register]) -> Reader {
 
     share = left.ceil_div(registers.size - shelter)
     report = Report { accepted: 0, free: register.opening_free, released: 0 }
-    accounts.push(Account { capacity: register.capacity, report, granted: share })
+    accounts.push(Account { capacity: register.capacity, report, target: share, granted: share })
     left -= share
   }
 
@@ -72,15 +99,36 @@ pub fn Reader.hear(edit self, shelter: Size, report: Report) {
   @to_notify.add(shelter)  // Even an old report is answered, since the last answer may be lost.
 }
 
-// One atomic write, which takes up the reports that were heard.
+// Begins to move some share from one shelter to another. This only changes their targets.
+pub fn Reader.shift(edit self, beds: Beds, from: Size, to: Size) -> Shift {
+  if not @is_up { return :reader_is_down }
+  if @accounts[from].target <= beds { return :leaves_no_share }
+  @accounts[from].target -= beds
+  @accounts[to].target += beds
+  :begun
+}
+
+// One atomic write, which takes up the reports that were heard, recalls share, and grants only what
+// no shelter can still be holding.
 pub fn Reader.save(edit self) {
   if not @is_up { return }
   for shelter in 0..@accounts.size { @accounts[shelter].report = @heard[shelter] }
+
+  var spare = @tolerance - @accounts.sum(account => account.reserved())
+  for shelter in 0..@accounts.size {
+    invariant 0 <= spare == @tolerance - @accounts.sum(account => account.reserved())
+
+    grant = @accounts[shelter].approach_target(spare)
+    if grant > 0 { @to_notify.add(shelter) }
+    spare -= grant
+  }
 }
 
-// The terms to send to a shelter now, if any.
+// The terms to send to a shelter now, if any. A recall is repeated until the share is given up.
 pub fn Reader.terms_to_send(edit self, shelter: Size) -> Terms? {
-  if @to_notify.swap_remove(shelter) { @accounts[shelter].terms() } else { none }
+  terms = @accounts[shelter].terms()
+  is_owed = @to_notify.swap_remove(shelter)
+  if is_owed or terms.recalled > terms.reclaimed { terms } else { none }
 }
 
 pub fn Reader.crash(edit self) {

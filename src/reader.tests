@@ -35,3 +35,45 @@ test "a report isn't acknowledged before it's saved, and a crash forgets it" {
   reader.save()
   expect reader.count() == 30
 }
+
+test "share is granted only as fast as it's given up" {
+  var reader = with_tolerance(12)
+  expect reader.shift(3, 0, 1) == :begun
+  reader.save()
+  expect reader.allowances() == [1, 4, 4]
+  expect reader.range() == Range { low: 18, high: 42 }
+
+  reader.hear(0, Report { accepted: 0, free: 10, released: 2 })
+  reader.save()
+  expect reader.allowances() == [1, 6, 4]
+  expect reader.terms_to_send(1)?.granted == 6
+}
+
+test "a recall is repeated until it's answered, even after a crash" {
+  var reader = with_tolerance(12)
+  expect reader.shift(3, 0, 1) == :begun
+  reader.save()
+  reader.crash()
+  reader.restart()
+  for _ in 0..2 { expect reader.terms_to_send(0)?.recalled == 3 }
+}
+
+test "share that's shifted back isn't granted again while its recall may be on the way" {
+  var reader = with_tolerance(12)
+  expect reader.shift(3, 0, 1) == :begun
+  reader.save()
+  expect reader.shift(3, 1, 0) == :begun
+  reader.save()
+  expect reader.allowances() == [1, 4, 4]
+
+  reader.hear(0, Report { accepted: 0, free: 10, released: 3 })
+  reader.save()
+  expect reader.allowances() == [4, 4, 4]
+}
+
+test "a shift is refused if it takes a shelter's last bed of share, or the reader is down" {
+  var reader = with_tolerance(12)
+  expect reader.shift(4, 0, 1) == :leaves_no_share
+  reader.crash()
+  expect reader.shift(1, 0, 1) == :reader_is_down
+}

@@ -94,10 +94,11 @@ pub fn Shelter.report(self, reader: Size) -> Report {
 }
 
 // A shelter pushes once half of an allowance is in use, so that the acknowledgment can be on its
-// way while it uses the rest.
+// way while it uses the rest. It also pushes until the reader knows of all that it has given up.
 pub fn Shelter.must_push(self, reader: Size) -> Bool {
   share = @shares[reader]
   2 * share.unacknowledged(@accepted) >= share.terms.allowance()
+    or share.released > share.terms.reclaimed
 }
 
 pub fn Shelter.crash(edit self) {

@@ -1,5 +1,5 @@
 fn terms(granted: Size, acknowledged: Size = 0, recalled: Size = 0) -> Terms {
-  Terms { acknowledged, granted, recalled }
+  Terms { acknowledged, granted, recalled, reclaimed: 0 }
 }
 
 // A shelter with 10 of its 20 beds free, and one reader for each share.
@@ -72,6 +72,14 @@ test "share isn't reported as given up until that's saved, and then no crash bri
   shelter.restart()
   shelter.agree(0, terms(4))  // A late copy of the opening terms.
   expect shelter.shares[0].held() == 1
+}
+
+test "a shelter pushes until the reader knows what it gave up" {
+  var shelter = with_shares([4])
+  shelter.agree(0, terms(4, recalled: 1))
+  expect shelter.must_push(0)
+  shelter.agree(0, Terms { ..terms(4, recalled: 1), reclaimed: 1 })
+  expect not shelter.must_push(0)
 }
 
 test "changes wait while the node is down" {
