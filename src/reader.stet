@@ -59,6 +59,8 @@ pub type Reader {
   to_notify: Set<Size>,  // The shelters that are owed their terms.
 }
   claim @heard.size == @accounts.size
+  // No shelter is left without a share.
+  claim every account in @accounts { account.target >= 1 and account.terms().allowance() >= 1 }
   claim @accounts.sum(account => account.reserved()) <= @tolerance
   claim every shelter, account in @accounts {
     account.report.accepted <= @heard[shelter].accepted
@@ -67,9 +69,18 @@ pub type Reader {
 
 // Divides the tolerance evenly, and gives any odd beds to the first shelters.
 pub fn Reader.new(tolerance: Beds, registers: [Register]) -> Reader {
+  require 1 <= registers.size <= tolerance
+  claim result.tolerance == tolerance and result.accounts.size == registers.size
+  claim every shelter, account in result.accounts {
+    account.report == Report { accepted: 0, free: registers[shelter].opening_free, released: 0 }
+      and result.heard[shelter] == account.report
+      and account.capacity == registers[shelter].capacity
+  }
+
   var accounts = List<Account>(), left = tolerance
   for shelter, register in registers {
     invariant accounts.sum(account => account.reserved()) + left == tolerance
+    invariant left >= registers.size - shelter
 
     share = left.ceil_div(registers.size - shelter)
     report = Report { accepted: 0, free: register.opening_free, released: 0 }
@@ -111,6 +122,14 @@ pub fn Reader.shift(edit self, beds: Beds, from: Size, to: Size) -> Shift {
 // One atomic write, which takes up the reports that were heard, recalls share, and grants only what
 // no shelter can still be holding.
 pub fn Reader.save(edit self) {
+  claim @heard == old @heard
+  claim every shelter, account in @accounts {
+    before = (old @accounts)[shelter]
+    account.report == (if @is_up { @heard[shelter] } else { before.report })
+      and account.capacity == before.capacity
+      and before.terms().precedes(account.terms())
+  }
+
   if not @is_up { return }
   for shelter in 0..@accounts.size { @accounts[shelter].report = @heard[shelter] }
 
