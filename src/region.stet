@@ -2,7 +2,7 @@
 // so the claims here hold for any order of saves, messages and crashes.
 import ./network { Conditions, Link, Network, Packet }
 import ./reader { Range, Reader, Shift }
-import ./register { Beds, Change, Register }
+import ./register { Beds, Change, Register, net_effect }
 import ./shelter { Shelter }
 
 pub type Node = shelter(Size) | reader(Size)
@@ -18,6 +18,25 @@ pub type Region {
     every r, reader in @readers { are_consistent(shelter, s, reader, r) }
   }
   claim every packet in @network.in_flight { is_genuine(packet, @shelters, @readers) }
+  claim every method {
+    @shelters.size == old @shelters.size
+      and every s, shelter in @shelters { undoes_nothing((old @shelters)[s], shelter) }
+  }
+  // No change is discarded, reordered or made up. `record` has a claim of its own.
+  claim every method except [record] {
+    every s, shelter in @shelters { shelter.register == (old @shelters)[s].register }
+  }
+  claim every method {
+    @readers.size == old @readers.size
+      and every r, reader in @readers { reader.tolerance == (old @readers)[r].tolerance }
+  }
+
+// What's accepted stays accepted, and share that's given up stays given up.
+spec fn undoes_nothing(before: Shelter, after: Shelter) -> Bool {
+  before.accepted <= after.accepted
+    and before.shares.size == after.shares.size
+    and every r, share in after.shares { before.shares[r].released <= share.released }
+}
 
 // Whatever either end of a link knows of the other, the other has saved.
 spec fn are_consistent(shelter: Shelter, s: Size, reader: Reader, r: Size) -> Bool {
@@ -40,6 +59,8 @@ spec fn is_genuine(packet: Packet, shelters: [Shelter], readers: [Reader]) -> Bo
 // Every node starts out knowing the opening counts and shares.
 pub fn Region.new(registers: [Register], tolerances: [Beds], seed: Int) -> Region {
   require every tolerance in tolerances { 1 <= registers.size <= tolerance }
+  claim result.readers.map(reader => reader.tolerance) == tolerances
+  claim result.shelters.map(shelter => shelter.register) == registers
 
   var readers = List<Reader>()
   for tolerance in tolerances { readers.push(Reader.new(tolerance, registers)) }
@@ -51,9 +72,45 @@ pub fn Region.new(registers: [Register], tolerances: [Beds], seed: Int) -> Regio
 }
 
 // The free beds, by the changes that have been accepted. No node can see this.
-pub fn Region.true_count(self) -> Int { @shelters.sum(shelter => shelter.free) }
+pub fn Region.true_count(self) -> Int {
+  claim result == @shelters.sum(shelter => free_by_accepted_changes(shelter))
+
+  @shelters.sum(shelter => shelter.free)
+}
+
+spec fn free_by_accepted_changes(shelter: Shelter) -> Int {
+  shelter.register.opening_free + net_effect(shelter.register.changes[..shelter.accepted])
+}
+
+// The range that a reader displays, which it works out alone.
+pub fn Region.range(self, reader: Size) -> Range {
+  claim result.low <= @shelters.sum(shelter => free_by_accepted_changes(shelter)) <= result.high
+  claim result.high - result.low <= 2 * @readers[reader].tolerance
+
+  // Nobody is told of beds that the region doesn't have.
+  claim 0 <= result.low and result.high <= @shelters.sum(shelter => shelter.register.capacity)
+
+  @readers[reader].range()
+}
+
+// No bed of a reader's tolerance is ever held, or in use, at two shelters at once.
+pub proof fn shares_fit_tolerance(region: Region, reader: Size) {
+  require reader < region.readers.size
+
+  spec tolerance = region.readers[reader].tolerance
+  claim region.shelters.sum(shelter => shelter.shares[reader].held()) <= tolerance
+  claim every shelter in region.shelters {
+    share = shelter.shares[reader]
+    0 <= share.unacknowledged(shelter.accepted) <= share.held()
+  }
+}
 
 pub fn Region.record(edit self, shelter: Size, change: Change) -> Bool {
+  claim every s, after in @shelters {
+    before = (old @shelters)[s].register.changes
+    after.register.changes == if result and s == shelter { before + [change] } else { before }
+  }
+
   @shelters[shelter].record(change)
 }
 
