@@ -1,0 +1,129 @@
+import random
+import ./register { Change, Register }
+
+const tolerances = [4, 9]
+
+// Three shelters, each with 5 of its 10 beds free.
+fn new_region(seed: Int) -> Region {
+  Region.new(List.filled(3, Register.new(5, 10)), [4, 9], seed)
+}
+
+// The model: what each desk has taken in, and each reader's shares once its shifts are complete.
+data Model {
+  changes: List<List<Change>> = [[], [], []],
+  shares: List<List<Int>> = [[2, 1, 1], [3, 3, 3]],
+}
+
+fn free_after(changes: [Change]) -> Int {
+  5 + changes.sum(change => if change is :arrival { -1 } else { 1 })
+}
+
+// Does one thing at random, with no regard for the order that `tick` keeps.
+fn act(edit region: Region, edit model: Model, edit rng: random.Rng) {
+  shelter = rng.below(3)
+  reader = rng.below(2)
+  link = Link { shelter, reader }
+  node: Node = if rng.chance(0.5) { :shelter(shelter) } else { :reader(reader) }
+  match rng.below(24) {
+    0 => region.crash(node)
+    1..=3 => region.restart(node)
+    4 => region.set_cut(link, rng.chance(0.3))
+    5 => {
+      beds = rng.below(4)
+      to = rng.below(3)
+      if region.shift(reader, beds, shelter, to) is :begun {
+        model.shares[reader][shelter] -= beds
+        model.shares[reader][to] += beds
+      }
+    }
+    6 => {
+      change: Change = if rng.chance(0.5) { :arrival } else { :departure }
+      is_possible = 0 <= free_after(model.changes[shelter] + [change]) <= 10
+      expect region.record(shelter, change) == is_possible
+      if is_possible { model.changes[shelter].push(change) }
+    }
+    7..=10 => region.send_report(link)
+    11..=14 => region.send_terms(link)
+    15..=17 => region.deliver()
+    else => region.save(node)
+  }
+}
+
+fn expect_safe(region: Region, model: Model) {
+  var truth = 0
+  for at, shelter in region.shelters {
+    expect shelter.pending() == model.changes[at][shelter.accepted..]
+    truth += free_after(model.changes[at][..shelter.accepted])
+  }
+
+  for reader, tolerance in tolerances {
+    range = region.range(reader)
+    expect range.low <= truth <= range.high
+    expect (region.readers[reader].count() - truth).abs() <= tolerance
+    expect region.shelters.sum(shelter => shelter.shares[reader].held()) <= tolerance
+  }
+}
+
+fn expect_caught_up(region: Region, model: Model) {
+  expect region.shelters.all(shelter => shelter.pending().is_empty())
+  for reader, shares in model.shares {
+    expect region.readers[reader].count() == model.changes.sum(changes => free_after(changes))
+    expect region.shelters.map(shelter => shelter.shares[reader].held()) == shares
+  }
+}
+
+test "the rules hold in any order of events, and everything gets through afterward" (
+  seed: Int,
+  events: u8,
+) {
+  var region = new_region(seed), model = Model {}, rng = random.stream(seed, 1)
+  region.set_conditions(Conditions { loss: 15, repeats: 30, max_delay: 6 })
+  for _ in 0..Int(events) * 8 {
+    act(edit region, edit model, edit rng)
+    expect_safe(region, model)
+  }
+
+  // With a share of 1, each change takes a round trip of two ticks.
+  deadline = region.network.now + 30 + 2 * model.changes.sum(changes => changes.size)
+  end_outages(edit region)
+  while not is_settled(region) {
+    expect region.network.now < deadline
+    tick(edit region)
+    expect_safe(region, model)
+  }
+
+  // What's settled stays so.
+  for _ in 0..20 {
+    expect_caught_up(region, model)
+    tick(edit region)
+  }
+}
+
+test "changes get through a network that goes on losing half of its messages" (seed: Int) {
+  var region = new_region(seed)
+  region.set_conditions(Conditions { loss: 50, max_delay: 3 })
+  for shelter in 0..3 {
+    for _ in 0..5 { expect region.record(shelter, :arrival) }
+  }
+
+  for _ in 0..300 { tick(edit region) }
+  expect region.readers.map(reader => reader.count()) == [0, 0]
+}
+
+test "a change well within its share waits for the heartbeat" {
+  var region = Region.new([Register.new(5, 10)], [8], 1)
+  expect region.record(0, :arrival)
+  for _ in 0..9 { tick(edit region) }
+  expect region.true_count() == 4 and region.network.traffic.sent == 0
+
+  for _ in 0..2 { tick(edit region) }
+  expect region.readers[0].count() == 4
+}
+
+test "a shift that's taken back isn't settled while its recall is on the way" {
+  var region = new_region(1)
+  expect region.shift(1, 2, 0, 1) == :begun
+  tick(edit region)
+  expect region.shift(1, 2, 1, 0) == :begun
+  expect not is_settled(region)
+}
