@@ -1,0 +1,30 @@
+// What a run is made of: the nodes, and the steps that happen to them.
+import ./network { Delay, Percent }
+import ./region { Node }
+import ./register { Beds, Change, Register }
+
+pub data ShelterSetup { name: Text, register: Register }
+pub data ReaderSetup { name: Text, tolerance: Beds }
+pub data Setup { shelters: List<ShelterSetup> = [], readers: List<ReaderSetup> = [] }
+
+// Shelters and readers are given by their positions in the Setup.
+pub type Step =
+  | record(shelter: Size, change: Change, count: Beds)
+  | shift(reader: Size, beds: Beds, from: Size, to: Size)
+  | cut(shelter: Size, reader: Size?)  // With no reader, all of the shelter's links.
+  | mend(shelter: Size, reader: Size?)
+  | crash(Node)
+  | restart(Node)
+  | loss(Percent)
+  | repeats(Percent)
+  | delay(Delay)
+  | tick(count: Size)
+  | show
+  | settle
+
+pub data Scenario { setup: Setup = Setup {}, steps: List<Step> = [] }
+
+pub fn Setup.find(self, name: Str) -> Node? {
+  if @shelters.find_where(shelter => shelter.name == name) is some(at) { return :shelter(at) }
+  :reader(try @readers.find_where(reader => reader.name == name))
+}

@@ -1,0 +1,148 @@
+// Reads a scenario from a script, which has a command on each line. README.md lists them.
+import ./network { Delay, Percent }
+import ./region { Node }
+import ./register { Beds, Register }
+import ./scenario { ReaderSetup, Scenario, Setup, ShelterSetup, Step }
+
+pub data ScriptError { message: Text }
+
+pub fn parse(text: Str) -> Scenario {
+  var scenario = Scenario {}
+  for index, line in text.lines() {
+    words = line.cut('#').0.words().list()
+    add_line(edit scenario, words) catch e {
+      fail ScriptError { message: "line {index + 1}: {e.message}" }
+    }
+  }
+
+  if scenario.setup.readers.is_empty() {
+    fail ScriptError { message: "a script needs at least one shelter and one reader" }
+  }
+
+  scenario
+}
+
+fn add_line(edit scenario: Scenario, words: [Str]) {
+  out_of_order = ScriptError { message: "list the shelters, then the readers, and then the steps" }
+  match words {
+    [] => {}
+    ["shelter", name, free, "of", capacity] => {
+      if not scenario.setup.readers.is_empty() { fail out_of_order }
+      add_shelter(edit scenario.setup, name, parse_beds(free), parse_beds(capacity))
+    }
+    ["reader", name, tolerance] => {
+      if scenario.setup.shelters.is_empty() or not scenario.steps.is_empty() { fail out_of_order }
+      add_reader(edit scenario.setup, name, parse_beds(tolerance))
+    }
+    else => scenario.steps.push(parse_step(scenario.setup, words))
+  }
+}
+
+fn add_shelter(edit setup: Setup, name: Str, free: Beds, capacity: Beds) {
+  check_new_name(setup, name)
+  if free > capacity {
+    fail ScriptError { message: "{name} has more free beds than beds" }
+  }
+
+  setup.shelters.push(ShelterSetup { name, register: Register.new(free, capacity) })
+}
+
+fn add_reader(edit setup: Setup, name: Str, tolerance: Beds) {
+  check_new_name(setup, name)
+  least = setup.shelters.size
+  if tolerance < least {
+    fail ScriptError { message: "a tolerance needs a bed for each shelter, so at least {least}" }
+  }
+
+  setup.readers.push(ReaderSetup { name, tolerance })
+}
+
+fn check_new_name(setup: Setup, name: Str) {
+  if name.chars.any(c => c.is_unsafe_to_print()) {
+    fail ScriptError { message: "a name can't have control characters" }
+  }
+
+  if setup.find(name) is not none { fail ScriptError { message: "the name {name} is taken" } }
+}
+
+fn parse_step(setup: Setup, words: [Str]) -> Step {
+  match words {
+    ["arrive", shelter, count] => :record(find_shelter(setup, shelter), :arrival, parse_beds(count))
+    ["leave", shelter, count] =>
+      :record(find_shelter(setup, shelter), :departure, parse_beds(count))
+    ["shift", reader, beds, "from", from, "to", to] => :shift(
+      find_reader(setup, reader),
+      parse_beds(beds),
+      find_shelter(setup, from),
+      find_shelter(setup, to),
+    )
+    ["cut", shelter] => :cut(find_shelter(setup, shelter), none)
+    ["cut", shelter, reader] => :cut(find_shelter(setup, shelter), find_reader(setup, reader))
+    ["mend", shelter] => :mend(find_shelter(setup, shelter), none)
+    ["mend", shelter, reader] => :mend(find_shelter(setup, shelter), find_reader(setup, reader))
+    ["crash", node] => :crash(find_node(setup, node))
+    ["restart", node] => :restart(find_node(setup, node))
+    ["loss", percent] => :loss(parse_percent(percent))
+    ["repeats", percent] => :repeats(parse_percent(percent))
+    ["delay", ticks] => :delay(parse_delay(ticks))
+    ["tick"] => :tick(1)
+    ["tick", count] => :tick(parse_ticks(count))
+    ["show"] => :show
+    ["settle"] => :settle
+    else => fail expected(usage(words[0]), words.join(" "))
+  }
+}
+
+fn usage(command: Str) -> Text {
+  match command {
+    "shelter" => "shelter NAME FREE of BEDS"
+    "reader" => "reader NAME TOLERANCE"
+    "arrive" | "leave" => "{command} SHELTER PEOPLE"
+    "shift" => "shift READER BEDS from SHELTER to SHELTER"
+    "cut" | "mend" => "{command} SHELTER [READER]"
+    "crash" | "restart" => "{command} NAME"
+    "loss" | "repeats" => "{command} PERCENT"
+    "delay" => "delay TICKS"
+    "tick" => "tick [TICKS]"
+    "show" | "settle" => "{command} by itself"
+    else => "a command"
+  }
+}
+
+fn expected(what: Str, found: Str) -> ScriptError {
+  ScriptError { message: "expected {what}, but found \"{found}\"" }
+}
+
+fn find_node(setup: Setup, name: Str) -> Node {
+  setup.find(name) else fail expected("a shelter or a reader", name)
+}
+
+fn find_shelter(setup: Setup, name: Str) -> Size {
+  some(:shelter(shelter)) = setup.find(name) else fail expected("a shelter", name)
+  shelter
+}
+
+fn find_reader(setup: Setup, name: Str) -> Size {
+  some(:reader(reader)) = setup.find(name) else fail expected("a reader", name)
+  reader
+}
+
+fn parse_beds(word: Str) -> Beds {
+  if word.to_int() is some(number) and Beds.of(number) is some(beds) { return beds }
+  fail expected("a number from 0 to 1,000,000", word)
+}
+
+fn parse_percent(word: Str) -> Percent {
+  if word.to_int() is some(number) and Percent.of(number) is some(percent) { return percent }
+  fail expected("a number from 0 to 100", word)
+}
+
+fn parse_delay(word: Str) -> Delay {
+  if word.to_int() is some(number) and Delay.of(number) is some(delay) { return delay }
+  fail expected("a number from 1 to 100", word)
+}
+
+fn parse_ticks(word: Str) -> Size {
+  if word.to_int() is some(number) and Size.of(number) is some(ticks) { return ticks }
+  fail expected("a number of ticks", word)
+}
