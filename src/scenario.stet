@@ -1,6 +1,6 @@
 // What a run is made of: the nodes, and the steps that happen to them.
 import ./network { Delay, Percent }
-import ./region { Node }
+import ./region { Node, Region }
 import ./register { Beds, Change, Register }
 
 pub data ShelterSetup { name: Text, register: Register }
@@ -27,4 +27,12 @@ pub data Scenario { setup: Setup = Setup {}, steps: List<Step> = [] }
 pub fn Setup.find(self, name: Str) -> Node? {
   if @shelters.find_where(shelter => shelter.name == name) is some(at) { return :shelter(at) }
   :reader(try @readers.find_where(reader => reader.name == name))
+}
+
+pub fn Setup.new_region(self, seed: Int) -> Region {
+  Region.new(
+    @shelters.map(shelter => shelter.register),
+    @readers.map(reader => reader.tolerance),
+    seed,
+  )
 }

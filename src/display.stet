@@ -1,0 +1,84 @@
+// Shows a region as text: the rows of its timeline, its pending lists and its totals.
+import unicode
+import ./region { Region }
+import ./register { Change }
+import ./scenario { Setup }
+
+type Column { title: Text, width: Int }
+
+fn column(title: Str, widest_cell: Str) -> Column {
+  Column { title, width: max(unicode.display_width(title), widest_cell.size) }
+}
+
+// The widths are fixed at the start, so that each row can be printed as soon as it's known.
+pub type Timeline { columns: List<Column> }
+
+pub fn Timeline.new(setup: Setup) -> Timeline {
+  beds = setup.shelters.sum(shelter => Int(shelter.register.capacity))
+  var columns: List<Column> = [column("tick", "9999"), column("true", "{beds}")]
+  for reader in setup.readers {
+    columns.push(column("{reader.name} ±{reader.tolerance}", "{beds}..{beds}"))
+    columns.push(column("shares", by_shelter(setup.shelters.map(_ => Int(reader.tolerance)))))
+  }
+
+  columns.push(
+    column("pending", by_shelter(setup.shelters.map(shelter => Int(shelter.register.capacity))))
+  )
+  Timeline { columns }
+}
+
+fn by_shelter(numbers: [Int]) -> Text { numbers.map(number => "{number}").join("/") }
+
+fn Timeline.line(self, cells: [Text], event: Str) -> Text {
+  var line = ""
+  for at, cell in cells { line.add(unicode.pad_end(cell, @columns[at].width) + "  ") }
+  line.add(event)
+  line.trim_end()
+}
+
+pub fn Timeline.header(self) -> Text { @line(@columns.map(each => each.title), "event") }
+
+pub fn Timeline.row(self, region: Region, event: Str) -> Text {
+  @line(["{region.network.now}"] + figures(region), event)
+}
+
+// A row's cells, between its tick and its event.
+pub fn figures(region: Region) -> List<Text> {
+  var cells: List<Text> = ["{region.true_count()}"]
+  for at, reader in region.readers {
+    range = region.range(at)
+    cells.push(if reader.is_up { "{range.low}..{range.high}" } else { "down" })
+    cells.push(by_shelter(region.shelters.map(shelter => shelter.shares[at].held())))
+  }
+
+  cells.push(by_shelter(region.shelters.map(shelter => Int(shelter.pending().size))))
+  cells
+}
+
+pub fn counted(change: Change, count: Int) -> Text {
+  count.with_noun(change.name, "{change.name}s")
+}
+
+// A line for each shelter that has pending changes, which lists them oldest first.
+pub fn pending_lists(setup: Setup, region: Region) -> List<Text> {
+  var lines = List<Text>()
+  for at, shelter in region.shelters {
+    runs = shelter.pending().chunks_by(change => change).map(run => counted(run[0], run.size))
+    if runs.size > 0 {
+      lines.push("  pending at {setup.shelters[at].name}: {runs.join(", ")}")
+    }
+  }
+
+  if lines.is_empty() { ["  nothing is pending"] } else { lines }
+}
+
+pub fn totals(region: Region) -> List<Text> {
+  recorded = region.shelters.sum(shelter => shelter.register.changes.size)
+  accepted = region.shelters.sum(shelter => Int(shelter.accepted))
+  pending = region.shelters.sum(shelter => shelter.pending().size)
+  traffic = region.network.traffic
+  [
+    "messages: {traffic.sent} sent, {traffic.repeated} repeated, {traffic.lost} lost",
+    "changes: {recorded} recorded, {accepted} accepted, {pending} pending",
+  ]
+}
