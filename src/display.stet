@@ -43,7 +43,7 @@ pub fn Timeline.row(self, region: Region, event: Str) -> Text {
 }
 
 // A row's cells, between its tick and its event.
-pub fn figures(region: Region) -> List<Text> {
+fn figures(region: Region) -> List<Text> {
   var cells: List<Text> = ["{region.true_count()}"]
   for at, reader in region.readers {
     range = region.range(at)

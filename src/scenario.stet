@@ -29,6 +29,13 @@ pub fn Setup.find(self, name: Str) -> Node? {
   :reader(try @readers.find_where(reader => reader.name == name))
 }
 
+pub fn Setup.name_of(self, node: Node) -> Str {
+  match node {
+    :shelter(at) => @shelters[at].name
+    :reader(at) => @readers[at].name
+  }
+}
+
 pub fn Setup.new_region(self, seed: Int) -> Region {
   Region.new(
     @shelters.map(shelter => shelter.register),

@@ -1,0 +1,68 @@
+// These tests run the real main on a simulated machine.
+import server/scenarios { CommandResult, run_command, write_file }
+
+const storm_script: [u8] = embed "../examples/storm.txt"
+const storm_output: [u8] = embed "../examples/storm.out"
+const nodes = "shelter a 2 of 3\nshelter b 3 of 3\nreader r 2\n"
+
+fn with_tool(scene: fn()) { scenarios.run(main, autostart: false, scene) }
+
+test "the example prints what it's said to" with scenarios {
+  with_tool(() => {
+    write_file("storm.txt", storm_script)
+    expect run_command("run storm.txt") == CommandResult { stdout: storm_output.utf8_lossy() }
+  })
+}
+
+test "each refusal is shown, and what's still pending is listed at the end" with scenarios {
+  steps = "crash a\narrive a 3\nleave b 1\nshift r 1 from a to b\ncrash r\nshift r 1 from a to b"
+  expected = """
+    tick  true  r ±2  shares  pending  event
+    0     5     3..6  1/1     0/0      start
+    0     5     3..6  1/1     0/0      a crashes
+    0     5     3..6  1/1     2/0      3 arrivals at a (1 refused: it's full)
+    0     5     3..6  1/1     2/0      1 departure at b (1 refused: it's empty)
+    0     5     3..6  1/1     2/0      r shifts 1 from a to b (refused: it would leave no share)
+    0     5     down  1/1     2/0      r crashes
+    0     5     down  1/1     2/0      r shifts 1 from a to b (refused: the reader is down)
+    0     5     down  1/1     2/0      end
+      pending at a: 2 arrivals
+    messages: 0 sent, 0 repeated, 0 lost
+    changes: 2 recorded, 0 accepted, 2 pending
+
+    """
+  with_tool(() => {
+    expect run_command("run -", input: nodes + steps) == CommandResult { stdout: expected }
+  })
+}
+
+table Outage | begin: Str | end: Str {
+  one_link   | "cut a q"  | "mend a q"
+  every_link | "cut a"    | "mend a"
+  reader     | "crash q"  | "restart q"
+  total_loss | "loss 100" | "loss 0\nrepeats 100\ndelay 3"
+}
+
+test "a change waits for as long as an outage lasts, and is then accepted" with scenarios {
+  outage = each(Outage.all)
+  during = nodes + "reader q 2\n{outage.begin}\narrive a 2\ntick 50\n"
+  with_tool(() => {
+    expect run_command("run -", input: during).stdout.ends_with("1 accepted, 1 pending\n")
+    after = during + "{outage.end}\ntick 10"
+    expect run_command("run -", input: after).stdout.ends_with("2 accepted, 0 pending\n")
+  })
+}
+
+fn refused(message: Str) -> CommandResult {
+  CommandResult { exit_code: 2, stderr: "beds: {message}\n" }
+}
+
+test "a script that can't be read is refused before anything runs" with scenarios {
+  with_tool(() => {
+    expect run_command("run x") == refused("\"x\": no such file or folder")
+    expect run_command("run -", input: nodes + "tick\ncut r")
+      == refused("line 5: expected a shelter, but found \"r\"")
+    write_file("binary", [u8(255)])
+    expect run_command("run binary") == refused("the script isn't UTF-8")
+  })
+}

@@ -1,0 +1,41 @@
+// Says in words what the nodes have done between two rows of the timeline.
+import ./reader { Range }
+import ./region { Region }
+import ./scenario { Setup }
+import ./shelter { Share }
+
+pub type Snapshot { accepted: List<Size>, shares: List<List<Share>>, ranges: List<Range> }
+
+pub fn Snapshot.new(region: Region) -> Snapshot {
+  Snapshot {
+    accepted: region.shelters.map(shelter => shelter.accepted),
+    shares: region.shelters.map(shelter => shelter.shares),
+    ranges: region.readers.map(reader => reader.range()),
+  }
+}
+
+pub fn Snapshot.news_since(self, before: Snapshot, setup: Setup) -> List<Text> {
+  var news = List<Text>()
+  for s, shelter in setup.shelters {
+    for r, reader in setup.readers {
+      released = @shares[s][r].released - before.shares[s][r].released
+      gained = @shares[s][r].terms.granted - before.shares[s][r].terms.granted
+      if released > 0 {
+        news.push("{shelter.name} gives up {released} to {reader.name}")
+      }
+
+      if gained > 0 {
+        news.push("{shelter.name} gains {gained} from {reader.name}")
+      }
+    }
+
+    accepted = @accepted[s] - before.accepted[s]
+    if accepted > 0 { news.push("{shelter.name} accepts {accepted}") }
+  }
+
+  for r, reader in setup.readers {
+    if @ranges[r] != before.ranges[r] { news.push("{reader.name} updates") }
+  }
+
+  news
+}

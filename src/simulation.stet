@@ -1,0 +1,117 @@
+// Applies a scenario's steps to a region, and prints the timeline as it goes.
+import ./display { Timeline }
+import ./network { Conditions, Link }
+import ./news { Snapshot }
+import ./region { Region }
+import ./register { Beds, Change }
+import ./scenario { Setup, Step }
+import ./schedule
+
+pub type Simulation { setup: Setup, region: Region, timeline: Timeline, last_seen: Snapshot }
+
+pub fn start(take setup: Setup, seed: Int) -> Simulation {
+  region = setup.new_region(seed)
+  timeline = Timeline.new(setup)
+  Console.print(timeline.header())
+  Console.print(timeline.row(region, "start"))
+  last_seen = Snapshot.new(region)
+  Simulation { setup, region, timeline, last_seen }
+}
+
+pub fn Simulation.apply(edit self, step: Step) {
+  conditions = @region.network.conditions
+  match step {
+    :record(shelter, change, count) => @record(shelter, change, count)
+    :shift(reader, beds, from, to) => @shift(reader, beds, from, to)
+    :cut(shelter, reader) => @set_cut(shelter, reader, true)
+    :mend(shelter, reader) => @set_cut(shelter, reader, false)
+    :crash(node) => {
+      @region.crash(node)
+      @print_row("{@setup.name_of(node)} crashes")
+    }
+    :restart(node) => {
+      @region.restart(node)
+      @print_row("{@setup.name_of(node)} restarts")
+    }
+    :loss(loss) => @set_conditions(Conditions { ..conditions, loss })
+    :repeats(repeats) => @set_conditions(Conditions { ..conditions, repeats })
+    :delay(max_delay) => @set_conditions(Conditions { ..conditions, max_delay })
+    :tick(count) => for _ in 0..count { @tick() }
+    :show => @print_pending()
+    :settle => @settle()
+  }
+}
+
+pub fn Simulation.finish(edit self) {
+  @print_row("end")
+  @print_pending()
+  for line in display.totals(@region) { Console.print(line) }
+}
+
+// A shelter accepts what it can at once, without waiting for a tick.
+fn Simulation.record(edit self, shelter: Size, change: Change, count: Beds) {
+  var recorded = 0
+  while recorded < count and @region.record(shelter, change) { recorded += 1 }
+  @region.save(:shelter(shelter))
+
+  var event = "{display.counted(change, count)} at {@setup.shelters[shelter].name}"
+  if recorded < count {
+    reason = if change is :arrival { "full" } else { "empty" }
+    event.add(" ({count - recorded} refused: it's {reason})")
+  }
+
+  @print_row(event)
+}
+
+fn Simulation.shift(edit self, reader: Size, beds: Beds, from: Size, to: Size) {
+  refusal = match @region.shift(reader, beds, from, to) {
+    :begun => ""
+    :reader_is_down => " (refused: the reader is down)"
+    :leaves_no_share => " (refused: it would leave no share)"
+  }
+
+  route = "from {@setup.shelters[from].name} to {@setup.shelters[to].name}"
+  @print_row("{@setup.readers[reader].name} shifts {beds} {route}{refusal}")
+}
+
+fn Simulation.set_cut(edit self, shelter: Size, only_reader: Size?, is_cut: Bool) {
+  for reader in 0..@setup.readers.size {
+    if only_reader is none or only_reader == reader {
+      @region.set_cut(Link { shelter, reader }, is_cut)
+    }
+  }
+
+  state = if is_cut { "cut off from" } else { "reconnected to" }
+  other_end = if only_reader is some(reader) { @setup.readers[reader].name } else { "every reader" }
+  @print_row("{@setup.shelters[shelter].name} is {state} {other_end}")
+}
+
+fn Simulation.set_conditions(edit self, conditions: Conditions) {
+  @region.set_conditions(conditions)
+  Conditions { loss, repeats, max_delay } = conditions
+  @print_row("network: {loss}% lost, {repeats}% repeated, delay up to {max_delay}")
+}
+
+fn Simulation.tick(edit self) {
+  schedule.tick(edit @region)
+  @print_row(none)
+}
+
+fn Simulation.settle(edit self) {
+  schedule.end_outages(edit @region)
+  @print_row("all outages end")
+  while not schedule.is_settled(@region) { @tick() }
+}
+
+// Prints nothing if there's no event, and the nodes have done nothing that would show.
+fn Simulation.print_row(edit self, event: Str?) {
+  seen = Snapshot.new(@region)
+  var news = seen.news_since(@last_seen, @setup)
+  @last_seen = seen
+  if event is some(cause) { news.insert(0, cause) }
+  if news.size > 0 { Console.print(@timeline.row(@region, news.join("; "))) }
+}
+
+fn Simulation.print_pending(self) {
+  for line in display.pending_lists(@setup, @region) { Console.print(line) }
+}
