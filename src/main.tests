@@ -66,3 +66,72 @@ test "a script that can't be read is refused before anything runs" with scenario
     expect run_command("run binary") == refused("the script isn't UTF-8")
   })
 }
+
+fn number(text: Str) -> Int {
+  text.to_int() else panic("the output should have a number here")
+}
+
+// Checks the rules on a timeline's text alone.
+fn expect_rules_hold(output: Str, tolerances: [Int]) {
+  rows = output.lines().filter(line => line[0].is_digit())
+  expect rows.size >= 4
+  for row in rows {
+    cells = row.words().list()
+    for reader, tolerance in tolerances {
+      expect cells[3 + 2 * reader].split('/').map(share => number(share)).sum() <= tolerance
+      range = cells[2 + 2 * reader]
+      if range.cut_text("..") is (low, some(high)) {
+        expect number(low) <= number(cells[1]) <= number(high)
+        expect number(high) - number(low) <= 2 * tolerance
+      } else {
+        expect range == "down"
+      }
+    }
+  }
+
+  // In the end, the true count has moved by every arrival and departure that wasn't refused.
+  var free = number(rows[0].words().list()[1])
+  for row in rows {
+    event = row.words().list()[3 + 2 * tolerances.size..]
+    [count, kind, "at", ..] = event else continue
+    turned_away = row.cut('(').1.map(note => number(note.cut(' ').0)) else 0
+    free += (number(count) - turned_away) * (if kind.starts_with("arrival") { -1 } else { 1 })
+  }
+
+  expect number(rows[rows.size - 1].words().list()[1]) == free
+  expect output.ends_with(" 0 pending\n")
+}
+
+test "every row of a random run keeps the rules" (
+  seed: Int,
+  size: u8,
+  loss: Percent,
+  repeats: Percent,
+  delay: Delay,
+) with scenarios {
+  shelters = 1 + Int(size) % 4
+  arguments = "random --seed={seed} --ticks 80 --shelters {shelters} --tolerance 4 --tolerance 13"
+    + " --loss {loss} --repeats {repeats} --delay {delay}"
+  with_tool(() => expect_rules_hold(run_command(arguments).stdout, [4, 13]))
+}
+
+test "the default random run has each kind of trouble, and its seed repeats it" with scenarios {
+  with_tool(() => {
+    output = run_command("random").stdout
+    expect_rules_hold(output, [12, 30])
+    for words in ["crashes", "cut off", "gives up", "gains", "pending at"] {
+      expect output.contains(words)
+    }
+
+    expect run_command("random --seed 1").stdout == output
+    expect run_command("random --seed 2").stdout != output
+  })
+}
+
+test "options that would leave a shelter with no share are refused" with scenarios {
+  options = each("--shelters 0", "--shelters 13", "--tolerance 9 --tolerance 2")
+  with_tool(() => {
+    outcome = run_command("random {options}")
+    expect outcome.exit_code == 2 and outcome.stdout == ""
+  })
+}

@@ -86,7 +86,7 @@ fn Simulation.set_cut(edit self, shelter: Size, only_reader: Size?, is_cut: Bool
   @print_row("{@setup.shelters[shelter].name} is {state} {other_end}")
 }
 
-fn Simulation.set_conditions(edit self, conditions: Conditions) {
+pub fn Simulation.set_conditions(edit self, conditions: Conditions) {
   @region.set_conditions(conditions)
   Conditions { loss, repeats, max_delay } = conditions
   @print_row("network: {loss}% lost, {repeats}% repeated, delay up to {max_delay}")
