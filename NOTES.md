@@ -19,3 +19,16 @@
    counted twice or accepted out of turn.
 5. A change waits only while it has to. Once the outages end, every pending change is accepted and
    every shift is completed.
+
+## Other rules
+- A change is one bed. So a group can be accepted in part, with the rest pending.
+- An arrival at a full shelter, or a departure from an empty one, is refused on the spot and is
+  never recorded. Pending changes count toward full and empty.
+- A reader that's down displays nothing and can't begin a shift. Its tolerance still binds the
+  shelters, so that its range is right when it restarts.
+- A tolerance is fixed for the run, and shares move only by a shift. If a tolerance doesn't divide
+  evenly, the first shelters get the odd beds.
+- Once a shelter has saved a recall, it uses none of that share for new changes.
+- Every tenth tick, each shelter reports to every reader, however little has changed.
+- A tick gets a row only if a range, a share or a pending list changed in it.
+- A number of beds, people or share is at most 1,000,000, and a delay is at most 100 ticks.
