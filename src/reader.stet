@@ -66,6 +66,9 @@ pub type Reader {
     account.report.accepted <= @heard[shelter].accepted
       and account.report.released <= @heard[shelter].released
   }
+  // While it's down, it knows only what's on its disk.
+  claim @is_up or every shelter, account in @accounts { @heard[shelter] == account.report }
+  claim @is_up or @to_notify.is_empty()
 
 // Divides the tolerance evenly, and gives any odd beds to the first shelters.
 pub fn Reader.new(tolerance: Beds, registers: [Register]) -> Reader {

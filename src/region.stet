@@ -1,6 +1,6 @@
 // Every shelter and reader, and the network between them. Each method is one thing that can happen,
 // so the claims here hold for any order of saves, messages and crashes.
-import ./network { Conditions, Link, Network, Packet }
+import ./network { Conditions, Link, Message, Network, Packet }
 import ./reader { Range, Reader, Shift }
 import ./register { Beds, Change, Register, net_effect }
 import ./shelter { Shelter }
@@ -30,6 +30,43 @@ pub type Region {
     @readers.size == old @readers.size
       and every r, reader in @readers { reader.tolerance == (old @readers)[r].tolerance }
   }
+  // A node that's down sends nothing, not even a message that the network goes on to lose.
+  claim every method {
+    before Network.send(_, link, message) { (old self).is_up(sender(link, message)) }
+  }
+  // It hears nothing and saves nothing, and stays down. Only a shelter's register goes on.
+  claim every method except [restart] {
+    every s, before in old @shelters {
+      if not before.is_up { differs_only_in_register(before, @shelters[s]) }
+    }
+  }
+  claim every method except [restart] {
+    every r, before in old @readers {
+      if not before.is_up { @readers[r] == before }
+    }
+  }
+
+spec fn Region.is_up(self, node: Node) -> Bool {
+  match node {
+    :shelter(shelter) => @shelters[shelter].is_up
+    :reader(reader) => @readers[reader].is_up
+  }
+}
+
+spec fn sender(link: Link, message: Message) -> Node {
+  match message {
+    :report(_) => :shelter(link.shelter)
+    :terms(_) => :reader(link.reader)
+  }
+}
+
+spec fn differs_only_in_register(before: Shelter, after: Shelter) -> Bool {
+  before.accepted == after.accepted
+    and before.free == after.free
+    and before.shares == after.shares
+    and before.heard == after.heard
+    and before.is_up == after.is_up
+}
 
 // What's accepted stays accepted, and share that's given up stays given up.
 spec fn undoes_nothing(before: Shelter, after: Shelter) -> Bool {
@@ -126,6 +163,8 @@ pub fn Region.save(edit self, node: Node) {
 }
 
 pub fn Region.crash(edit self, node: Node) {
+  claim not @is_up(node)
+
   match node {
     :shelter(shelter) => @shelters[shelter].crash()
     :reader(reader) => @readers[reader].crash()
@@ -133,6 +172,12 @@ pub fn Region.crash(edit self, node: Node) {
 }
 
 pub fn Region.restart(edit self, node: Node) {
+  claim @is_up(node)
+
+  // Every other node is left as it was.
+  claim every s, before in old @shelters { node == :shelter(s) or @shelters[s] == before }
+  claim every r, before in old @readers { node == :reader(r) or @readers[r] == before }
+
   match node {
     :shelter(shelter) => @shelters[shelter].restart()
     :reader(reader) => @readers[reader].restart()

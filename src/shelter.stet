@@ -42,6 +42,8 @@ pub type Shelter {
   claim @free <= @register.capacity
   claim every share in @shares { share.covers(@accepted) }
   claim every reader, share in @shares { share.terms.precedes(@heard[reader]) }
+  // While it's down, it knows only what's on its disk.
+  claim @is_up or every reader, share in @shares { @heard[reader] == share.terms }
 
 // `terms` has each reader's opening terms.
 pub fn Shelter.new(take register: Register, terms: [Terms]) -> Shelter {
