@@ -148,6 +148,7 @@ pub fn Reader.save(edit self) {
 
 // The terms to send to a shelter now, if any. A recall is repeated until the share is given up.
 pub fn Reader.terms_to_send(edit self, shelter: Size) -> Terms? {
+  if not @is_up { return none }
   terms = @accounts[shelter].terms()
   is_owed = @to_notify.swap_remove(shelter)
   if is_owed or terms.recalled > terms.reclaimed { terms } else { none }
