@@ -127,3 +127,28 @@ test "a shift that's taken back isn't settled while its recall is on the way" {
   expect region.shift(1, 2, 1, 0) == :begun
   expect not is_settled(region)
 }
+
+test "a shift is completed, whoever crashes at whichever of its ticks" {
+  var region = new_region(1), model = Model {}
+  expect region.shift(1, 2, 0, 1) == :begun
+  model.shares[1] = [1, 5, 3]
+  for _ in 0..each(0..=5) { tick(edit region) }
+
+  // Any of the three nodes that take part.
+  for node in [Node.reader(1), Node.shelter(0), Node.shelter(1)] {
+    if each(false, true) { region.crash(node) }
+  }
+
+  // The outage lasts no time, a tick, or past a heartbeat.
+  for _ in 0..each(0, 1, 12) { tick(edit region) }
+
+  // A grant that was lost waits for the next heartbeat, and its answer.
+  end_outages(edit region)
+  for _ in 0..12 {
+    tick(edit region)
+    expect_safe(region, model)
+  }
+
+  expect is_settled(region)
+  expect_caught_up(region, model)
+}
