@@ -1,14 +1,10 @@
 # Notes
 
 ## Open questions
-- **May a shelter's share be zero?** We say no. It could accept nothing, so one reader could stall
-  it for good. So a tolerance is at least the number of shelters, and a shift that would take a
-  shelter's last bed of share is refused.
-- **Do an unacknowledged arrival and departure cancel out?** We say no: each uses one bed of the
-  share. The reader may hold a report from between the two, whose acknowledgment was lost.
-- **What happens to people who come while a shelter's node is down?** We take the desk's register
-  to be durable and separate from the node, like a sign-in book. They're written there, and are
-  pending until the node is back.
+- **Is a shift unfinished if only its grant was lost?** We say that a restarted reader doesn't take
+  it up at the next tick, since reports don't tell it which grants arrived. As when there's no
+  crash, it repeats the grant in answer to that shelter's next report, which may wait for a tenth
+  tick.
 
 ## Rules that must always hold
 1. The true count of free beds, by the changes accepted so far, is within every range on display.
@@ -18,17 +14,30 @@
 4. A change that doesn't fit in the shelter's shares stays pending. No change is ever discarded,
    counted twice or accepted out of turn.
 5. A change waits only while it has to. Once the outages end, every pending change is accepted and
-   every shift is completed.
+   every shift is completed, even one that a crash interrupted.
+6. A shelter or reader that's down sends nothing, hears nothing and saves nothing. Only the desk's
+   register goes on.
 
 ## Other rules
+- Every shelter keeps a share of at least 1. So a tolerance is at least the number of shelters, and
+  a shift that would take a shelter's last bed of share is refused.
+- An unacknowledged arrival and departure don't cancel out: each uses one bed of the share. The
+  reader may hold a report from between the two, whose acknowledgment was lost.
+- The desk's register outlives a crash. People who come or go while a shelter's node is down are
+  written there, and are pending until the node is back.
 - A change is one bed. So a group can be accepted in part, with the rest pending.
 - An arrival at a full shelter, or a departure from an empty one, is refused on the spot and is
   never recorded. Pending changes count toward full and empty.
 - A reader that's down displays nothing and can't begin a shift. Its tolerance still binds the
   shelters, so that its range is right when it restarts.
+- What a node sent before it crashed still arrives or is lost as usual, and its receiver may act on
+  it.
+- Running nodes still send to a node that's down. Those messages count as sent, and count as lost
+  only if the network loses them.
+- A restarted reader takes up its unfinished shifts at the next tick.
 - A tolerance is fixed for the run, and shares move only by a shift. If a tolerance doesn't divide
   evenly, the first shelters get the odd beds.
 - Once a shelter has saved a recall, it uses none of that share for new changes.
-- Every tenth tick, each shelter reports to every reader, however little has changed.
+- Every tenth tick, each running shelter reports to every reader, however little has changed.
 - A tick gets a row only if a range, a share or a pending list changed in it.
 - A number of beds, people or share is at most 1,000,000, and a delay is at most 100 ticks.

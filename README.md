@@ -43,7 +43,7 @@ is reported before anything runs, with exit code 2.
 | `arrive north 3`, `leave north 1` | People take beds or free them |
 | `shift county 2 from south to north` | Begin to move some share |
 | `cut north`, `mend north` | Cut or mend all of a shelter's links, or one, as in `cut north county` |
-| `crash north`, `restart north` | Any node can crash, which loses what it has heard but not saved |
+| `crash north`, `restart north` | Any node can crash, which loses what it has heard but not saved. It's silent until it restarts |
 | `loss 30`, `repeats 10` | The percentage of messages to lose, or to send twice. Both start at 0 |
 | `delay 4` | Messages take from 1 to 4 ticks. It starts at 1 |
 | `tick`, `tick 5` | In each tick the nodes save, then send, and then hear |
@@ -62,12 +62,16 @@ Most of the claims are in src/region.stet.
 - No recorded change is discarded, repeated or reordered, and what's accepted stays accepted.
 - When a running shelter saves, it leaves a change pending only if it has used all that some reader
   allows it.
+- From its crash until its restart, a shelter or reader sends nothing, hears nothing and saves
+  nothing. Only the desk's register changes.
 
 The proofs are about the simulated world. There, a save is atomic, disks and the desks' registers
 survive a crash, and messages are never corrupted.
 
 ## What's only tested
-- Once the outages end, every pending change is accepted and every shift is completed.
-- A shelter pushes at the right times.
+- Once the outages end, every pending change is accepted and every shift is completed, even one that
+  a crash interrupted.
+- A shelter pushes at the right times, and a running reader answers it and repeats its recalls.
+- Nodes crash and restart just when the script says.
 - Scripts and options are read correctly, and the printed text shows the proved numbers and the
   pending lists.
