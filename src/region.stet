@@ -143,6 +143,11 @@ pub proof fn shares_fit_tolerance(region: Region, reader: Size) {
 }
 
 pub fn Region.record(edit self, shelter: Size, change: Change) -> Bool {
+  // Only a full or an empty shelter refuses, whatever is down or cut off.
+  spec room = (old @shelters)[shelter].register.room_for(change)
+  claim result == (room > 0)
+  claim @shelters[shelter].register.room_for(change) == max(room - 1, 0)
+
   claim every s, after in @shelters {
     before = (old @shelters)[s].register.changes
     after.register.changes == if result and s == shelter { before + [change] } else { before }

@@ -25,6 +25,11 @@ pub spec fn net_effect(changes: [Change]) -> Int {
   changes.count(change => change is :departure) - changes.count(change => change is :arrival)
 }
 
+// How many more people can arrive before the shelter is full, or leave before it's empty.
+pub spec fn Register.room_for(self, change: Change) -> Int {
+  if change is :arrival { @free } else { @capacity - @free }
+}
+
 pub fn Register.new(free: Beds, capacity: Beds) -> Register {
   require free <= capacity
 

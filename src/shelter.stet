@@ -57,9 +57,11 @@ pub fn Shelter.pending(self) -> [Change] { @register.changes[@accepted..] }
 // Adds a change to the end of the pending list, even while the node is down. Returns false if the
 // register refuses it.
 pub fn Shelter.record(edit self, change: Change) -> Bool {
+  claim result == ((old @register).room_for(change) > 0)
   claim @register.changes
     == if result { old @register.changes + [change] } else { old @register.changes }
   claim @register.capacity == old @register.capacity
+  claim @register.opening_free == old @register.opening_free
   claim @accepted == old @accepted and @free == old @free
   claim @shares == old @shares and @heard == old @heard
 

@@ -50,8 +50,23 @@ pub fn Simulation.finish(edit self) {
 
 // A shelter accepts what it can at once, without waiting for a tick.
 fn Simulation.record(edit self, shelter: Size, change: Change, count: Beds) {
+  require shelter < @region.shelters.size
+
+  // All of a group are recorded, as far as there's room for them.
+  spec before = (old @region).shelters[shelter].register
+  claim @region.shelters[shelter].register.changes.size
+    == before.changes.size + min(count, before.room_for(change))
+
   var recorded = 0
-  while recorded < count and @region.record(shelter, change) { recorded += 1 }
+  while recorded < count and @region.record(shelter, change) {
+    spec register = @region.shelters[shelter].register
+
+    invariant register.changes.size == before.changes.size + recorded
+    invariant register.room_for(change) == before.room_for(change) - recorded
+
+    recorded += 1
+  }
+
   @region.save(:shelter(shelter))
 
   var event = "{display.counted(change, count)} at {@setup.shelters[shelter].name}"
