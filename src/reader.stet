@@ -62,6 +62,8 @@ pub type Reader {
   // No shelter is left without a share.
   claim every account in @accounts { account.target >= 1 and account.terms().allowance() >= 1 }
   claim @accounts.sum(account => account.reserved()) <= @tolerance
+  // None of the tolerance is ever lost.
+  claim @accounts.sum(account => account.target) == @tolerance
   claim every shelter, account in @accounts {
     account.report.accepted <= @heard[shelter].accepted
       and account.report.released <= @heard[shelter].released
@@ -83,6 +85,7 @@ pub fn Reader.new(tolerance: Beds, registers: [Register]) -> Reader {
   var accounts = List<Account>(), left = tolerance
   for shelter, register in registers {
     invariant accounts.sum(account => account.reserved()) + left == tolerance
+    invariant accounts.sum(account => account.target) + left == tolerance
     invariant left >= registers.size - shelter
 
     share = left.ceil_div(registers.size - shelter)
@@ -101,6 +104,9 @@ pub fn Reader.count(self) -> Int { @accounts.sum(account => account.report.free)
 pub fn Reader.range(self) -> Range {
   claim @count() - @tolerance <= result.low and result.high <= @count() + @tolerance
 
+  spec reserved = @accounts.sum(account => account.reserved())
+  prove @count() - reserved <= @accounts.sum(account => account.low())
+  prove @accounts.sum(account => account.high()) <= @count() + reserved
   Range {
     low: @accounts.sum(account => account.low()),
     high: @accounts.sum(account => account.high()),
@@ -115,11 +121,40 @@ pub fn Reader.hear(edit self, shelter: Size, report: Report) {
 
 // Begins to move some share from one shelter to another. This only changes their targets.
 pub fn Reader.shift(edit self, beds: Beds, from: Size, to: Size) -> Shift {
+  claim is_shift(old self, self, beds, from, to, result)
+
   if not @is_up { return :reader_is_down }
   if @accounts[from].target <= beds { return :leaves_no_share }
   @accounts[from].target -= beds
   @accounts[to].target += beds
   :begun
+}
+
+// A shift is refused only for the reason that it gives, and then changes nothing. Otherwise it
+// moves just the beds that were asked for, from the one target to the other.
+pub spec fn is_shift(
+  before: Reader,
+  after: Reader,
+  beds: Beds,
+  from: Size,
+  to: Size,
+  outcome: Shift,
+) -> Bool {
+  has_enough = from < before.accounts.size and before.accounts[from].target - beds >= 1
+  match outcome {
+    :reader_is_down => not before.is_up and after == before
+    :leaves_no_share => before.is_up and not has_enough and after == before
+    :begun => before.is_up
+      and has_enough
+      and after.accounts.size == before.accounts.size
+      and every shelter, account in after.accounts {
+        was = before.accounts[shelter]
+        gained = if shelter == to { beds } else { 0 }
+        lost = if shelter == from { beds } else { 0 }
+        account.target == was.target + gained - lost
+          and account == Account { ..was, target: account.target }
+      }
+  }
 }
 
 // One atomic write, which takes up the reports that were heard, recalls share, and grants only what
@@ -130,6 +165,7 @@ pub fn Reader.save(edit self) {
     before = (old @accounts)[shelter]
     account.report == (if @is_up { @heard[shelter] } else { before.report })
       and account.capacity == before.capacity
+      and account.target == before.target
       and before.terms().precedes(account.terms())
   }
 

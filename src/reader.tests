@@ -11,6 +11,17 @@ test "the whole tolerance is divided among the shelters" {
   expect reader.range() == Range { low: 22, high: 38 }
 }
 
+test "a tolerance is divided as if it were dealt out a bed at a time" {
+  shelters = each(1..=6)
+  tolerance = shelters + each(0..=13)
+  var dealt = List.filled(shelters, 0)
+  for bed in 0..tolerance { dealt[bed % shelters] += 1 }
+
+  reader = Reader.new(tolerance, List.filled(shelters, Register.new(10, 20)))
+  expect reader.allowances() == dealt
+  expect reader.accounts.map(account => Int(account.target)) == dealt
+}
+
 test "a range leaves out counts that the shelters couldn't have" {
   reader = Reader.new(10, [Register.new(1, 20), Register.new(18, 20)])
   expect reader.range() == Range { low: 13, high: 26 }

@@ -1,7 +1,7 @@
 // Every shelter and reader, and the network between them. Each method is one thing that can happen,
 // so the claims here hold for any order of saves, messages and crashes.
 import ./network { Conditions, Link, Message, Network, Packet }
-import ./reader { Range, Reader, Shift }
+import ./reader { Range, Reader, Shift, is_shift }
 import ./register { Beds, Change, Register, net_effect }
 import ./shelter { Shelter }
 
@@ -29,6 +29,10 @@ pub type Region {
   claim every method {
     @readers.size == old @readers.size
       and every r, reader in @readers { reader.tolerance == (old @readers)[r].tolerance }
+  }
+  // Only a shift changes the share that a shelter is meant to have.
+  claim every method except [shift] {
+    every r, reader in @readers { have_same_targets((old @readers)[r], reader) }
   }
   // A node that's down sends nothing, not even a message that the network goes on to lose.
   claim every method {
@@ -66,6 +70,22 @@ spec fn differs_only_in_register(before: Shelter, after: Shelter) -> Bool {
     and before.shares == after.shares
     and before.heard == after.heard
     and before.is_up == after.is_up
+}
+
+// Every other node is left as it was, and so is the network.
+spec fn changes_only(node: Node, before: Region, after: Region) -> Bool {
+  identical(before.network, after.network)
+    and (every s, shelter in before.shelters {
+      node == :shelter(s) or after.shelters[s] == shelter
+    })
+    and every r, reader in before.readers {
+      node == :reader(r) or identical(after.readers[r], reader)
+    }
+}
+
+spec fn have_same_targets(before: Reader, after: Reader) -> Bool {
+  before.accounts.size == after.accounts.size
+    and every s, account in after.accounts { account.target == before.accounts[s].target }
 }
 
 // What's accepted stays accepted, and share that's given up stays given up.
@@ -140,6 +160,9 @@ pub proof fn shares_fit_tolerance(region: Region, reader: Size) {
     share = shelter.shares[reader]
     0 <= share.unacknowledged(shelter.accepted) <= share.held()
   }
+
+  prove region.shelters.sum(shelter => shelter.shares[reader].held())
+    <= region.readers[reader].accounts.sum(account => account.reserved())
 }
 
 pub fn Region.record(edit self, shelter: Size, change: Change) -> Bool {
@@ -157,6 +180,9 @@ pub fn Region.record(edit self, shelter: Size, change: Change) -> Bool {
 }
 
 pub fn Region.shift(edit self, reader: Size, beds: Beds, from: Size, to: Size) -> Shift {
+  claim is_shift((old @readers)[reader], @readers[reader], beds, from, to, result)
+  claim changes_only(:reader(reader), old self, self)
+
   @readers[reader].shift(beds, from, to)
 }
 

@@ -31,7 +31,9 @@ fn act(edit region: Region, edit model: Model, edit rng: random.Rng) {
     5 => {
       beds = rng.below(4)
       to = rng.below(3)
-      if region.shift(reader, beds, shelter, to) is :begun {
+      can_begin = region.readers[reader].is_up and beds < model.shares[reader][shelter]
+      expect (region.shift(reader, beds, shelter, to) is :begun) == can_begin
+      if can_begin {
         model.shares[reader][shelter] -= beds
         model.shares[reader][to] += beds
       }
