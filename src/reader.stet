@@ -72,6 +72,10 @@ pub type Reader {
   claim @is_up or every shelter, account in @accounts { @heard[shelter] == account.report }
   claim @is_up or @to_notify.is_empty()
 
+pub spec fn Reader.has_disk_of(self, other: Reader) -> Bool {
+  @tolerance == other.tolerance and @accounts == other.accounts
+}
+
 // Divides the tolerance evenly, and gives any odd beds to the first shelters.
 pub fn Reader.new(tolerance: Beds, registers: [Register]) -> Reader {
   require 1 <= registers.size <= tolerance

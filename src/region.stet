@@ -34,6 +34,18 @@ pub type Region {
   claim every method except [shift] {
     every r, reader in @readers { have_same_targets((old @readers)[r], reader) }
   }
+  // Only a save or a shift writes to a disk. So a crash or a restart leaves every disk as it was.
+  claim every method except [save] {
+    every s, shelter in @shelters { shelter.has_disk_of((old @shelters)[s]) }
+  }
+  claim every method except [save, shift] {
+    every r, reader in @readers { reader.has_disk_of((old @readers)[r]) }
+  }
+  // No node goes down, or comes back, by itself.
+  claim every method except [crash, restart] {
+    (every s, shelter in @shelters { shelter.is_up == (old @shelters)[s].is_up })
+      and every r, reader in @readers { reader.is_up == (old @readers)[r].is_up }
+  }
   // A node that's down sends nothing, not even a message that the network goes on to lose.
   claim every method {
     before Network.send(_, link, message) { (old self).is_up(sender(link, message)) }
@@ -65,11 +77,7 @@ spec fn sender(link: Link, message: Message) -> Node {
 }
 
 spec fn differs_only_in_register(before: Shelter, after: Shelter) -> Bool {
-  before.accepted == after.accepted
-    and before.free == after.free
-    and before.shares == after.shares
-    and before.heard == after.heard
-    and before.is_up == after.is_up
+  after.has_disk_of(before) and before.heard == after.heard and before.is_up == after.is_up
 }
 
 // Every other node is left as it was, and so is the network.
@@ -195,6 +203,7 @@ pub fn Region.save(edit self, node: Node) {
 
 pub fn Region.crash(edit self, node: Node) {
   claim not @is_up(node)
+  claim changes_only(node, old self, self)
 
   match node {
     :shelter(shelter) => @shelters[shelter].crash()
@@ -204,10 +213,7 @@ pub fn Region.crash(edit self, node: Node) {
 
 pub fn Region.restart(edit self, node: Node) {
   claim @is_up(node)
-
-  // Every other node is left as it was.
-  claim every s, before in old @shelters { node == :shelter(s) or @shelters[s] == before }
-  claim every r, before in old @readers { node == :reader(r) or @readers[r] == before }
+  claim changes_only(node, old self, self)
 
   match node {
     :shelter(shelter) => @shelters[shelter].restart()

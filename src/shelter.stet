@@ -45,6 +45,10 @@ pub type Shelter {
   // While it's down, it knows only what's on its disk.
   claim @is_up or every reader, share in @shares { @heard[reader] == share.terms }
 
+pub spec fn Shelter.has_disk_of(self, other: Shelter) -> Bool {
+  @accepted == other.accepted and @free == other.free and @shares == other.shares
+}
+
 // `terms` has each reader's opening terms.
 pub fn Shelter.new(take register: Register, terms: [Terms]) -> Shelter {
   free = register.opening_free
