@@ -165,6 +165,7 @@ pub spec fn is_shift(
 // no shelter can still be holding.
 pub fn Reader.save(edit self) {
   claim @heard == old @heard
+  claim if @is_up { @is_saved_from(old self) }
   claim every shelter, account in @accounts {
     before = (old @accounts)[shelter]
     account.report == (if @is_up { @heard[shelter] } else { before.report })
@@ -179,12 +180,44 @@ pub fn Reader.save(edit self) {
   var spare = @tolerance - @accounts.sum(account => account.reserved())
   for shelter in 0..@accounts.size {
     invariant 0 <= spare == @tolerance - @accounts.sum(account => account.reserved())
+    invariant every other, account in @accounts {
+      was = (old @accounts)[other]
+      @to_notify.has(other) == ((old @to_notify).has(other) or account.granted > was.granted)
+        and if other < shelter {
+          account.recalled == max(was.recalled, was.granted - was.target)
+            and was.granted <= account.granted <= account.recalled + account.target
+        } else {
+          account == Account { ..was, report: @heard[other] }
+        }
+    }
+
+    invariant spare == 0 or every done in 0..shelter {
+      @accounts[done].granted == @accounts[done].recalled + @accounts[done].target
+    }
 
     grant = @accounts[shelter].approach_target(spare)
     if grant > 0 { @to_notify.add(shelter) }
     spare -= grant
   }
 }
+
+// A running reader's save puts nothing off. It takes up all that it has heard, and recalls just
+// what's above each target. It leaves a shelter short of its target only while all of the tolerance
+// is reserved, and a shelter that's granted more is owed its terms.
+pub spec fn Reader.is_saved_from(self, before: Reader) -> Bool {
+  @heard == before.heard
+    and (every shelter, account in @accounts {
+      was = before.accounts[shelter]
+      account.report == @heard[shelter]
+        and account.recalled == max(was.recalled, was.granted - was.target)
+        and was.granted <= account.granted <= account.recalled + account.target
+        and @owes(shelter) == (before.owes(shelter) or account.granted > was.granted)
+    })
+    and (@accounts.sum(account => account.reserved()) == @tolerance
+      or every account in @accounts { account.granted == account.recalled + account.target })
+}
+
+pub spec fn Reader.owes(self, shelter: Size) -> Bool { @to_notify.has(shelter) }
 
 // The terms to send to a shelter now, if any. A recall is repeated until the share is given up.
 pub fn Reader.terms_to_send(edit self, shelter: Size) -> Terms? {

@@ -195,6 +195,10 @@ pub fn Region.shift(edit self, reader: Size, beds: Beds, from: Size, to: Size) -
 }
 
 pub fn Region.save(edit self, node: Node) {
+  claim if node is :shelter(s) and @is_up(node) { @shelters[s].is_saved_from((old @shelters)[s]) }
+  claim if node is :reader(r) and @is_up(node) { @readers[r].is_saved_from((old @readers)[r]) }
+  claim changes_only(node, old self, self)
+
   match node {
     :shelter(shelter) => @shelters[shelter].save()
     :reader(reader) => @readers[reader].save()

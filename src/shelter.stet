@@ -80,11 +80,7 @@ pub fn Shelter.hear(edit self, reader: Size, terms: Terms) {
 // the pending changes that every reader has room for.
 pub fn Shelter.save(edit self) {
   claim @register == old @register and @accepted >= old @accepted
-
-  // A change is left pending only if some reader's allowance is used up.
-  claim if @is_up and @pending().size > 0 {
-    any share in @shares { share.unacknowledged(@accepted) >= share.terms.allowance() }
-  }
+  claim if @is_up { @is_saved_from(old self) }
 
   if not @is_up { return }
   for reader in 0..@shares.size {
@@ -95,6 +91,21 @@ pub fn Shelter.save(edit self) {
     @free += @register.changes[@accepted].effect
     @accepted += 1
   }
+}
+
+// A running shelter's save puts nothing off. It takes up all that it has heard, and gives up all
+// the recalled share that isn't in use. It leaves a change pending only if some reader's allowance
+// is used up.
+pub spec fn Shelter.is_saved_from(self, before: Shelter) -> Bool {
+  @heard == before.heard
+    and (every reader, share in @shares {
+      Terms { acknowledged, granted, recalled, .. } = share.terms
+      in_use = before.accepted - acknowledged
+      share.terms == @heard[reader] and share.released >= min(recalled, granted - in_use)
+    })
+    and (@accepted == @register.changes.size or any share in @shares {
+      @accepted - share.terms.acknowledged >= share.terms.granted - share.terms.recalled
+    })
 }
 
 pub fn Shelter.report(self, reader: Size) -> Report {
