@@ -42,7 +42,14 @@ pub spec fn Report.precedes(self, later: Report) -> Bool {
   -between <= later.free - @free <= between and @released <= later.released
 }
 
+pub spec fn Report.is_as_new_as(self, other: Report) -> Bool {
+  @accepted >= other.accepted and @released >= other.released
+}
+
 // Whether a reader that now offers `later` could have sent this.
 pub spec fn Terms.precedes(self, later: Terms) -> Bool {
-  @acknowledged <= later.acknowledged and @granted <= later.granted and @recalled <= later.recalled
+  @acknowledged <= later.acknowledged
+    and @granted <= later.granted
+    and @recalled <= later.recalled
+    and @reclaimed <= later.reclaimed
 }

@@ -30,12 +30,38 @@ pub type Network {
 
 pub fn Network.new(seed: Int) -> Network { Network { rng: random.new(seed) } }
 
+pub spec fn Network.is_cut(self, link: Link) -> Bool { @cut_links.has(link) }
+
+// Whether all that's sent on this link arrives in the same tick.
+pub spec fn Network.is_perfect(self, link: Link) -> Bool {
+  not @is_cut(link) and @conditions.loss == 0 and @conditions.max_delay == 1
+}
+
+// Whether this message is on its way, and comes due at the end of this tick.
+pub spec fn Network.is_due(self, link: Link, message: Message) -> Bool {
+  any packet in @in_flight {
+    packet.link == link and packet.message == message and packet.due <= @now + 1
+  }
+}
+
+pub spec fn Network.has_outages_of(self, other: Network) -> Bool {
+  @conditions == other.conditions and identical(@cut_links, other.cut_links)
+}
+
+// Whether all that has happened since `before` is that messages were sent.
+pub spec fn Network.only_adds_to(self, before: Network) -> Bool {
+  @now == before.now and @has_outages_of(before) and before.in_flight.is_prefix_of(@in_flight)
+}
+
 // A cut link loses what's sent on it, and what comes due on it.
 pub fn Network.set_cut(edit self, link: Link, is_cut: Bool) {
   if is_cut { @cut_links.add(link) } else { @cut_links.swap_remove(link) }
 }
 
 pub fn Network.send(edit self, link: Link, message: Message) {
+  claim @only_adds_to(old self)
+  claim if @is_perfect(link) { @is_due(link, message) }
+
   @traffic.sent += 1
   @send_copy(link, message)
   if @rng.below(100) < @conditions.repeats {
@@ -55,6 +81,13 @@ fn Network.send_copy(edit self, link: Link, message: Message) {
 
 // Moves on by one tick, and returns the packets that arrive.
 pub fn Network.advance(edit self) -> List<Packet> {
+  claim @now == old @now + 1 and @has_outages_of(old self)
+  claim @in_flight == (old @in_flight).filter(packet => packet.due > @now)
+  claim every packet in result { (old @in_flight).has(packet) }
+  claim every packet in old @in_flight {
+    result.has(packet) == (packet.due <= @now and not @is_cut(packet.link))
+  }
+
   @now += 1
   now = @now
   due = @in_flight.filter(packet => packet.due <= now)

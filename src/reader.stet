@@ -64,10 +64,7 @@ pub type Reader {
   claim @accounts.sum(account => account.reserved()) <= @tolerance
   // None of the tolerance is ever lost.
   claim @accounts.sum(account => account.target) == @tolerance
-  claim every shelter, account in @accounts {
-    account.report.accepted <= @heard[shelter].accepted
-      and account.report.released <= @heard[shelter].released
-  }
+  claim every shelter, account in @accounts { @heard[shelter].is_as_new_as(account.report) }
   // While it's down, it knows only what's on its disk.
   claim @is_up or every shelter, account in @accounts { @heard[shelter] == account.report }
   claim @is_up or @to_notify.is_empty()
@@ -218,6 +215,11 @@ pub spec fn Reader.is_saved_from(self, before: Reader) -> Bool {
 }
 
 pub spec fn Reader.owes(self, shelter: Size) -> Bool { @to_notify.has(shelter) }
+
+// Whether a shelter is owed its terms, or has yet to answer a recall.
+pub spec fn Reader.must_send(self, shelter: Size) -> Bool {
+  @owes(shelter) or @accounts[shelter].recalled > @accounts[shelter].report.released
+}
 
 // The terms to send to a shelter now, if any. A recall is repeated until the share is given up.
 pub fn Reader.terms_to_send(edit self, shelter: Size) -> Terms? {

@@ -69,6 +69,38 @@ spec fn Region.is_up(self, node: Node) -> Bool {
   }
 }
 
+pub spec fn Region.has_link(self, link: Link) -> Bool {
+  link.shelter < @shelters.size and link.reader < @readers.size
+}
+
+// Whether both ends of a link are running, and nothing is lost or delayed between them.
+pub spec fn Region.is_working(self, link: Link) -> Bool {
+  @has_link(link)
+    and @shelters[link.shelter].is_up
+    and @readers[link.reader].is_up
+    and @network.is_perfect(link)
+}
+
+// Whether a message's receiver knows all that it says. A reader also owes an answer.
+pub spec fn Region.has_heard(self, link: Link, message: Message) -> Bool {
+  reader = @readers[link.reader]
+  match message {
+    :report(report) => reader.heard[link.shelter].is_as_new_as(report) and reader.owes(link.shelter)
+    :terms(terms) => terms.precedes(@shelters[link.shelter].heard[link.reader])
+  }
+}
+
+// No node has forgotten what it had heard, or an answer that it owed.
+spec fn forgets_nothing(before: Region, after: Region) -> Bool {
+  every s, shelter in before.shelters {
+    every r, reader in before.readers {
+      shelter.heard[r].precedes(after.shelters[s].heard[r])
+        and after.readers[r].heard[s].is_as_new_as(reader.heard[s])
+        and if reader.owes(s) { after.readers[r].owes(s) }
+    }
+  }
+}
+
 spec fn sender(link: Link, message: Message) -> Node {
   match message {
     :report(_) => :shelter(link.shelter)
@@ -226,18 +258,50 @@ pub fn Region.restart(edit self, node: Node) {
 }
 
 pub fn Region.send_report(edit self, link: Link) {
+  claim @shelters == old @shelters and identical(@readers, old @readers)
+  claim @network.only_adds_to(old @network)
+  claim if @is_working(link) {
+    @network.is_due(link, :report(@shelters[link.shelter].report(link.reader)))
+  }
+
   shelter = @shelters[link.shelter]
   if shelter.is_up { @network.send(link, :report(shelter.report(link.reader))) }
 }
 
 pub fn Region.send_terms(edit self, link: Link) {
+  claim @shelters == old @shelters and @network.only_adds_to(old @network)
+  claim every r, before in old @readers {
+    @readers[r].heard == before.heard and every s in 0..@shelters.size {
+      link == Link { shelter: s, reader: r } or @readers[r].owes(s) == before.owes(s)
+    }
+  }
+
+  claim if @is_working(link) and (old @readers)[link.reader].must_send(link.shelter) {
+    @network.is_due(link, :terms(@readers[link.reader].accounts[link.shelter].terms()))
+  }
+
   terms = @readers[link.reader].terms_to_send(link.shelter) else return
   @network.send(link, :terms(terms))
 }
 
 // Moves the network on by one tick, and hands each packet that arrives to its node.
 pub fn Region.deliver(edit self) {
-  for packet in @network.advance() {
+  claim @network.now == old @network.now + 1 and @network.has_outages_of(old @network)
+  claim forgets_nothing(old self, self)
+  claim every packet in old @network.in_flight {
+    if packet.due <= @network.now and @is_working(packet.link) {
+      @has_heard(packet.link, packet.message)
+    }
+  }
+
+  arrived = @network.advance()
+  for at, packet in arrived {
+    invariant forgets_nothing(old self, self)
+    invariant every done in 0..at {
+      Packet { link, message, .. } = arrived[done]
+      if @is_working(link) { @has_heard(link, message) }
+    }
+
     Link { shelter, reader } = packet.link
     match packet.message {
       :report(report) => @readers[reader].hear(shelter, report)
