@@ -260,9 +260,11 @@ pub fn Region.restart(edit self, node: Node) {
 pub fn Region.send_report(edit self, link: Link) {
   claim @shelters == old @shelters and identical(@readers, old @readers)
   claim @network.only_adds_to(old @network)
-  claim if @is_working(link) {
-    @network.is_due(link, :report(@shelters[link.shelter].report(link.reader)))
-  }
+
+  // A running shelter sends its latest report.
+  spec report = Message.report((old @shelters)[link.shelter].report(link.reader))
+  claim if @is_up(:shelter(link.shelter)) { Network.send(_, link, report) called }
+  claim if @is_working(link) { @network.is_due(link, report) }
 
   shelter = @shelters[link.shelter]
   if shelter.is_up { @network.send(link, :report(shelter.report(link.reader))) }

@@ -122,6 +122,15 @@ test "a change well within its share waits for the heartbeat" {
   expect region.readers[0].count() == 4
 }
 
+test "a shelter pushes early enough that a steady trickle never waits" {
+  var region = Region.new([Register.new(50, 50)], [each(4..=9)], 1)
+  for _ in 0..50 {
+    expect region.record(0, :arrival)
+    tick(edit region)
+    expect region.shelters[0].pending().is_empty()
+  }
+}
+
 test "a shift that's taken back isn't settled while its recall is on the way" {
   var region = new_region(1)
   expect region.shift(1, 2, 0, 1) == :begun

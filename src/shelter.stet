@@ -115,9 +115,23 @@ pub fn Shelter.report(self, reader: Size) -> Report {
 // A shelter pushes once half of an allowance is in use, so that the acknowledgment can be on its
 // way while it uses the rest. It also pushes until the reader knows of all that it has given up.
 pub fn Shelter.must_push(self, reader: Size) -> Bool {
+  claim result == (@is_running_low(reader) or @has_share_to_return(reader))
+
   share = @shares[reader]
   2 * share.unacknowledged(@accepted) >= share.terms.allowance()
     or share.released > share.terms.reclaimed
+}
+
+// Whether no more of a reader's allowance is left than is in use.
+pub spec fn Shelter.is_running_low(self, reader: Size) -> Bool {
+  Terms { acknowledged, granted, recalled, .. } = @shares[reader].terms
+  in_use = @accepted - acknowledged
+  granted - recalled - in_use <= in_use
+}
+
+// Whether it has given up share that the reader may not know of.
+pub spec fn Shelter.has_share_to_return(self, reader: Size) -> Bool {
+  @shares[reader].released > @shares[reader].terms.reclaimed
 }
 
 pub fn Shelter.crash(edit self) {
