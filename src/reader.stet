@@ -46,6 +46,13 @@ fn Account.approach_target(edit self, spare: Int) -> Int {
   grant
 }
 
+// Just what was above the target has been recalled, and nothing above it has been granted.
+pub spec fn Account.has_approached_target(self, before: Account) -> Bool {
+  @target == before.target
+    and @recalled == max(before.recalled, before.granted - @target)
+    and before.granted <= @granted <= @recalled + @target
+}
+
 pub type Shift = begun | reader_is_down | leaves_no_share
 
 pub type Reader {
@@ -198,20 +205,23 @@ pub fn Reader.save(edit self) {
   }
 }
 
-// A running reader's save puts nothing off. It takes up all that it has heard, and recalls just
-// what's above each target. It leaves a shelter short of its target only while all of the tolerance
-// is reserved, and a shelter that's granted more is owed its terms.
+// A running reader's save puts nothing off. It takes up all that it has heard, and recalls and
+// grants all that it can. A shelter that's granted more is owed its terms.
 pub spec fn Reader.is_saved_from(self, before: Reader) -> Bool {
   @heard == before.heard
     and (every shelter, account in @accounts {
       was = before.accounts[shelter]
       account.report == @heard[shelter]
-        and account.recalled == max(was.recalled, was.granted - was.target)
-        and was.granted <= account.granted <= account.recalled + account.target
+        and account.has_approached_target(was)
         and @owes(shelter) == (before.owes(shelter) or account.granted > was.granted)
     })
-    and (@accounts.sum(account => account.reserved()) == @tolerance
-      or every account in @accounts { account.granted == account.recalled + account.target })
+    and @can_grant_no_more()
+}
+
+// Every shelter has been granted its target, or else all of the tolerance is reserved.
+pub spec fn Reader.can_grant_no_more(self) -> Bool {
+  (every account in @accounts { account.granted == account.recalled + account.target })
+    or @accounts.sum(account => account.reserved()) == @tolerance
 }
 
 pub spec fn Reader.owes(self, shelter: Size) -> Bool { @to_notify.has(shelter) }

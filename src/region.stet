@@ -81,6 +81,15 @@ pub spec fn Region.is_working(self, link: Link) -> Bool {
     and @network.is_perfect(link)
 }
 
+// What each end of a link would send now.
+pub spec fn Region.report_on(self, link: Link) -> Message {
+  :report(@shelters[link.shelter].report(link.reader))
+}
+
+pub spec fn Region.terms_on(self, link: Link) -> Message {
+  :terms(@readers[link.reader].accounts[link.shelter].terms())
+}
+
 // Whether a message's receiver knows all that it says. A reader also owes an answer.
 pub spec fn Region.has_heard(self, link: Link, message: Message) -> Bool {
   reader = @readers[link.reader]
@@ -91,7 +100,7 @@ pub spec fn Region.has_heard(self, link: Link, message: Message) -> Bool {
 }
 
 // No node has forgotten what it had heard, or an answer that it owed.
-spec fn forgets_nothing(before: Region, after: Region) -> Bool {
+pub spec fn forgets_nothing(before: Region, after: Region) -> Bool {
   every s, shelter in before.shelters {
     every r, reader in before.readers {
       shelter.heard[r].precedes(after.shelters[s].heard[r])
@@ -123,7 +132,7 @@ spec fn changes_only(node: Node, before: Region, after: Region) -> Bool {
     }
 }
 
-spec fn have_same_targets(before: Reader, after: Reader) -> Bool {
+pub spec fn have_same_targets(before: Reader, after: Reader) -> Bool {
   before.accounts.size == after.accounts.size
     and every s, account in after.accounts { account.target == before.accounts[s].target }
 }
@@ -262,7 +271,7 @@ pub fn Region.send_report(edit self, link: Link) {
   claim @network.only_adds_to(old @network)
 
   // A running shelter sends its latest report.
-  spec report = Message.report((old @shelters)[link.shelter].report(link.reader))
+  spec report = (old self).report_on(link)
   claim if @is_up(:shelter(link.shelter)) { Network.send(_, link, report) called }
   claim if @is_working(link) { @network.is_due(link, report) }
 
@@ -279,7 +288,7 @@ pub fn Region.send_terms(edit self, link: Link) {
   }
 
   claim if @is_working(link) and (old @readers)[link.reader].must_send(link.shelter) {
-    @network.is_due(link, :terms(@readers[link.reader].accounts[link.shelter].terms()))
+    @network.is_due(link, @terms_on(link))
   }
 
   terms = @readers[link.reader].terms_to_send(link.shelter) else return

@@ -1,6 +1,7 @@
 // When the nodes act. This decides how soon changes get through, but can't affect the bound.
 import ./network { Conditions, Link }
-import ./region { Node, Region }
+import ./progress { has_no_outage, is_perfect_tick }
+import ./region { Node, Region, have_same_targets }
 
 // Every this many ticks, each shelter reports whether it must or not. That brings in small changes,
 // and the answer replaces any grant that was lost.
@@ -40,23 +41,65 @@ pub fn tick(edit region: Region) {
     if must_report(region, link, region.network.now) { Region.send_report(link: link) called }
   }
 
-  for node in nodes(region) { region.save(node) }
+  claim if has_no_outage(old region) {
+    has_no_outage(region) and is_perfect_tick(old region, region)
+  }
+
+  save_all(edit region)
   send_all(edit region)
   region.deliver()
+}
+
+fn save_all(edit region: Region) {
+  spec start = old region
+  claim has_saved(start, region, region.shelters.size + region.readers.size)
+
+  for at, node in nodes(region) {
+    invariant has_saved(start, region, at)
+
+    region.save(node)
+  }
+}
+
+// Each of the first `count` nodes has saved if it's running, and nothing else has happened.
+spec fn has_saved(before: Region, after: Region, count: Int) -> Bool {
+  after.shelters.size == before.shelters.size
+    and after.readers.size == before.readers.size
+    and identical(after.network, before.network)
+    and (every s, shelter in after.shelters {
+      was = before.shelters[s]
+      shelter.is_up == was.is_up
+        and shelter.register == was.register
+        and was.accepted <= shelter.accepted
+        and if s >= count { shelter == was } else { not was.is_up or shelter.is_saved_from(was) }
+    })
+    and every r, reader in after.readers {
+      was = before.readers[r]
+      reader.is_up == was.is_up
+        and have_same_targets(was, reader)
+        and if before.shelters.size + r >= count {
+          identical(reader, was)
+        } else {
+          not was.is_up or reader.is_saved_from(was)
+        }
+    }
 }
 
 // Whether a link's shelter has to report in the tick with this number.
 spec fn must_report(region: Region, link: Link, number: Int) -> Bool {
   if not region.has_link(link) { return false }
   shelter = region.shelters[link.shelter]
-  is_urgent = shelter.is_running_low(link.reader) or shelter.has_share_to_return(link.reader)
-  shelter.is_up and (is_urgent or number % 10 == 0)
+  shelter.is_up
+    and (shelter.shares[link.reader].calls_for_push(shelter.accepted) or number % 10 == 0)
 }
 
 fn send_all(edit region: Region) {
   spec start = old region
-  claim region.shelters == start.shelters and region.readers.size == start.readers.size
-  claim region.network.only_adds_to(start.network)
+  claim only_sends(start, region)
+  claim every link: Link {
+    if start.is_working(link) { has_sent(start, region, link) }
+  }
+
   claim every link: Link {
     if must_report(start, link, start.network.now + 1) { Region.send_report(link: link) called }
   }
@@ -64,8 +107,18 @@ fn send_all(edit region: Region) {
   is_heartbeat = (region.network.now + 1) % heartbeat_ticks == 0
   all = links(region)
   for at, link in all {
-    invariant region.shelters == start.shelters and region.readers.size == start.readers.size
-    invariant region.network.only_adds_to(start.network)
+    invariant only_sends(start, region)
+    invariant every done in all[..at] {
+      if start.is_working(done) { has_sent(start, region, done) }
+    }
+
+    invariant every other: Link {
+      if start.is_working(other) and start.readers[other.reader].owes(other.shelter) {
+        region.readers[other.reader].owes(other.shelter)
+          or region.network.is_due(other, start.terms_on(other))
+      }
+    }
+
     invariant every done in all[..at] {
       if must_report(start, done, start.network.now + 1) { Region.send_report(link: done) called }
     }
@@ -76,6 +129,27 @@ fn send_all(edit region: Region) {
 
     region.send_terms(link)
   }
+}
+
+// No node has saved or heard anything.
+spec fn only_sends(before: Region, after: Region) -> Bool {
+  after.shelters == before.shelters
+    and after.network.only_adds_to(before.network)
+    and after.readers.size == before.readers.size
+    and every r, reader in after.readers {
+      was = before.readers[r]
+      reader.has_disk_of(was) and reader.heard == was.heard and reader.is_up == was.is_up
+    }
+}
+
+// All that the two ends of a link had to say is about to arrive.
+spec fn has_sent(before: Region, after: Region, link: Link) -> Bool {
+  (if must_report(before, link, before.network.now + 1) {
+    after.network.is_due(link, before.report_on(link))
+  })
+    and if before.readers[link.reader].must_send(link.shelter) {
+      after.network.is_due(link, before.terms_on(link))
+    }
 }
 
 // Restarts every node, mends every link and makes the network perfect.

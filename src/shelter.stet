@@ -19,6 +19,13 @@ pub spec fn Share.covers(self, accepted: Size) -> Bool {
   @unacknowledged(accepted) <= @held() and @released <= @terms.recalled
 }
 
+// Whether no more of the allowance is left than is in use, or the reader may not know of all that
+// was given up.
+pub spec fn Share.calls_for_push(self, accepted: Int) -> Bool {
+  in_use = accepted - @terms.acknowledged
+  @terms.granted - @terms.recalled - in_use <= in_use or @released > @terms.reclaimed
+}
+
 // Takes up newer terms, and gives up as much of what they recall as isn't in use.
 fn Share.renewed(self, terms: Terms, accepted: Size) -> Share {
   unused = terms.granted - (accepted - terms.acknowledged)
@@ -93,9 +100,8 @@ pub fn Shelter.save(edit self) {
   }
 }
 
-// A running shelter's save puts nothing off. It takes up all that it has heard, and gives up all
-// the recalled share that isn't in use. It leaves a change pending only if some reader's allowance
-// is used up.
+// A running shelter's save puts nothing off. It takes up all that it has heard, gives up all the
+// recalled share that isn't in use, and accepts all that it can.
 pub spec fn Shelter.is_saved_from(self, before: Shelter) -> Bool {
   @heard == before.heard
     and (every reader, share in @shares {
@@ -103,9 +109,14 @@ pub spec fn Shelter.is_saved_from(self, before: Shelter) -> Bool {
       in_use = before.accepted - acknowledged
       share.terms == @heard[reader] and share.released >= min(recalled, granted - in_use)
     })
-    and (@accepted == @register.changes.size or any share in @shares {
-      @accepted - share.terms.acknowledged >= share.terms.granted - share.terms.recalled
-    })
+    and @can_accept_no_more()
+}
+
+// Nothing is pending, or else some reader's allowance is used up.
+pub spec fn Shelter.can_accept_no_more(self) -> Bool {
+  @accepted == @register.changes.size or any share in @shares {
+    @accepted - share.terms.acknowledged >= share.terms.granted - share.terms.recalled
+  }
 }
 
 pub fn Shelter.report(self, reader: Size) -> Report {
@@ -115,23 +126,11 @@ pub fn Shelter.report(self, reader: Size) -> Report {
 // A shelter pushes once half of an allowance is in use, so that the acknowledgment can be on its
 // way while it uses the rest. It also pushes until the reader knows of all that it has given up.
 pub fn Shelter.must_push(self, reader: Size) -> Bool {
-  claim result == (@is_running_low(reader) or @has_share_to_return(reader))
+  claim result == @shares[reader].calls_for_push(@accepted)
 
   share = @shares[reader]
   2 * share.unacknowledged(@accepted) >= share.terms.allowance()
     or share.released > share.terms.reclaimed
-}
-
-// Whether no more of a reader's allowance is left than is in use.
-pub spec fn Shelter.is_running_low(self, reader: Size) -> Bool {
-  Terms { acknowledged, granted, recalled, .. } = @shares[reader].terms
-  in_use = @accepted - acknowledged
-  granted - recalled - in_use <= in_use
-}
-
-// Whether it has given up share that the reader may not know of.
-pub spec fn Shelter.has_share_to_return(self, reader: Size) -> Bool {
-  @shares[reader].released > @shares[reader].terms.reclaimed
 }
 
 pub fn Shelter.crash(edit self) {

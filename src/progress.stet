@@ -1,0 +1,99 @@
+// What a tick achieves when there's no outage. `schedule.tick` claims this.
+import ./messages { Report, Terms }
+import ./network { Link }
+import ./reader { Account }
+import ./region { Region }
+import ./shelter { Share }
+
+// Whether every node is running, and the network loses and delays nothing.
+pub spec fn has_no_outage(region: Region) -> Bool {
+  (every shelter in region.shelters { shelter.is_up })
+    and (every reader in region.readers { reader.is_up })
+    and every link: Link {
+      if region.has_link(link) { region.network.is_perfect(link) }
+    }
+}
+
+// What the two ends of a link have, on disk and in memory.
+pub spec data Ends {
+  // At the shelter.
+  recorded: Int,
+  accepted: Int,
+  share: Share,
+  heard_terms: Terms,
+
+  // At the reader.
+  account: Account,
+  heard_report: Report,
+  owes_terms: Bool,
+}
+
+pub spec fn ends_of(region: Region, link: Link) -> Ends {
+  shelter = region.shelters[link.shelter]
+  reader = region.readers[link.reader]
+  Ends {
+    recorded: shelter.register.changes.size,
+    accepted: shelter.accepted,
+    share: shelter.shares[link.reader],
+    heard_terms: shelter.heard[link.reader],
+    account: reader.accounts[link.shelter],
+    heard_report: reader.heard[link.shelter],
+    owes_terms: reader.owes(link.shelter),
+  }
+}
+
+// Every node saves what it has heard, does all that it can, and is heard in turn.
+pub spec fn is_perfect_tick(before: Region, after: Region) -> Bool {
+  after.shelters.size == before.shelters.size
+    and after.readers.size == before.readers.size
+    and after.network.now == before.network.now + 1
+    and (every shelter in after.shelters { shelter.can_accept_no_more() })
+    and (every reader in after.readers { reader.can_grant_no_more() })
+    and every link: Link {
+      if before.has_link(link) {
+        is_exchange(ends_of(before, link), ends_of(after, link), after.network.now)
+      }
+    }
+}
+
+// What happens on one link, in the tick with this number.
+pub spec fn is_exchange(before: Ends, after: Ends, number: Int) -> Bool {
+  shelter_saves(before, after)
+    and reader_saves(before, after)
+    and report_arrives(before, after, number)
+    and terms_arrive(before, after)
+}
+
+spec fn shelter_saves(before: Ends, after: Ends) -> Bool {
+  terms = before.heard_terms
+  in_use = before.accepted - terms.acknowledged
+  after.recorded == before.recorded
+    and after.accepted >= before.accepted
+    and after.share.terms == terms
+    and after.share.released >= min(terms.recalled, terms.granted - in_use)
+}
+
+spec fn reader_saves(before: Ends, after: Ends) -> Bool {
+  after.account.report == before.heard_report
+    and after.account.has_approached_target(before.account)
+}
+
+spec fn report_arrives(before: Ends, after: Ends, number: Int) -> Bool {
+  heard = after.heard_report
+  heard.is_as_new_as(before.heard_report)
+    and if after.share.calls_for_push(after.accepted) or number % 10 == 0 {
+      heard.accepted >= after.accepted
+        and heard.released >= after.share.released
+        and after.owes_terms
+    }
+}
+
+spec fn terms_arrive(before: Ends, after: Ends) -> Bool {
+  terms = after.account.terms()
+  before.heard_terms.precedes(after.heard_terms)
+    and if before.owes_terms
+        or terms.granted > before.account.granted
+        or terms.recalled > terms.reclaimed {
+          terms.precedes(after.heard_terms)
+        }
+}
