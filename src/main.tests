@@ -53,6 +53,19 @@ test "a change waits for as long as an outage lasts, and is then accepted" with 
   })
 }
 
+test "settling finishes a backlog and a shift, at whichever tick it begins" with scenarios {
+  crowd = each(0, 1, 2, 9, 30)
+  input = "shelter a 30 of 30\nshelter b 5 of 5\nreader r 8\nreader q 40\n"
+    + "{each("cut a", "crash b", "delay 100")}\narrive a {crowd}\nshift r 3 from a to b\n"
+    + "tick {each(0..10)}\nsettle"
+  with_tool(() => {
+    output = run_command("run -", input: input).stdout
+    end = output.lines().last_where(line => line[0].is_digit()) else panic("no last row")
+    cells = end.words().list()
+    expect cells[1] == "{35 - crowd}" and cells[3] == "1/7" and cells[6] == "0/0"
+  })
+}
+
 // Plays some steps with two shelters and a reader, and checks all that's printed.
 fn expect_timeline(steps: Str, timeline: Str) {
   input = "shelter north 30 of 40\nshelter south 20 of 30\nreader county 8\n" + steps

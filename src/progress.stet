@@ -1,4 +1,5 @@
-// What a tick achieves when there's no outage. `schedule.tick` claims this.
+// What a tick achieves when there's no outage, and what it means to have caught up. These are the
+// terms that the claims about settling use, and none of them is ever run.
 import ./messages { Report, Terms }
 import ./network { Link }
 import ./reader { Account }
@@ -13,6 +14,8 @@ pub spec fn has_no_outage(region: Region) -> Bool {
       if region.has_link(link) { region.network.is_perfect(link) }
     }
 }
+
+pub spec fn is_heartbeat(tick: Int) -> Bool { tick % 10 == 0 }
 
 // What the two ends of a link have, on disk and in memory.
 pub spec data Ends {
@@ -39,6 +42,42 @@ pub spec fn ends_of(region: Region, link: Link) -> Ends {
     account: reader.accounts[link.shelter],
     heard_report: reader.heard[link.shelter],
     owes_terms: reader.owes(link.shelter),
+  }
+}
+
+// Every change is accepted and acknowledged, every recall is answered, and the shelter holds just
+// the share that it's meant to.
+pub spec fn Ends.is_settled(self) -> Bool {
+  terms = @share.terms
+  terms == @account.terms()
+    and terms.acknowledged == @recorded
+    and terms.reclaimed == terms.recalled
+    and terms.granted - @share.released == @account.target
+}
+
+pub spec fn is_settled(region: Region) -> Bool {
+  every link: Link {
+    if region.has_link(link) { ends_of(region, link).is_settled() }
+  }
+}
+
+// In a settled region nobody is waiting, every shift is complete, and every reader's count is true.
+pub proof fn settled_is_caught_up(region: Region, reader: Size) {
+  require is_settled(region), reader < region.readers.size
+
+  spec accounts = region.readers[reader].accounts
+  claim every s, shelter in region.shelters {
+    shelter.pending().is_empty() and shelter.shares[reader].held() == accounts[s].target
+  }
+
+  claim region.readers[reader].count() == region.true_count()
+
+  prove every s, shelter in region.shelters {
+    shelter.accepted == shelter.register.changes.size
+      and shelter.shares[reader].held() == accounts[s].target
+      and accounts[s].report.free == shelter.free
+  } by {
+    prove ends_of(region, Link { shelter: s, reader }).is_settled()
   }
 }
 
@@ -81,7 +120,7 @@ spec fn reader_saves(before: Ends, after: Ends) -> Bool {
 spec fn report_arrives(before: Ends, after: Ends, number: Int) -> Bool {
   heard = after.heard_report
   heard.is_as_new_as(before.heard_report)
-    and if after.share.calls_for_push(after.accepted) or number % 10 == 0 {
+    and if after.share.calls_for_push(after.accepted) or is_heartbeat(number) {
       heard.accepted >= after.accepted
         and heard.released >= after.share.released
         and after.owes_terms

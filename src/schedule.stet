@@ -5,7 +5,7 @@ import ./region { Node, Region, have_same_targets }
 
 // Every this many ticks, each shelter reports whether it must or not. That brings in small changes,
 // and the answer replaces any grant that was lost.
-const heartbeat_ticks = 10
+pub const heartbeat_ticks = 10
 
 pub fn nodes(region: Region) -> List<Node> {
   List.filled_by(region.shelters.size, shelter => Node.shelter(shelter))
@@ -90,7 +90,8 @@ spec fn must_report(region: Region, link: Link, number: Int) -> Bool {
   if not region.has_link(link) { return false }
   shelter = region.shelters[link.shelter]
   shelter.is_up
-    and (shelter.shares[link.reader].calls_for_push(shelter.accepted) or number % 10 == 0)
+    and (shelter.shares[link.reader].calls_for_push(shelter.accepted)
+      or progress.is_heartbeat(number))
 }
 
 fn send_all(edit region: Region) {
@@ -154,13 +155,49 @@ spec fn has_sent(before: Region, after: Region, link: Link) -> Bool {
 
 // Restarts every node, mends every link and makes the network perfect.
 pub fn end_outages(edit region: Region) {
-  for node in nodes(region) { region.restart(node) }
-  for link in links(region) { region.set_cut(link, false) }
+  spec start = old region
+  claim has_no_outage(region)
+  claim saves_nothing(start, region) and region.network.now == start.network.now
+
+  for at, node in nodes(region) {
+    invariant saves_nothing(start, region) and region.network.now == start.network.now
+    invariant are_running(region, at)
+
+    region.restart(node)
+  }
+
+  all = links(region)
+  for at, link in all {
+    invariant saves_nothing(start, region) and region.network.now == start.network.now
+    invariant are_running(region, region.shelters.size + region.readers.size)
+    invariant every done in all[..at] { not region.network.is_cut(done) }
+
+    region.set_cut(link, false)
+  }
+
   region.set_conditions(Conditions {})
+}
+
+// Every register and disk is as it was.
+spec fn saves_nothing(before: Region, after: Region) -> Bool {
+  after.shelters.size == before.shelters.size
+    and after.readers.size == before.readers.size
+    and (every s, shelter in after.shelters {
+      shelter.register == before.shelters[s].register and shelter.has_disk_of(before.shelters[s])
+    })
+    and every r, reader in after.readers { reader.has_disk_of(before.readers[r]) }
+}
+
+// Whether the first `count` nodes are up.
+spec fn are_running(region: Region, count: Int) -> Bool {
+  (every s, shelter in region.shelters { s >= count or shelter.is_up })
+    and every r, reader in region.readers { region.shelters.size + r >= count or reader.is_up }
 }
 
 // Whether every change is accepted and acknowledged, and every shift is complete.
 pub fn is_settled(region: Region) -> Bool {
+  claim result == progress.is_settled(region)
+
   links(region).all(link => {
     shelter = region.shelters[link.shelter]
     share = shelter.shares[link.reader]

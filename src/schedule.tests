@@ -1,5 +1,6 @@
 import random
 import ./register { Change, Register }
+import ./settling { Plan }
 
 const tolerances = [4, 9]
 
@@ -86,8 +87,10 @@ test "the rules hold in any order of events, and everything gets through afterwa
   }
 
   // With a share of 1, each change takes a round trip of two ticks.
-  deadline = region.network.now + 30 + 2 * model.changes.sum(changes => changes.size)
+  longest = region.shelters.map(shelter => shelter.pending().size).max() else 0
   end_outages(edit region)
+  deadline = Plan.new(region).deadline()
+  expect deadline <= region.network.now + 15 + 2 * longest
   while not is_settled(region) {
     expect region.network.now < deadline
     tick(edit region)

@@ -2,10 +2,12 @@
 import ./display { Timeline }
 import ./network { Conditions, Link }
 import ./news { Snapshot }
+import ./progress { has_no_outage, is_perfect_tick }
 import ./region { Region }
 import ./register { Beds, Change }
 import ./scenario { Setup, Step }
 import ./schedule
+import ./settling { Plan }
 
 pub type Simulation { setup: Setup, region: Region, timeline: Timeline, last_seen: Snapshot }
 
@@ -108,14 +110,33 @@ pub fn Simulation.set_conditions(edit self, conditions: Conditions) {
 }
 
 fn Simulation.tick(edit self) {
+  claim if has_no_outage(old @region) {
+    has_no_outage(@region) and is_perfect_tick(old @region, @region)
+  }
+
   schedule.tick(edit @region)
   @print_row(none)
 }
 
+// The loop stops at the deadline whatever happens, so the claim shows that this is time enough.
 fn Simulation.settle(edit self) {
+  claim progress.is_settled(@region)
+  claim settling.is_in_time(old @region, @region.network.now)
+
   schedule.end_outages(edit @region)
   @print_row("all outages end")
-  while not schedule.is_settled(@region) { @tick() }
+  plan = Plan.new(@region)
+  while @region.network.now < plan.deadline() {
+    invariant has_no_outage(@region) and settling.is_on_course(@region, plan)
+    decreases plan.deadline() - @region.network.now
+
+    if schedule.is_settled(@region) { return }
+    spec before = @region
+    @tick()
+    proof settling.tick_stays_on_course(before, @region, plan)
+  }
+
+  proof settling.is_settled_by_deadline(@region, plan)
 }
 
 // Prints nothing if there's no event, and the nodes have done nothing that would show.
