@@ -100,7 +100,7 @@ pub spec fn Region.has_heard(self, link: Link, message: Message) -> Bool {
 }
 
 // No node has forgotten what it had heard, or an answer that it owed.
-pub spec fn forgets_nothing(before: Region, after: Region) -> Bool {
+spec fn forgets_nothing(before: Region, after: Region) -> Bool {
   every s, shelter in before.shelters {
     every r, reader in before.readers {
       shelter.heard[r].precedes(after.shelters[s].heard[r])
@@ -132,7 +132,7 @@ spec fn changes_only(node: Node, before: Region, after: Region) -> Bool {
     }
 }
 
-pub spec fn have_same_targets(before: Reader, after: Reader) -> Bool {
+spec fn have_same_targets(before: Reader, after: Reader) -> Bool {
   before.accounts.size == after.accounts.size
     and every s, account in after.accounts { account.target == before.accounts[s].target }
 }
@@ -142,6 +142,22 @@ spec fn undoes_nothing(before: Shelter, after: Shelter) -> Bool {
   before.accepted <= after.accepted
     and before.shares.size == after.shares.size
     and every r, share in after.shares { before.shares[r].released <= share.released }
+}
+
+// The same of a whole region, where each register has only been added to.
+pub spec fn Region.follows(self, before: Region) -> Bool {
+  @shelters.size == before.shelters.size and every s, shelter in @shelters {
+    was = before.shelters[s]
+    undoes_nothing(was, shelter) and was.register.changes.is_prefix_of(shelter.register.changes)
+  }
+}
+
+// No change has been recorded, and no shift has begun or been dropped.
+pub spec fn Region.has_requests_of(self, before: Region) -> Bool {
+  @shelters.size == before.shelters.size
+    and @readers.size == before.readers.size
+    and (every s, shelter in @shelters { shelter.register == before.shelters[s].register })
+    and every r, reader in @readers { have_same_targets(before.readers[r], reader) }
 }
 
 // Whatever either end of a link knows of the other, the other has saved.

@@ -1,7 +1,7 @@
 // When the nodes act. This decides how soon changes get through, but can't affect the bound.
 import ./network { Conditions, Link }
 import ./progress { has_no_outage, is_perfect_tick }
-import ./region { Node, Region, have_same_targets }
+import ./region { Node, Region }
 
 // Every this many ticks, each shelter reports whether it must or not. That brings in small changes,
 // and the answer replaces any grant that was lost.
@@ -36,6 +36,8 @@ fn links(region: Region) -> List<Link> {
 
 // Delivery comes last, so that a crash between two ticks loses what a node has just heard.
 pub fn tick(edit region: Region) {
+  claim region.follows(old region) and region.has_requests_of(old region)
+
   // Whatever the network loses, a shelter pushes once it has used half of an allowance.
   claim every link: Link {
     if must_report(region, link, region.network.now) { Region.send_report(link: link) called }
@@ -63,20 +65,17 @@ fn save_all(edit region: Region) {
 
 // Each of the first `count` nodes has saved if it's running, and nothing else has happened.
 spec fn has_saved(before: Region, after: Region, count: Int) -> Bool {
-  after.shelters.size == before.shelters.size
-    and after.readers.size == before.readers.size
+  after.follows(before)
+    and after.has_requests_of(before)
     and identical(after.network, before.network)
     and (every s, shelter in after.shelters {
       was = before.shelters[s]
       shelter.is_up == was.is_up
-        and shelter.register == was.register
-        and was.accepted <= shelter.accepted
         and if s >= count { shelter == was } else { not was.is_up or shelter.is_saved_from(was) }
     })
     and every r, reader in after.readers {
       was = before.readers[r]
       reader.is_up == was.is_up
-        and have_same_targets(was, reader)
         and if before.shelters.size + r >= count {
           identical(reader, was)
         } else {

@@ -10,6 +10,9 @@ import ./schedule
 import ./settling { Plan }
 
 pub type Simulation { setup: Setup, region: Region, timeline: Timeline, last_seen: Snapshot }
+  // Region's own claims wouldn't stop a step from swapping in a fresh region, or an earlier one.
+  claim every method { @region.follows(old @region) }
+  claim every method except [apply, record, shift] { @region.has_requests_of(old @region) }
 
 pub fn start(take setup: Setup, seed: Int) -> Simulation {
   region = setup.new_region(seed)
@@ -128,6 +131,7 @@ fn Simulation.settle(edit self) {
   plan = Plan.new(@region)
   while @region.network.now < plan.deadline() {
     invariant has_no_outage(@region) and settling.is_on_course(@region, plan)
+    invariant @region.follows(old @region) and @region.has_requests_of(old @region)
     decreases plan.deadline() - @region.network.now
 
     if schedule.is_settled(@region) { return }
