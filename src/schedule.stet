@@ -38,6 +38,9 @@ fn links(region: Region) -> List<Link> {
 pub fn tick(edit region: Region) {
   claim region.follows(old region) and region.has_requests_of(old region)
 
+  // A change waits only while it has to, even in an outage.
+  claim every shelter in region.shelters { not shelter.is_up or shelter.can_accept_no_more() }
+
   // Whatever the network loses, a shelter pushes once it has used half of an allowance.
   claim every link: Link {
     if must_report(region, link, region.network.now) { Region.send_report(link: link) called }

@@ -89,6 +89,11 @@ pub fn Shelter.save(edit self) {
   claim @register == old @register and @accepted >= old @accepted
   claim if @is_up { @is_saved_from(old self) }
 
+  // No new change uses share that has been recalled.
+  claim @accepted == old @accepted or every share in @shares {
+    @accepted - share.terms.acknowledged <= share.terms.granted - share.terms.recalled
+  }
+
   if not @is_up { return }
   for reader in 0..@shares.size {
     @shares[reader] = @shares[reader].renewed(@heard[reader], @accepted)

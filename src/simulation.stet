@@ -62,6 +62,8 @@ fn Simulation.record(edit self, shelter: Size, change: Change, count: Beds) {
   claim @region.shelters[shelter].register.changes.size
     == before.changes.size + min(count, before.room_for(change))
 
+  claim not @region.shelters[shelter].is_up or @region.shelters[shelter].can_accept_no_more()
+
   var recorded = 0
   while recorded < count and @region.record(shelter, change) {
     spec register = @region.shelters[shelter].register
