@@ -44,6 +44,14 @@ pub fn Timeline.row(self, region: Region, event: Str) -> Text {
 
 // A row's cells, between its tick and its event.
 fn figures(region: Region) -> List<Text> {
+  claim result.size == 2 + 2 * region.readers.size and result[0] == "{region.true_count()}"
+
+  // The range on display is the one that's proved to hold the true count.
+  claim every at, reader in region.readers {
+    range = region.range(at)
+    result[1 + 2 * at] == if reader.is_up { "{range.low}..{range.high}" } else { "down" }
+  }
+
   var cells: List<Text> = ["{region.true_count()}"]
   for at, reader in region.readers {
     range = region.range(at)

@@ -209,6 +209,11 @@ pub fn Region.range(self, reader: Size) -> Range {
   claim result.low <= @shelters.sum(shelter => free_by_accepted_changes(shelter)) <= result.high
   claim result.high - result.low <= 2 * @readers[reader].tolerance
 
+  // It reaches no further than the tolerance from the counts that the reader has saved.
+  spec count = @readers[reader].accounts.sum(account => account.report.free)
+  spec tolerance = @readers[reader].tolerance
+  claim count - tolerance <= result.low and result.high <= count + tolerance
+
   // Nobody is told of beds that the region doesn't have.
   claim 0 <= result.low and result.high <= @shelters.sum(shelter => shelter.register.capacity)
 

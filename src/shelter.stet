@@ -63,7 +63,12 @@ pub fn Shelter.new(take register: Register, terms: [Terms]) -> Shelter {
   Shelter { register, accepted: 0, free, shares, heard: terms, is_up: true }
 }
 
-pub fn Shelter.pending(self) -> [Change] { @register.changes[@accepted..] }
+pub fn Shelter.pending(self) -> [Change] {
+  // Each recorded change is either accepted or in this list.
+  claim @register.changes[..@accepted] + result == @register.changes
+
+  @register.changes[@accepted..]
+}
 
 // Adds a change to the end of the pending list, even while the node is down. Returns false if the
 // register refuses it.
