@@ -36,6 +36,7 @@ fn links(region: Region) -> List<Link> {
 
 // Delivery comes last, so that a crash between two ticks loses what a node has just heard.
 pub fn tick(edit region: Region) {
+  claim terminates
   claim region.follows(old region) and region.has_requests_of(old region)
 
   // A change waits only while it has to, even in an outage.

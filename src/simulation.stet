@@ -131,10 +131,10 @@ fn Simulation.settle(edit self) {
   schedule.end_outages(edit @region)
   @print_row("all outages end")
   plan = Plan.new(@region)
-  while @region.network.now < plan.deadline() {
+  for now in plan.start..plan.deadline() {
+    invariant @region.network.now == now
     invariant has_no_outage(@region) and settling.is_on_course(@region, plan)
     invariant @region.follows(old @region) and @region.has_requests_of(old @region)
-    decreases plan.deadline() - @region.network.now
 
     if schedule.is_settled(@region) { return }
     spec before = @region
