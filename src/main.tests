@@ -245,6 +245,62 @@ test "nothing is sent while every node is down" with scenarios {
   expect_timeline(steps, timeline)
 }
 
+test "every shelter's pending list is shown, and a single accepted change gets a row"
+    with scenarios {
+  timeline = """
+    tick  true  county ±8  shares  pending  event
+    0     50    42..58     4/4     0/0      start
+    0     46    42..58     4/4     1/0      5 arrivals at north; north accepts 4
+    0     50    42..58     4/4     1/1      5 departures at south; south accepts 4
+      pending at north: 1 arrival
+      pending at south: 1 departure
+    3     50    42..58     4/4     0/0      north accepts 1; south accepts 1
+    5     50    42..58     4/4     0/0      end
+      nothing is pending
+    messages: 8 sent, 0 repeated, 0 lost
+    changes: 10 recorded, 10 accepted, 0 pending
+
+    """
+  expect_timeline("arrive north 5\nleave south 5\nshow\ntick 5", timeline)
+}
+
+test "each network setting leaves the others alone, and settle ends them all" with scenarios {
+  timeline = """
+    tick  true  county ±8  shares  pending  event
+    0     50    42..58     4/4     0/0      start
+    0     50    42..58     4/4     0/0      network: 30% lost, 0% repeated, delay up to 1
+    0     50    42..58     4/4     0/0      network: 30% lost, 10% repeated, delay up to 1
+    0     50    42..58     4/4     0/0      network: 30% lost, 10% repeated, delay up to 4
+    0     50    42..58     4/4     0/0      network: 5% lost, 10% repeated, delay up to 4
+    0     50    42..58     4/4     0/0      network: 5% lost, 6% repeated, delay up to 4
+    0     50    42..58     4/4     0/0      all outages end
+    0     50    42..58     4/4     0/0      network: 1% lost, 0% repeated, delay up to 1
+    0     50    42..58     4/4     0/0      end
+      nothing is pending
+    messages: 0 sent, 0 repeated, 0 lost
+    changes: 0 recorded, 0 accepted, 0 pending
+
+    """
+  expect_timeline("loss 30\nrepeats 10\ndelay 4\nloss 5\nrepeats 6\nsettle\nloss 1", timeline)
+}
+
+test "cutting one link leaves the shelter's other readers up to date" with scenarios {
+  input = "shelter a 5 of 10\nreader p 2\nreader q 2\nreader r 2\ncut a q\narrive a 2\ntick 2"
+  with_tool(() => {
+    expect run_command("run -", input: input).stdout.contains("  p updates; r updates\n")
+  })
+}
+
+test "the seed decides what a script's network loses" with scenarios {
+  input = nodes + "loss 50\narrive a 2\ntick 200"
+  with_tool(() => {
+    output = run_command("run -", input: input).stdout
+    expect run_command("run - --seed 1", input: input).stdout == output
+    other = run_command("run - --seed 2", input: input)
+    expect other.exit_code == 0 and other.stdout != output
+  })
+}
+
 fn refused(message: Str) -> CommandResult {
   CommandResult { exit_code: 2, stderr: "beds: {message}\n" }
 }
@@ -304,7 +360,11 @@ test "every row of a random run keeps the rules" (
   shelters = 1 + Int(size) % 4
   arguments = "random --seed={seed} --ticks 80 --shelters {shelters} --tolerance 4 --tolerance 13"
     + " --loss {loss} --repeats {repeats} --delay {delay}"
-  with_tool(() => expect_rules_hold(run_command(arguments).stdout, [4, 13]))
+  with_tool(() => {
+    output = run_command(arguments).stdout
+    expect output.contains("network: {loss}% lost, {repeats}% repeated, delay up to {delay}\n")
+    expect_rules_hold(output, [4, 13])
+  })
 }
 
 test "the default random run has each kind of trouble, and its seed repeats it" with scenarios {

@@ -31,6 +31,15 @@ test "a poor network loses, repeats and reorders messages" {
   expect delayed.size == 100 and not delayed.is_sorted()
 }
 
+test "a message takes from one tick up to the longest delay" {
+  max_delay = each(1, 2, 5)
+  var network = Network.new(1)
+  network.conditions = Conditions { max_delay }
+  for number in 0..100 { network.send(link, numbered(number)) }
+  for _ in 0..max_delay { expect network.advance().size > 0 }
+  expect network.in_flight.is_empty()
+}
+
 test "a cut link loses what's already on it, and leaves other links alone" {
   other = Link { shelter: 0, reader: 1 }
   var network = Network.new(1)
