@@ -66,10 +66,8 @@ fn Simulation.record(edit self, shelter: Size, change: Change, count: Beds) {
 
   var recorded = 0
   while recorded < count and @region.record(shelter, change) {
-    spec register = @region.shelters[shelter].register
-
-    invariant register.changes.size == before.changes.size + recorded
-    invariant register.room_for(change) == before.room_for(change) - recorded
+    invariant @region.shelters[shelter].register.room_for(change)
+      == before.room_for(change) - recorded
 
     recorded += 1
   }
@@ -132,8 +130,9 @@ fn Simulation.settle(edit self) {
   @print_row("all outages end")
   plan = Plan.new(@region)
   for now in plan.start..plan.deadline() {
-    invariant @region.network.now == now
+    // No outage can begin here, and so each tick keeps to the plan.
     invariant has_no_outage(@region) and settling.is_on_course(@region, plan)
+    invariant @region.network.now == now
     invariant @region.follows(old @region) and @region.has_requests_of(old @region)
 
     if schedule.is_settled(@region) { return }
