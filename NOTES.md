@@ -5,6 +5,9 @@
   it up at the next tick, since reports don't tell it which grants arrived. As when there's no
   crash, it repeats the grant in answer to that shelter's next report, which may wait for a tenth
   tick.
+- **Must a shelter push before its share is used up, or only before it's exceeded?** We say
+  exceeded, as SPEC.md does. Nodes send only in a tick, so a group that comes between two ticks can
+  use all of a share, and the push follows at the next tick.
 
 ## Rules that must always hold
 1. The true count of free beds, by the changes accepted so far, is within every range on display.
@@ -17,6 +20,11 @@
    every shift is completed, even one that a crash interrupted.
 6. A shelter or reader that's down sends nothing, hears nothing and saves nothing. Only the desk's
    register goes on.
+7. Only a full or an empty shelter refuses a change.
+8. A shift moves just what was asked, and a refused one moves nothing. The shares that the shelters
+   are meant to have always add up to the tolerance.
+9. A crash or a restart leaves every disk as it was.
+10. A running shelter pushes in every tick that finds at least half of a share in use.
 
 ## Other rules
 - Every shelter keeps a share of at least 1. So a tolerance is at least the number of shelters, and

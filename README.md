@@ -52,26 +52,43 @@ is reported before anything runs, with exit code 2.
 
 ## What's proved
 These hold for any number of nodes, and any order of changes, shifts, saves, crashes and messages.
-Most of the claims are in src/region.stet.
-- The true count is within every reader's range.
+Most of their claims are in src/region.stet.
+- The true count is within every reader's range, and those are the numbers in a row's cells.
 - A range reaches no further than the tolerance from its reader's count. It's never below zero, or
   above the region's beds.
 - The shares on the shelters' disks never add up to more than the tolerance, and no shelter has more
   unacknowledged changes than its share. Share that's given up stays given up, and a reader never
-  hears of that before it's saved.
+  hears of that before it's saved. Once a shelter has saved a recall, no new change uses that share.
+- Only a full shelter refuses an arrival, and only an empty one refuses a departure, even during
+  a crash.
 - No recorded change is discarded, repeated or reordered, and what's accepted stays accepted.
-- When a running shelter saves, it leaves a change pending only if it has used all that some reader
-  allows it.
+- The shares that the shelters are meant to have always add up to the tolerance, and only a shift
+  changes them. It moves just what was asked. It's refused only if the reader is down or it would
+  leave a shelter no share, and then it changes nothing.
+- A crash or a restart leaves every disk, and every other node, as it was.
 - From its crash until its restart, a shelter or reader sends nothing, hears nothing and saves
   nothing. Only the desk's register changes.
 
+These are about the command's ticks (src/schedule.stet and src/settling.stet), from any state.
+- After each tick, and after people come or go there, a running shelter has a change pending only if
+  it has used all that some reader allows it.
+- A running shelter pushes in every tick that finds at least half of a share in use, and in every
+  tenth tick. A group that comes between two ticks can use all of a share first, but never more.
+- `settle` takes at most 15 ticks, plus two for each change in the longest pending list. By then
+  every change is accepted, every shift is completed, and every reader's count is the true one.
+
 The proofs are about the simulated world. There, a save is atomic, disks and the desks' registers
-survive a crash, and messages are never corrupted.
+survive a crash, and messages are never corrupted. Catching up is only proved once every node is
+running and the network loses and delays nothing. No proof rules out a panic, since indexes and
+overflow are checked at run time.
 
 ## What's only tested
-- Once the outages end, every pending change is accepted and every shift is completed, even one that
-  a crash interrupted.
-- A shelter pushes at the right times, and a running reader answers it and repeats its recalls.
-- Nodes crash and restart just when the script says.
-- Scripts and options are read correctly, and the printed text shows the proved numbers and the
-  pending lists.
+- Changes get through a network that goes on losing messages. During an outage, a running reader
+  still answers the shelters that it can hear, and repeats its recalls.
+- Running nodes send no more messages than they should.
+- A tolerance is divided evenly at the start.
+- The network loses, repeats and delays messages as it's set to.
+- Scripts and options are read correctly, and each step reaches the nodes that it names. So nodes
+  crash and restart just when the script says.
+- The rest of what's printed: when there's a row, how its cells are laid out, its shares and events,
+  the pending lists and the totals.
