@@ -127,6 +127,35 @@ test "a restarted reader takes up its shift at the next tick" with scenarios {
   expect_timeline(steps, timeline)
 }
 
+test "a restarted reader repeats a grant that was lost, at the next tick" with scenarios {
+  steps = """
+    cut north
+    shift county 3 from south to north
+    tick 4
+    crash county
+    mend north
+    restart county
+    tick 5
+    """
+  timeline = """
+    tick  true  county ±8  shares  pending  event
+    0     50    42..58     4/4     0/0      start
+    0     50    42..58     4/4     0/0      north is cut off from every reader
+    0     50    42..58     4/4     0/0      county shifts 3 from south to north
+    2     50    42..58     4/1     0/0      south gives up 3 to county
+    4     50    down       4/1     0/0      county crashes
+    4     50    down       4/1     0/0      north is reconnected to every reader
+    4     50    42..58     4/1     0/0      county restarts
+    6     50    42..58     7/1     0/0      north gains 3 from county
+    9     50    42..58     7/1     0/0      end
+      nothing is pending
+    messages: 8 sent, 0 repeated, 1 lost
+    changes: 0 recorded, 0 accepted, 0 pending
+
+    """
+  expect_timeline(steps, timeline)
+}
+
 test "no change is accepted on the word of a reader that's down" with scenarios {
   steps = """
     arrive south 10
