@@ -1,5 +1,6 @@
 // Every shelter and reader, and the network between them. Each method is one thing that can happen,
 // so the claims here hold for any order of saves, messages and crashes.
+import ./messages { Terms }
 import ./network { Conditions, Link, Message, Network, Packet }
 import ./reader { Range, Reader, Shift, is_shift }
 import ./register { Beds, Change, Register, net_effect }
@@ -280,6 +281,14 @@ pub fn Region.crash(edit self, node: Node) {
 pub fn Region.restart(edit self, node: Node) {
   claim @is_up(node)
   claim changes_only(node, old self, self)
+
+  // A reader that comes back has terms to send to every shelter that has missed part of a shift.
+  claim if node is :reader(r) and not (old self).is_up(node) {
+    every s, account in @readers[r].accounts {
+      Terms { granted, recalled, .. } = @shelters[s].shares[r].terms
+      (granted == account.granted and recalled == account.recalled) or @readers[r].must_send(s)
+    }
+  }
 
   match node {
     :shelter(shelter) => @shelters[shelter].restart()
