@@ -1,10 +1,6 @@
 # Notes
 
 ## Open questions
-- **Is a shift unfinished if only its grant was lost?** We say that a restarted reader doesn't take
-  it up at the next tick, since reports don't tell it which grants arrived. As when there's no
-  crash, it repeats the grant in answer to that shelter's next report, which may wait for a tenth
-  tick.
 - **Must a shelter push before its share is used up, or only before it's exceeded?** We say
   exceeded, as SPEC.md does. Nodes send only in a tick, so a group that comes between two ticks can
   use all of a share, and the push follows at the next tick.
@@ -42,7 +38,10 @@
   it.
 - Running nodes still send to a node that's down. Those messages count as sent, and count as lost
   only if the network loses them.
-- A restarted reader takes up its unfinished shifts at the next tick.
+- A restarted reader takes up its unfinished shifts at the next tick. It repeats each recall and
+  grant that no saved report confirms, even one that did arrive.
+- A running reader repeats a lost grant in answer to that shelter's next report, which may wait for
+  a tenth tick.
 - A tolerance is fixed for the run, and shares move only by a shift. If a tolerance doesn't divide
   evenly, the first shelters get the odd beds.
 - Once a shelter has saved a recall, it uses none of that share for new changes.

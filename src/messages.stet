@@ -6,6 +6,7 @@ import ./register { Beds }
 pub data Report {
   accepted: Size,  // How many changes the shelter has accepted.
   free: Beds,      // Its free beds after those changes.
+  granted: Size,   // All the share that it has ever received.
   released: Size,  // All the share that it has ever given up.
 }
 
@@ -23,7 +24,11 @@ pub fn Terms.allowance(self) -> Int { @granted - @recalled }
 // Combines two of a shelter's reports, whichever was sent first.
 pub fn Report.merged(self, other: Report) -> Report {
   latest = if other.accepted > @accepted { other } else { self }
-  Report { ..latest, released: max(@released, other.released) }
+  Report {
+    ..latest,
+    granted: max(@granted, other.granted),
+    released: max(@released, other.released),
+  }
 }
 
 pub fn Terms.merged(self, other: Terms) -> Terms {
@@ -39,11 +44,13 @@ pub fn Terms.merged(self, other: Terms) -> Terms {
 // its count by at most one bed.
 pub spec fn Report.precedes(self, later: Report) -> Bool {
   between = later.accepted - @accepted
-  -between <= later.free - @free <= between and @released <= later.released
+  -between <= later.free - @free <= between
+    and @granted <= later.granted
+    and @released <= later.released
 }
 
 pub spec fn Report.is_as_new_as(self, other: Report) -> Bool {
-  @accepted >= other.accepted and @released >= other.released
+  @accepted >= other.accepted and @granted >= other.granted and @released >= other.released
 }
 
 // Whether a reader that now offers `later` could have sent this.

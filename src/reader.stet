@@ -85,7 +85,8 @@ pub fn Reader.new(tolerance: Beds, registers: [Register]) -> Reader {
   require 1 <= registers.size <= tolerance
   claim result.tolerance == tolerance and result.accounts.size == registers.size
   claim every shelter, account in result.accounts {
-    account.report == Report { accepted: 0, free: registers[shelter].opening_free, released: 0 }
+    free = registers[shelter].opening_free
+    account.report == Report { accepted: 0, free, granted: account.granted, released: 0 }
       and result.heard[shelter] == account.report
       and account.capacity == registers[shelter].capacity
   }
@@ -97,7 +98,7 @@ pub fn Reader.new(tolerance: Beds, registers: [Register]) -> Reader {
     invariant left >= registers.size - shelter
 
     share = left.ceil_div(registers.size - shelter)
-    report = Report { accepted: 0, free: register.opening_free, released: 0 }
+    report = Report { accepted: 0, free: register.opening_free, granted: share, released: 0 }
     accounts.push(Account { capacity: register.capacity, report, target: share, granted: share })
     left -= share
   }
@@ -245,4 +246,12 @@ pub fn Reader.crash(edit self) {
   @is_up = false
 }
 
-pub fn Reader.restart(edit self) { @is_up = true }
+// Takes up its unfinished shifts. Recalls are repeated anyway, but a grant is otherwise only
+// repeated in answer to a report.
+pub fn Reader.restart(edit self) {
+  if @is_up { return }
+  @is_up = true
+  for shelter, account in @accounts {
+    if account.report.granted < account.granted { @to_notify.add(shelter) }
+  }
+}

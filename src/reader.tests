@@ -29,8 +29,8 @@ test "a range leaves out counts that the shelters couldn't have" {
 
 test "a late report doesn't undo a newer one" {
   var reader = with_tolerance(6)
-  reader.hear(0, Report { accepted: 2, free: 8, released: 0 })
-  reader.hear(0, Report { accepted: 1, free: 9, released: 0 })
+  reader.hear(0, Report { accepted: 2, free: 8, granted: 2, released: 0 })
+  reader.hear(0, Report { accepted: 1, free: 9, granted: 2, released: 0 })
   reader.save()
   expect reader.count() == 28
   expect reader.terms_to_send(0)?.acknowledged == 2
@@ -39,7 +39,7 @@ test "a late report doesn't undo a newer one" {
 
 test "a report isn't acknowledged before it's saved, and a crash forgets it" {
   var reader = with_tolerance(6)
-  reader.hear(0, Report { accepted: 2, free: 8, released: 0 })
+  reader.hear(0, Report { accepted: 2, free: 8, granted: 2, released: 0 })
   expect reader.terms_to_send(0)?.acknowledged == 0
   reader.crash()
   reader.restart()
@@ -54,7 +54,7 @@ test "share is granted only as fast as it's given up" {
   expect reader.allowances() == [1, 4, 4]
   expect reader.range() == Range { low: 18, high: 42 }
 
-  reader.hear(0, Report { accepted: 0, free: 10, released: 2 })
+  reader.hear(0, Report { accepted: 0, free: 10, granted: 4, released: 2 })
   reader.save()
   expect reader.allowances() == [1, 6, 4]
   expect reader.terms_to_send(1)?.granted == 6
@@ -69,6 +69,29 @@ test "a recall is repeated until it's answered, even after a crash" {
   for _ in 0..2 { expect reader.terms_to_send(0)?.recalled == 3 }
 }
 
+test "after a crash, a grant is repeated once, unless the shelter has reported it" {
+  var reader = with_tolerance(12)
+  expect reader.shift(3, 0, 1) == :begun
+  reader.save()
+  reader.hear(0, Report { accepted: 0, free: 10, granted: 4, released: 3 })
+  reader.save()
+
+  is_reported = each(false, true)
+  if is_reported {
+    reader.hear(1, Report { accepted: 0, free: 10, granted: 7, released: 0 })
+  }
+
+  reader.hear(1, Report { accepted: 0, free: 10, granted: 4, released: 0 })  // A late one.
+  reader.save()
+  for shelter in 0..3 { _ = reader.terms_to_send(shelter) }
+
+  crashes = each(false, true)
+  if crashes { reader.crash() }
+  reader.restart()
+  if crashes and not is_reported { expect reader.terms_to_send(1)?.granted == 7 }
+  for shelter in 0..3 { expect reader.terms_to_send(shelter) is none }
+}
+
 test "share that's shifted back isn't granted again while its recall may be on the way" {
   var reader = with_tolerance(12)
   expect reader.shift(3, 0, 1) == :begun
@@ -77,7 +100,7 @@ test "share that's shifted back isn't granted again while its recall may be on t
   reader.save()
   expect reader.allowances() == [1, 4, 4]
 
-  reader.hear(0, Report { accepted: 0, free: 10, released: 3 })
+  reader.hear(0, Report { accepted: 0, free: 10, granted: 4, released: 3 })
   reader.save()
   expect reader.allowances() == [4, 4, 4]
 }

@@ -130,7 +130,13 @@ pub spec fn Shelter.can_accept_no_more(self) -> Bool {
 }
 
 pub fn Shelter.report(self, reader: Size) -> Report {
-  Report { accepted: @accepted, free: @free, released: @shares[reader].released }
+  share = @shares[reader]
+  Report {
+    accepted: @accepted,
+    free: @free,
+    granted: share.terms.granted,
+    released: share.released,
+  }
 }
 
 // A shelter pushes once half of an allowance is in use, so that the acknowledgment can be on its
