@@ -26,3 +26,8 @@ all_accepted='changes: \([1-9][0-9]*\) recorded, \1 accepted, 0 pending'
 expect_last_line "$all_accepted" "$PROGRAM" random --ticks 100000 --delay 100 --repeats 100
 expect_last_line "$all_accepted" "$PROGRAM" random --ticks 1000 --shelters 1000 \
   --tolerance 1000 --tolerance 1000000
+
+# A script with as many shelters as a tolerance allows is read in seconds.
+awk 'BEGIN { for (n = 1; n <= 1000000; n++) print "shelter s" n " 5 of 10" }' > shelters.txt
+echo 'reader county 1000000' >> shelters.txt
+expect_last_line 'changes: 0 recorded, 0 accepted, 0 pending' timeout 60 "$PROGRAM" run shelters.txt
