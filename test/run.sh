@@ -31,3 +31,22 @@ expect_last_line "$all_accepted" "$PROGRAM" random --ticks 1000 --shelters 1000 
 awk 'BEGIN { for (n = 1; n <= 1000000; n++) print "shelter s" n " 5 of 10" }' > shelters.txt
 echo 'reader county 1000000' >> shelters.txt
 expect_last_line 'changes: 0 recorded, 0 accepted, 0 pending' timeout 60 "$PROGRAM" run shelters.txt
+
+# No kind of line is slower to read for the names before it. The last line stops it from running.
+awk 'BEGIN {
+  for (n = 1; n <= 200000; n++) print "reader r" n " 1000000"
+  for (n = 1; n <= 200000; n++) {
+    shelter = "s" 5 * n
+    reader = "r" n
+    print "arrive", shelter, 1; print "leave", shelter, 1
+    print "shift", reader, 1, "from", shelter, "to", shelter
+    print "cut", shelter; print "cut", shelter, reader
+    print "mend", shelter; print "mend", shelter, reader
+    print "crash", shelter; print "restart", reader
+  }
+  print "dance"
+}' | cat shelters.txt - > names.txt
+code=0
+timeout 60 "$PROGRAM" run names.txt 2> mistake || code=$?
+[ "$code" = 2 ] && grep -q 'line 3000002: .*"dance"' mistake \
+  || { echo "names.txt: exit code $code: $(cat mistake)"; exit 1; }
