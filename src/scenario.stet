@@ -24,11 +24,6 @@ pub type Step =
 
 pub data Scenario { setup: Setup = Setup {}, steps: List<Step> = [] }
 
-pub fn Setup.find(self, name: Str) -> Node? {
-  if @shelters.find_where(shelter => shelter.name == name) is some(at) { return :shelter(at) }
-  :reader(try @readers.find_where(reader => reader.name == name))
-}
-
 pub fn Setup.name_of(self, node: Node) -> Str {
   match node {
     :shelter(at) => @shelters[at].name

@@ -6,11 +6,14 @@ import ./scenario { ReaderSetup, Scenario, Setup, ShelterSetup, Step }
 
 pub data ScriptError { message: Text }
 
+// The nodes that have been listed so far.
+type Names = Map<Text, Node>
+
 pub fn parse(text: Str) -> Scenario {
-  var scenario = Scenario {}
+  var scenario = Scenario {}, names: Names = Map()
   for index, line in text.lines() {
     words = line.cut('#').0.words().list()
-    add_line(edit scenario, words) catch e {
+    add_line(edit scenario, edit names, words) catch e {
       fail ScriptError { message: "line {index + 1}: {e.message}" }
     }
   }
@@ -22,24 +25,24 @@ pub fn parse(text: Str) -> Scenario {
   scenario
 }
 
-fn add_line(edit scenario: Scenario, words: [Str]) {
+fn add_line(edit scenario: Scenario, edit names: Names, words: [Str]) {
   out_of_order = ScriptError { message: "list the shelters, then the readers, and then the steps" }
   match words {
     [] => {}
     ["shelter", name, free, "of", capacity] => {
       if not scenario.setup.readers.is_empty() { fail out_of_order }
-      add_shelter(edit scenario.setup, name, parse_beds(free), parse_beds(capacity))
+      add_shelter(edit scenario.setup, edit names, name, parse_beds(free), parse_beds(capacity))
     }
     ["reader", name, tolerance] => {
       if scenario.setup.shelters.is_empty() or not scenario.steps.is_empty() { fail out_of_order }
-      add_reader(edit scenario.setup, name, parse_beds(tolerance))
+      add_reader(edit scenario.setup, edit names, name, parse_beds(tolerance))
     }
-    else => scenario.steps.push(parse_step(scenario.setup, words))
+    else => scenario.steps.push(parse_step(names, words))
   }
 }
 
-fn add_shelter(edit setup: Setup, name: Str, free: Beds, capacity: Beds) {
-  check_new_name(setup, name)
+fn add_shelter(edit setup: Setup, edit names: Names, name: Str, free: Beds, capacity: Beds) {
+  add_name(edit names, name, :shelter(setup.shelters.size))
   if free > capacity {
     fail ScriptError { message: "{name} has more free beds than beds" }
   }
@@ -47,8 +50,8 @@ fn add_shelter(edit setup: Setup, name: Str, free: Beds, capacity: Beds) {
   setup.shelters.push(ShelterSetup { name, register: Register.new(free, capacity) })
 }
 
-fn add_reader(edit setup: Setup, name: Str, tolerance: Beds) {
-  check_new_name(setup, name)
+fn add_reader(edit setup: Setup, edit names: Names, name: Str, tolerance: Beds) {
+  add_name(edit names, name, :reader(setup.readers.size))
   least = setup.shelters.size
   if tolerance < least {
     fail ScriptError { message: "a tolerance needs a bed for each shelter, so at least {least}" }
@@ -57,31 +60,32 @@ fn add_reader(edit setup: Setup, name: Str, tolerance: Beds) {
   setup.readers.push(ReaderSetup { name, tolerance })
 }
 
-fn check_new_name(setup: Setup, name: Str) {
+fn add_name(edit names: Names, name: Str, node: Node) {
   if name.chars.any(c => c.is_unsafe_to_print()) {
     fail ScriptError { message: "a name can't have control characters" }
   }
 
-  if setup.find(name) is not none { fail ScriptError { message: "the name {name} is taken" } }
+  if names.has(name) { fail ScriptError { message: "the name {name} is taken" } }
+  names[name] = node
 }
 
-fn parse_step(setup: Setup, words: [Str]) -> Step {
+fn parse_step(names: Names, words: [Str]) -> Step {
   match words {
-    ["arrive", shelter, count] => :record(find_shelter(setup, shelter), :arrival, parse_beds(count))
+    ["arrive", shelter, count] => :record(find_shelter(names, shelter), :arrival, parse_beds(count))
     ["leave", shelter, count] =>
-      :record(find_shelter(setup, shelter), :departure, parse_beds(count))
+      :record(find_shelter(names, shelter), :departure, parse_beds(count))
     ["shift", reader, beds, "from", from, "to", to] => :shift(
-      find_reader(setup, reader),
+      find_reader(names, reader),
       parse_beds(beds),
-      find_shelter(setup, from),
-      find_shelter(setup, to),
+      find_shelter(names, from),
+      find_shelter(names, to),
     )
-    ["cut", shelter] => :cut(find_shelter(setup, shelter), none)
-    ["cut", shelter, reader] => :cut(find_shelter(setup, shelter), find_reader(setup, reader))
-    ["mend", shelter] => :mend(find_shelter(setup, shelter), none)
-    ["mend", shelter, reader] => :mend(find_shelter(setup, shelter), find_reader(setup, reader))
-    ["crash", node] => :crash(find_node(setup, node))
-    ["restart", node] => :restart(find_node(setup, node))
+    ["cut", shelter] => :cut(find_shelter(names, shelter), none)
+    ["cut", shelter, reader] => :cut(find_shelter(names, shelter), find_reader(names, reader))
+    ["mend", shelter] => :mend(find_shelter(names, shelter), none)
+    ["mend", shelter, reader] => :mend(find_shelter(names, shelter), find_reader(names, reader))
+    ["crash", node] => :crash(find_node(names, node))
+    ["restart", node] => :restart(find_node(names, node))
     ["loss", percent] => :loss(parse_percent(percent))
     ["repeats", percent] => :repeats(parse_percent(percent))
     ["delay", ticks] => :delay(parse_delay(ticks))
@@ -113,17 +117,17 @@ fn expected(what: Str, found: Str) -> ScriptError {
   ScriptError { message: "expected {what}, but found \"{found}\"" }
 }
 
-fn find_node(setup: Setup, name: Str) -> Node {
-  setup.find(name) else fail expected("a shelter or a reader", name)
+fn find_node(names: Names, name: Str) -> Node {
+  names.get(name) else fail expected("a shelter or a reader", name)
 }
 
-fn find_shelter(setup: Setup, name: Str) -> Size {
-  some(:shelter(shelter)) = setup.find(name) else fail expected("a shelter", name)
+fn find_shelter(names: Names, name: Str) -> Size {
+  some(:shelter(shelter)) = names.get(name) else fail expected("a shelter", name)
   shelter
 }
 
-fn find_reader(setup: Setup, name: Str) -> Size {
-  some(:reader(reader)) = setup.find(name) else fail expected("a reader", name)
+fn find_reader(names: Names, name: Str) -> Size {
+  some(:reader(reader)) = names.get(name) else fail expected("a reader", name)
   reader
 }
 
