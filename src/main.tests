@@ -416,3 +416,10 @@ test "options that would leave a shelter with no share are refused" with scenari
     expect outcome.exit_code == 2 and outcome.stdout == ""
   })
 }
+
+test "the help gives the numbers of shelters that are allowed" with scenarios {
+  with_tool(() => {
+    help = run_command("random --help").stdout
+    expect help.contains("how many shelters there are (1 to 1000000) (3 by default)")
+  })
+}
