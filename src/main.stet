@@ -16,7 +16,8 @@ data RunOptions {
   seed: Int = 1,  // decides which messages are lost, repeated or delayed
 }
 
-type ShelterCount = Size where it >= 1
+// Each needs a bed of every tolerance, so there can be no more than the largest one.
+type ShelterCount = Int where 1 <= it <= 1_000_000
 
 data RandomOptions {
   seed: Int = 1,                      // the same seed gives the same run
