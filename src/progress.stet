@@ -1,5 +1,5 @@
-// What a tick achieves when there's no outage, and what it means to have caught up. These are the
-// terms that the claims about settling use, and none of them is ever run.
+// What a tick achieves, and what it means to have caught up. These are the terms that the claims
+// about ticks and settling use, and none of them is ever run.
 import ./messages { Report, Terms }
 import ./network { Link }
 import ./reader { Account }
@@ -81,18 +81,24 @@ pub proof fn settled_is_caught_up(region: Region, reader: Size) {
   }
 }
 
-// Every node saves what it has heard, does all that it can, and is heard in turn.
-pub spec fn is_perfect_tick(before: Region, after: Region) -> Bool {
+// Whatever is down or cut off, each running node accepts or grants all that it can, and the two
+// ends of each working link hear from each other.
+pub spec fn is_tick(before: Region, after: Region) -> Bool {
   after.shelters.size == before.shelters.size
     and after.readers.size == before.readers.size
     and after.network.now == before.network.now + 1
-    and (every shelter in after.shelters { shelter.can_accept_no_more() })
-    and (every reader in after.readers { reader.can_grant_no_more() })
+    and after.has_outages_of(before)
+    and (every shelter in after.shelters { not shelter.is_up or shelter.can_accept_no_more() })
+    and (every reader in after.readers { not reader.is_up or reader.can_grant_no_more() })
     and every link: Link {
-      if before.has_link(link) {
+      if before.is_working(link) {
         is_exchange(ends_of(before, link), ends_of(after, link), after.network.now)
       }
     }
+}
+
+pub spec fn is_perfect_tick(before: Region, after: Region) -> Bool {
+  has_no_outage(before) and is_tick(before, after)
 }
 
 // What happens on one link, in the tick with this number.

@@ -161,6 +161,15 @@ pub spec fn Region.has_requests_of(self, before: Region) -> Bool {
     and every r, reader in @readers { have_same_targets(before.readers[r], reader) }
 }
 
+// The same nodes are down, the same links are cut, and the network is as poor as it was.
+pub spec fn Region.has_outages_of(self, before: Region) -> Bool {
+  @shelters.size == before.shelters.size
+    and @readers.size == before.readers.size
+    and (every s, shelter in @shelters { shelter.is_up == before.shelters[s].is_up })
+    and (every r, reader in @readers { reader.is_up == before.readers[r].is_up })
+    and @network.has_outages_of(before.network)
+}
+
 // Whatever either end of a link knows of the other, the other has saved.
 spec fn are_consistent(shelter: Shelter, s: Size, reader: Reader, r: Size) -> Bool {
   account = reader.accounts[s]

@@ -1,6 +1,6 @@
 // When the nodes act. This decides how soon changes get through, but can't affect the bound.
 import ./network { Conditions, Link }
-import ./progress { has_no_outage, is_perfect_tick }
+import ./progress { has_no_outage, is_tick }
 import ./region { Node, Region }
 
 // Every this many ticks, each shelter reports whether it must or not. That brings in small changes,
@@ -39,16 +39,12 @@ pub fn tick(edit region: Region) {
   claim terminates
   claim region.follows(old region) and region.has_requests_of(old region)
 
-  // A change waits only while it has to, even in an outage.
-  claim every shelter in region.shelters { not shelter.is_up or shelter.can_accept_no_more() }
+  // An outage holds up only the nodes and links that it's on.
+  claim is_tick(old region, region)
 
   // Whatever the network loses, a shelter pushes once it has used half of an allowance.
   claim every link: Link {
     if must_report(region, link, region.network.now) { Region.send_report(link: link) called }
-  }
-
-  claim if has_no_outage(old region) {
-    has_no_outage(region) and is_perfect_tick(old region, region)
   }
 
   save_all(edit region)

@@ -2,7 +2,7 @@
 import ./display { Timeline }
 import ./network { Conditions, Link }
 import ./news { Snapshot }
-import ./progress { has_no_outage, is_perfect_tick }
+import ./progress { has_no_outage, is_tick }
 import ./region { Region }
 import ./register { Beds, Change }
 import ./scenario { Setup, Step }
@@ -113,9 +113,8 @@ pub fn Simulation.set_conditions(edit self, conditions: Conditions) {
 }
 
 fn Simulation.tick(edit self) {
-  claim if has_no_outage(old @region) {
-    has_no_outage(@region) and is_perfect_tick(old @region, @region)
-  }
+  claim schedule.tick called
+  claim is_tick(old @region, @region)
 
   schedule.tick(edit @region)
   @print_row(none)
