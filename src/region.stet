@@ -63,7 +63,7 @@ pub type Region {
     }
   }
 
-spec fn Region.is_up(self, node: Node) -> Bool {
+pub spec fn Region.is_up(self, node: Node) -> Bool {
   match node {
     :shelter(shelter) => @shelters[shelter].is_up
     :reader(reader) => @readers[reader].is_up
@@ -123,7 +123,7 @@ spec fn differs_only_in_register(before: Shelter, after: Shelter) -> Bool {
 }
 
 // Every other node is left as it was, and so is the network.
-spec fn changes_only(node: Node, before: Region, after: Region) -> Bool {
+pub spec fn changes_only(node: Node, before: Region, after: Region) -> Bool {
   identical(before.network, after.network)
     and (every s, shelter in before.shelters {
       node == :shelter(s) or after.shelters[s] == shelter

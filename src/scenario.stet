@@ -32,6 +32,10 @@ pub fn Setup.name_of(self, node: Node) -> Str {
 }
 
 pub fn Setup.new_region(self, seed: Int) -> Region {
+  claim result.readers.map(reader => reader.tolerance) == @readers.map(reader => reader.tolerance)
+  claim result.shelters.map(shelter => shelter.register)
+    == @shelters.map(shelter => shelter.register)
+
   Region.new(
     @shelters.map(shelter => shelter.register),
     @readers.map(reader => reader.tolerance),

@@ -178,7 +178,7 @@ pub fn end_outages(edit region: Region) {
 }
 
 // Every register and disk is as it was.
-spec fn saves_nothing(before: Region, after: Region) -> Bool {
+pub spec fn saves_nothing(before: Region, after: Region) -> Bool {
   after.shelters.size == before.shelters.size
     and after.readers.size == before.readers.size
     and (every s, shelter in after.shelters {

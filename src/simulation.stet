@@ -8,8 +8,12 @@ import ./register { Beds, Change }
 import ./scenario { Setup, Step }
 import ./schedule
 import ./settling { Plan }
+import ./steps
 
 pub type Simulation { setup: Setup, region: Region, timeline: Timeline, last_seen: Snapshot }
+  // The tolerances in the header are the ones that the readers keep to.
+  claim @region.readers.size == @setup.readers.size
+  claim every r, reader in @region.readers { reader.tolerance == @setup.readers[r].tolerance }
   // Region's own claims wouldn't stop a step from swapping in a fresh region, or an earlier one.
   claim every method { @region.follows(old @region) }
   claim every method except [apply, record, shift] { @region.has_requests_of(old @region) }
@@ -24,6 +28,9 @@ pub fn start(take setup: Setup, seed: Int) -> Simulation {
 }
 
 pub fn Simulation.apply(edit self, step: Step) {
+  claim steps.is_step(old @region, @region, step)
+  claim if step is :tick(count) { Simulation.tick.calls.size == count }
+
   conditions = @region.network.conditions
   match step {
     :record(shelter, change, count) => @record(shelter, change, count)
@@ -57,13 +64,10 @@ pub fn Simulation.finish(edit self) {
 fn Simulation.record(edit self, shelter: Size, change: Change, count: Beds) {
   require shelter < @region.shelters.size
 
-  // All of a group are recorded, as far as there's room for them.
-  spec before = (old @region).shelters[shelter].register
-  claim @region.shelters[shelter].register.changes.size
-    == before.changes.size + min(count, before.room_for(change))
-
+  claim steps.records(old @region, @region, shelter, change, count)
   claim not @region.shelters[shelter].is_up or @region.shelters[shelter].can_accept_no_more()
 
+  spec before = @region.shelters[shelter].register
   var recorded = 0
   while recorded < count and @region.record(shelter, change) {
     invariant @region.shelters[shelter].register.room_for(change)
@@ -95,7 +99,17 @@ fn Simulation.shift(edit self, reader: Size, beds: Beds, from: Size, to: Size) {
 }
 
 fn Simulation.set_cut(edit self, shelter: Size, only_reader: Size?, is_cut: Bool) {
+  claim steps.sets_cut(old @region, @region, shelter, only_reader, is_cut)
+
   for reader in 0..@setup.readers.size {
+    invariant every link: Link {
+      is_done = link.shelter == shelter
+        and link.reader < reader
+        and (only_reader is none or only_reader == link.reader)
+      @region.network.is_cut(link)
+        == if is_done { is_cut } else { (old @region).network.is_cut(link) }
+    }
+
     if only_reader is none or only_reader == reader {
       @region.set_cut(Link { shelter, reader }, is_cut)
     }

@@ -1,0 +1,93 @@
+// What each step of a run has to do to the region, and what it has to leave alone. These are terms
+// for the claims in simulation.stet, and none of them is ever run.
+import ./network { Conditions, Link }
+import ./progress
+import ./reader { Shift, is_shift }
+import ./region { Node, Region, changes_only }
+import ./register { Beds, Change }
+import ./scenario { Step }
+import ./schedule { saves_nothing }
+
+pub spec fn is_step(before: Region, after: Region, step: Step) -> Bool {
+  conditions = before.network.conditions
+  match step {
+    :record(shelter, change, count) => records(before, after, shelter, change, count)
+    :shift(reader, beds, from, to) => shifts(before, after, reader, beds, from, to)
+    :cut(shelter, reader) => sets_cut(before, after, shelter, reader, true)
+    :mend(shelter, reader) => sets_cut(before, after, shelter, reader, false)
+    :crash(node) => sets_running(before, after, node, false)
+    :restart(node) => sets_running(before, after, node, true)
+    :loss(loss) => sets_conditions(before, after, Conditions { ..conditions, loss })
+    :repeats(repeats) => sets_conditions(before, after, Conditions { ..conditions, repeats })
+    :delay(max_delay) => sets_conditions(before, after, Conditions { ..conditions, max_delay })
+    :tick(count) => after.network.now == before.network.now + count
+      and after.has_requests_of(before)
+      and after.has_outages_of(before)
+    :show => identical(after, before)
+    :settle => progress.is_settled(after) and after.has_requests_of(before)
+  }
+}
+
+// All of a group are recorded, as far as there's room for them, and only at their own shelter.
+pub spec fn records(
+  before: Region,
+  after: Region,
+  shelter: Size,
+  change: Change,
+  count: Beds,
+) -> Bool {
+  was = before.shelters[shelter].register
+  changes = after.shelters[shelter].register.changes
+  changes.size == was.changes.size + min(count, was.room_for(change))
+    and (every at in was.changes.size..changes.size { changes[at] == change })
+    and changes_only(:shelter(shelter), before, after)
+    and after.has_outages_of(before)
+}
+
+spec fn shifts(
+  before: Region,
+  after: Region,
+  reader: Size,
+  beds: Beds,
+  from: Size,
+  to: Size,
+) -> Bool {
+  changes_only(:reader(reader), before, after)
+    and after.has_outages_of(before)
+    and any outcome: Shift {
+      is_shift(before.readers[reader], after.readers[reader], beds, from, to, outcome)
+    }
+}
+
+// Just the links that are named are cut, or mended.
+pub spec fn sets_cut(
+  before: Region,
+  after: Region,
+  shelter: Size,
+  reader: Size?,
+  is_cut: Bool,
+) -> Bool {
+  have_same_nodes(before, after)
+    and after.network.conditions == before.network.conditions
+    and every link: Link {
+      is_named = link.shelter == shelter
+        and link.reader < before.readers.size
+        and (reader is none or reader == link.reader)
+      after.network.is_cut(link) == if is_named { is_cut } else { before.network.is_cut(link) }
+    }
+}
+
+// Nothing is saved, so a crash loses all that the node had only heard.
+spec fn sets_running(before: Region, after: Region, node: Node, is_up: Bool) -> Bool {
+  after.is_up(node) == is_up and changes_only(node, before, after) and saves_nothing(before, after)
+}
+
+spec fn sets_conditions(before: Region, after: Region, conditions: Conditions) -> Bool {
+  have_same_nodes(before, after)
+    and after.network.conditions == conditions
+    and every link: Link { after.network.is_cut(link) == before.network.is_cut(link) }
+}
+
+spec fn have_same_nodes(before: Region, after: Region) -> Bool {
+  after.shelters == before.shelters and identical(after.readers, before.readers)
+}
