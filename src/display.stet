@@ -52,15 +52,39 @@ fn figures(region: Region) -> List<Text> {
     result[1 + 2 * at] == if reader.is_up { "{range.low}..{range.high}" } else { "down" }
   }
 
+  claim every at in 0..region.readers.size {
+    result[2 + 2 * at] == by_shelter(held_shares(region, at))
+  }
+
+  claim result[result.size - 1] == by_shelter(pending_counts(region))
+
   var cells: List<Text> = ["{region.true_count()}"]
   for at, reader in region.readers {
     range = region.range(at)
     cells.push(if reader.is_up { "{range.low}..{range.high}" } else { "down" })
-    cells.push(by_shelter(region.shelters.map(shelter => shelter.shares[at].held())))
+    cells.push(by_shelter(held_shares(region, at)))
   }
 
-  cells.push(by_shelter(region.shelters.map(shelter => Int(shelter.pending().size))))
+  cells.push(by_shelter(pending_counts(region)))
   cells
+}
+
+fn held_shares(region: Region, reader: Size) -> List<Int> {
+  // Recalled share is shown until it has been given up.
+  claim result.size == region.shelters.size and every at, shelter in region.shelters {
+    result[at] == shelter.shares[reader].terms.granted - shelter.shares[reader].released
+  }
+
+  region.shelters.map(shelter => shelter.shares[reader].held())
+}
+
+fn pending_counts(region: Region) -> List<Int> {
+  // No change that's waiting is left out.
+  claim result.size == region.shelters.size and every at, shelter in region.shelters {
+    shelter.accepted + result[at] == shelter.register.changes.size
+  }
+
+  region.shelters.map(shelter => Int(shelter.pending().size))
 }
 
 pub fn counted(change: Change, count: Int) -> Text {
