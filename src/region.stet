@@ -326,9 +326,11 @@ pub fn Region.send_terms(edit self, link: Link) {
     }
   }
 
-  claim if @is_working(link) and (old @readers)[link.reader].must_send(link.shelter) {
-    @network.is_due(link, @terms_on(link))
-  }
+  // A running reader answers and repeats its recalls, however poor the network is.
+  spec must_send = (old @readers)[link.reader].must_send(link.shelter)
+  spec latest = (old self).terms_on(link)
+  claim if @is_up(:reader(link.reader)) and must_send { Network.send(_, link, latest) called }
+  claim if @is_working(link) and must_send { @network.is_due(link, @terms_on(link)) }
 
   terms = @readers[link.reader].terms_to_send(link.shelter) else return
   @network.send(link, :terms(terms))

@@ -115,6 +115,26 @@ test "changes get through a network that goes on losing half of its messages" (s
   expect region.readers.map(reader => reader.count()) == [0, 0]
 }
 
+test "changes and shifts get through while losses and crashes go on" (seed: Int) {
+  var region = new_region(seed), model = Model {}, rng = random.stream(seed, 1)
+  region.set_conditions(Conditions { loss: 50, repeats: 30, max_delay: 6 })
+  for _ in 0..500 { act(edit region, edit model, edit rng) }
+  for link in links(region) { region.set_cut(link, false) }
+
+  deadline = region.network.now + 3000
+  while not is_settled(region) {
+    expect region.network.now < deadline
+    for node in nodes(region) {
+      if rng.chance(0.1) { region.crash(node) } else { region.restart(node) }
+    }
+
+    tick(edit region)
+    expect_safe(region, model)
+  }
+
+  expect_caught_up(region, model)
+}
+
 test "a change well within its share waits for the heartbeat" {
   var region = Region.new([Register.new(5, 10)], [8], 1)
   expect region.record(0, :arrival)
