@@ -17,10 +17,6 @@ fn links(region: Region) -> List<Link> {
 
   var all = List<Link>()
   for shelter in 0..region.shelters.size {
-    invariant every link: Link {
-      all.has(link) == (region.has_link(link) and link.shelter < shelter)
-    }
-
     for reader in 0..region.readers.size {
       invariant every link: Link {
         is_earlier = link.shelter < shelter or (link.shelter == shelter and link.reader < reader)
@@ -107,6 +103,7 @@ fn send_all(edit region: Region) {
   is_heartbeat = (region.network.now + 1) % heartbeat_ticks == 0
   all = links(region)
   for at, link in all {
+    // No node saves or hears here, so every message comes from the state at the start.
     invariant only_sends(start, region)
     invariant every done in all[..at] {
       if start.is_working(done) { has_sent(start, region, done) }
