@@ -1,9 +1,18 @@
 # Notes
 
 ## Open questions
+- **When two shifts overlap, may one take the share that was given up for the other?** We say yes:
+  the reader grants it to the first listed shelter that's owed some, even one that's cut off. So
+  with shifts from a to b and from c to d, and a cut off, b gains what c gives up, and d waits until
+  a is back. The bound holds, and both end right. The alternative is to save and finish each shift
+  separately.
+- **Is a shift from a shelter to itself a mistake?** We say no. It moves nothing, and is refused like
+  any other if it's of the whole share, with "it would leave no share". The alternative is to reject
+  the script.
 - **Must a shelter push before its share is used up, or only before it's exceeded?** We say
   exceeded, as SPEC.md does. Nodes send only in a tick, so a group that comes between two ticks can
-  use all of a share, and the push follows at the next tick.
+  use all of a share, and the push follows at the next tick. The rest of a larger group is pending
+  until that's acknowledged, even with no outage.
 
 ## Rules that must always hold
 1. The true count of free beds, by the changes accepted so far, is within every range on display.
@@ -29,6 +38,8 @@
   reader may hold a report from between the two, whose acknowledgment was lost.
 - The desk's register outlives a crash. People who come or go while a shelter's node is down are
   written there, and are pending until the node is back.
+- A running shelter saves at each `arrive` or `leave`, even of nobody, as well as in each tick.
+- Crashing a node that's down, or restarting one that's running, gets a row and changes nothing.
 - A change is one bed. So a group can be accepted in part, with the rest pending.
 - An arrival at a full shelter, or a departure from an empty one, is refused on the spot and is
   never recorded. Pending changes count toward full and empty.
@@ -47,4 +58,6 @@
 - Once a shelter has saved a recall, it uses none of that share for new changes.
 - Every tenth tick, each running shelter reports to every reader, however little has changed.
 - A tick gets a row only if a range, a share or a pending list changed in it.
+- Columns keep their opening widths. So a tick above 9999, or a pending count above a shelter's
+  beds, can push the rest of its row to the right.
 - A number of beds, people or share is at most 1,000,000, and a delay is at most 100 ticks.

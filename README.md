@@ -53,7 +53,8 @@ is reported before anything runs, with exit code 2.
 ## What's proved
 These hold for any number of nodes, and any order of changes, shifts, saves, crashes and messages.
 Most of their claims are in src/region.stet.
-- The true count is within every reader's range, and those are the numbers in a row's cells.
+- The true count is within every reader's range, and those are the numbers in a row's cells. Its
+  other cells are made from each share that's held and the length of each pending list.
 - A range reaches no further than the tolerance from its reader's count. It's never below zero, or
   above the region's beds.
 - The shares on the shelters' disks never add up to more than the tolerance, and no shelter has more
@@ -63,13 +64,19 @@ Most of their claims are in src/region.stet.
   a crash.
 - No recorded change is discarded, repeated or reordered, and what's accepted stays accepted.
 - The shares that the shelters are meant to have always add up to the tolerance, and only a shift
-  changes them. It moves just what was asked. It's refused only if the reader is down or it would
-  leave a shelter no share, and then it changes nothing.
+  changes them, by just what was asked. It's refused only if the reader is down or it asks for the
+  giver's whole share or more, and then it changes nothing.
+- A reader that restarts has terms to send to every shelter that has missed a recall or a grant.
 - A crash or a restart leaves every disk, and every other node, as it was.
 - From its crash until its restart, a shelter or reader sends nothing, hears nothing and saves
   nothing. Only the desk's register changes.
 
-These are about the command's ticks (src/schedule.stet and src/settling.stet), from any state.
+These are about the command's steps and ticks (src/steps.stet, src/schedule.stet and
+src/settling.stet), from any state.
+- Once it has been read, a step acts on just the nodes, links or setting that it names, with the
+  numbers that it gives. A crash saves nothing. Each reader keeps the tolerance that it was given.
+- Whatever else is down or cut off, two running nodes whose link loses and delays nothing hear each
+  other's pushes, answers, recalls and grants in the tick in which they're due.
 - After each tick, and after people come or go there, a running shelter has a change pending only if
   it has used all that some reader allows it.
 - A running shelter pushes in every tick that finds at least half of a share in use, and in every
@@ -83,12 +90,12 @@ running and the network loses and delays nothing. No proof rules out a panic, si
 overflow are checked at run time.
 
 ## What's only tested
-- Changes get through a network that goes on losing messages. During an outage, a running reader
-  still answers the shelters that it can hear, and repeats its recalls.
+- Changes and shifts get through while losses and crashes go on.
+- Which of two overlapping shifts is served first.
 - Running nodes send no more messages than they should.
 - A tolerance is divided evenly at the start.
 - The network loses, repeats and delays messages as it's set to.
-- Scripts and options are read correctly, and each step reaches the nodes that it names. So nodes
-  crash and restart just when the script says.
-- The rest of what's printed: when there's a row, how its cells are laid out, its shares and events,
+- Scripts and options are read correctly, a run starts with the beds that they give, and their steps
+  are played in order.
+- The rest of what's printed: the header, when there's a row, how its cells are laid out, its event,
   the pending lists and the totals.
