@@ -4,6 +4,14 @@ import server/scenarios { CommandResult, run_command, write_file }
 const storm_script: [u8] = embed "../examples/storm.txt"
 const storm_output: [u8] = embed "../examples/storm.out"
 const nodes = "shelter a 2 of 3\nshelter b 3 of 3\nreader r 2\n"
+const four_shelters = """
+  shelter north 30 of 40
+  shelter south 20 of 30
+  shelter east 20 of 30
+  shelter west 30 of 40
+  reader county 16
+
+  """
 
 fn with_tool(scene: fn()) { scenarios.run(main, autostart: false, scene) }
 
@@ -341,6 +349,18 @@ test "a script that can't be read is refused before anything runs" with scenario
       == refused("line 5: expected a shelter, but found \"r\"")
     write_file("binary", [u8(255)])
     expect run_command("run binary") == refused("the script isn't UTF-8")
+  })
+}
+
+test "a shift from a shelter to itself is a mistake in the script" with scenarios {
+  steps = each(
+    "arrive west 2\nshift county 2 from west to west",
+    "arrive west 2\nshift county 4 from west to west",
+    "crash county\nshift county 0 from north to north",
+  )
+  with_tool(() => {
+    expect run_command("run -", input: four_shelters + steps)
+      == refused("line 7: a shift can't be from a shelter to itself")
   })
 }
 
