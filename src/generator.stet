@@ -2,7 +2,7 @@
 import random
 import ./region { Node }
 import ./register { Beds, Register }
-import ./scenario { ReaderSetup, Setup, ShelterSetup, Step }
+import ./scenario { ReaderSetup, Route, Setup, ShelterSetup, Step }
 
 pub type Generator {
   pub readonly setup: Setup,
@@ -48,7 +48,7 @@ pub fn Generator.next_steps(edit self) -> List<Step> {
   if @rng.chance(0.2) {
     from = @any_shelter()
     to = @any_shelter()
-    if from != to { steps.push(@shift_between(from, to)) }
+    if from != to { steps.push(@shift_along(Route { from, to })) }
   }
 
   if @rng.chance(0.4) {
@@ -64,10 +64,10 @@ pub fn Generator.next_steps(edit self) -> List<Step> {
 }
 
 // Moves up to half of an even share.
-fn Generator.shift_between(edit self, from: Size, to: Size) -> Step {
+fn Generator.shift_along(edit self, route: Route) -> Step {
   reader = @any_reader()
   most = @setup.readers[reader].tolerance.ceil_div(2 * @setup.shelters.size)
-  :shift(reader, @rng.between(1, most), from, to)
+  :shift(reader, @rng.between(1, most), route)
 }
 
 fn Generator.any_shelter(edit self) -> Size { @rng.below(@setup.shelters.size) }

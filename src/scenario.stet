@@ -7,10 +7,13 @@ pub data ShelterSetup { name: Text, register: Register }
 pub data ReaderSetup { name: Text, tolerance: Beds }
 pub data Setup { shelters: List<ShelterSetup> = [], readers: List<ReaderSetup> = [] }
 
+// The two shelters of a shift.
+pub data Route { from: Size, to: Size } where from != to
+
 // Shelters and readers are given by their positions in the Setup.
 pub type Step =
   | record(shelter: Size, change: Change, count: Beds)
-  | shift(reader: Size, beds: Beds, from: Size, to: Size)
+  | shift(reader: Size, beds: Beds, route: Route)
   | cut(shelter: Size, reader: Size?)  // With no reader, all of the shelter's links.
   | mend(shelter: Size, reader: Size?)
   | crash(Node)

@@ -2,7 +2,7 @@
 import ./network { Delay, Percent }
 import ./region { Node }
 import ./register { Beds, Register }
-import ./scenario { ReaderSetup, Scenario, Setup, ShelterSetup, Step }
+import ./scenario { ReaderSetup, Route, Scenario, Setup, ShelterSetup, Step }
 
 pub data ScriptError { message: Text }
 
@@ -77,8 +77,7 @@ fn parse_step(names: Names, words: [Str]) -> Step {
     ["shift", reader, beds, "from", from, "to", to] => :shift(
       find_reader(names, reader),
       parse_beds(beds),
-      find_shelter(names, from),
-      find_shelter(names, to),
+      Route { from: find_shelter(names, from), to: find_shelter(names, to) },
     )
     ["cut", shelter] => :cut(find_shelter(names, shelter), none)
     ["cut", shelter, reader] => :cut(find_shelter(names, shelter), find_reader(names, reader))

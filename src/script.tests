@@ -34,7 +34,7 @@ test "every command is read" {
   expect scenario.steps == [
     :record(0, :arrival, 3),
     :record(1, :departure, 1),
-    :shift(0, 1, 1, 0),
+    :shift(0, 1, Route { from: 1, to: 0 }),
     :cut(0, none),
     :cut(1, 0),
     :mend(0, none),

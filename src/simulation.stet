@@ -34,7 +34,7 @@ pub fn Simulation.apply(edit self, step: Step) {
   conditions = @region.network.conditions
   match step {
     :record(shelter, change, count) => @record(shelter, change, count)
-    :shift(reader, beds, from, to) => @shift(reader, beds, from, to)
+    :shift(reader, beds, route) => @shift(reader, beds, route.from, route.to)
     :cut(shelter, reader) => @set_cut(shelter, reader, true)
     :mend(shelter, reader) => @set_cut(shelter, reader, false)
     :crash(node) => {

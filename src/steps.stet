@@ -12,7 +12,7 @@ pub spec fn is_step(before: Region, after: Region, step: Step) -> Bool {
   conditions = before.network.conditions
   match step {
     :record(shelter, change, count) => records(before, after, shelter, change, count)
-    :shift(reader, beds, from, to) => shifts(before, after, reader, beds, from, to)
+    :shift(reader, beds, route) => shifts(before, after, reader, beds, route.from, route.to)
     :cut(shelter, reader) => sets_cut(before, after, shelter, reader, true)
     :mend(shelter, reader) => sets_cut(before, after, shelter, reader, false)
     :crash(node) => sets_running(before, after, node, false)
