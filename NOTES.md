@@ -6,9 +6,6 @@
   with shifts from a to b and from c to d, and a cut off, b gains what c gives up, and d waits until
   a is back. The bound holds, and both end right. The alternative is to save and finish each shift
   separately.
-- **Is a shift from a shelter to itself a mistake?** We say no. It moves nothing, and is refused like
-  any other if it's of the whole share, with "it would leave no share". The alternative is to reject
-  the script.
 - **Must a shelter push before its share is used up, or only before it's exceeded?** We say
   exceeded, as SPEC.md does. Nodes send only in a tick, so a group that comes between two ticks can
   use all of a share, and the push follows at the next tick. The rest of a larger group is pending

@@ -41,7 +41,7 @@ is reported before anything runs, with exit code 2.
 | `shelter north 30 of 40` | A shelter with 30 of its 40 beds free |
 | `reader county 8` | A reader whose count may be off by 8 beds, divided evenly among the shelters |
 | `arrive north 3`, `leave north 1` | People take beds or free them |
-| `shift county 2 from south to north` | Begin to move some share |
+| `shift county 2 from south to north` | Begin to move some share. It's a mistake to name the same shelter twice |
 | `cut north`, `mend north` | Cut or mend all of a shelter's links, or one, as in `cut north county` |
 | `crash north`, `restart north` | Any node can crash, which loses what it has heard but not saved. It's silent until it restarts |
 | `loss 30`, `repeats 10` | The percentage of messages to lose, or to send twice. Both start at 0 |

@@ -130,6 +130,7 @@ pub fn Reader.hear(edit self, shelter: Size, report: Report) {
 
 // Begins to move some share from one shelter to another. This only changes their targets.
 pub fn Reader.shift(edit self, beds: Beds, from: Size, to: Size) -> Shift {
+  require from != to
   claim is_shift(old self, self, beds, from, to, result)
 
   if not @is_up { return :reader_is_down }

@@ -112,13 +112,6 @@ test "a shift is refused if it takes a shelter's last bed of share, or the reade
   expect reader.shift(1, 0, 1) == :reader_is_down
 }
 
-test "a shift from a shelter to itself moves nothing, but still can't be of its whole share" {
-  var reader = with_tolerance(12)
-  expect reader.shift(3, 0, 0) == :begun and reader.shift(4, 0, 0) == :leaves_no_share
-  reader.save()
-  expect reader.allowances() == [4, 4, 4]
-}
-
 test "share that's given up goes to the first shelter that's owed some, whichever shift freed it" {
   var reader = Reader.new(16, List.filled(4, Register.new(10, 20)))
   expect reader.shift(3, 2, 3) == :begun and reader.shift(3, 0, 1) == :begun

@@ -31,7 +31,7 @@ fn act(edit region: Region, edit model: Model, edit rng: random.Rng) {
     4 => region.set_cut(link, rng.chance(0.3))
     5 => {
       beds = rng.below(4)
-      to = rng.below(3)
+      to = (shelter + rng.between(1, 2)) % 3
       can_begin = region.readers[reader].is_up and beds < model.shares[reader][shelter]
       expect (region.shift(reader, beds, shelter, to) is :begun) == can_begin
       if can_begin {

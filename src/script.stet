@@ -74,11 +74,8 @@ fn parse_step(names: Names, words: [Str]) -> Step {
     ["arrive", shelter, count] => :record(find_shelter(names, shelter), :arrival, parse_beds(count))
     ["leave", shelter, count] =>
       :record(find_shelter(names, shelter), :departure, parse_beds(count))
-    ["shift", reader, beds, "from", from, "to", to] => :shift(
-      find_reader(names, reader),
-      parse_beds(beds),
-      Route { from: find_shelter(names, from), to: find_shelter(names, to) },
-    )
+    ["shift", reader, beds, "from", from, "to", to] =>
+      :shift(find_reader(names, reader), parse_beds(beds), parse_route(names, from, to))
     ["cut", shelter] => :cut(find_shelter(names, shelter), none)
     ["cut", shelter, reader] => :cut(find_shelter(names, shelter), find_reader(names, reader))
     ["mend", shelter] => :mend(find_shelter(names, shelter), none)
@@ -128,6 +125,16 @@ fn find_shelter(names: Names, name: Str) -> Size {
 fn find_reader(names: Names, name: Str) -> Size {
   some(:reader(reader)) = names.get(name) else fail expected("a reader", name)
   reader
+}
+
+fn parse_route(names: Names, giver: Str, receiver: Str) -> Route {
+  from = find_shelter(names, giver)
+  to = find_shelter(names, receiver)
+  if from == to {
+    fail ScriptError { message: "a shift can't be from a shelter to itself" }
+  }
+
+  Route { from, to }
 }
 
 fn parse_beds(word: Str) -> Beds {

@@ -39,7 +39,7 @@ awk 'BEGIN {
     shelter = "s" 5 * n
     reader = "r" n
     print "arrive", shelter, 1; print "leave", shelter, 1
-    print "shift", reader, 1, "from", shelter, "to", shelter
+    print "shift", reader, 1, "from", shelter, "to", "s" (5 * n - 1)
     print "cut", shelter; print "cut", shelter, reader
     print "mend", shelter; print "mend", shelter, reader
     print "crash", shelter; print "restart", reader
