@@ -1,5 +1,5 @@
 import random
-import ./register { Change, Register }
+import ./register { Beds, Change, Register }
 import ./settling { Plan }
 
 const tolerances = [4, 9]
@@ -185,4 +185,74 @@ test "a shift is completed, whoever crashes at whichever of its ticks" {
 
   expect is_settled(region)
   expect_caught_up(region, model)
+}
+
+// One reader, which gives each shelter a share of 4.
+fn even_region(shelters: Size, seed: Int) -> Region {
+  Region.new(List.filled(shelters, Register.new(500, 500)), [4 * shelters], seed)
+}
+
+fn held(region: Region) -> List<Int> { region.shelters.map(shelter => shelter.shares[0].held()) }
+
+data Begun { beds: Beds, from: Size, to: Size }
+
+// Troubles some of these shelters, and tries a shift between two of them.
+fn disturb(edit region: Region, shelters: [Size], edit rng: random.Rng) -> Begun? {
+  var picked = copy shelters
+  rng.shuffle(edit picked)
+  region.set_cut(Link { shelter: picked[0], reader: 0 }, rng.chance(0.4))
+  node = Node.shelter(picked[1])
+  if rng.chance(0.2) { region.crash(node) } else { region.restart(node) }
+  for _ in 0..rng.below(4) { expect region.record(picked[2], :arrival) }
+
+  rng.shuffle(edit picked)
+  shift = Begun { beds: rng.below(6), from: picked[0], to: picked[1] }
+  if region.shift(0, shift.beds, shift.from, shift.to) is :begun { shift } else { none }
+}
+
+// This holds for every group just if all the share that has moved could have followed the shifts.
+test "no group of shelters ever gains more share than was shifted into it" (seed: Int) {
+  var region = even_region(6, seed), rng = random.stream(seed, 1), shifts = List<Begun>()
+  region.set_conditions(Conditions { loss: 15, repeats: 30, max_delay: 2 })
+  shelters: List<Size> = [0, 1, 2, 3, 4, 5]
+  groups = List.filled_by(64, bits => shelters.filter(shelter => (bits >> shelter) % 2 == 1))
+  for _ in 0..30 {
+    if rng.chance(0.5) and disturb(edit region, shelters, edit rng) is some(shift) {
+      shifts.push(shift)
+    }
+
+    if rng.chance(0.1) { region.crash(:reader(0)) } else { region.restart(:reader(0)) }
+    tick(edit region)
+    shares = held(region)
+    for group in groups {
+      inward = shifts.filter(shift => group.has(shift.to) and not group.has(shift.from))
+      expect group.sum(shelter => shares[shelter] - 4) <= inward.sum(shift => shift.beds)
+    }
+  }
+}
+
+test "a shift takes four ticks, whatever happens to other shelters and their shifts" (seed: Int) {
+  var region = even_region(6, seed), rng = random.stream(seed, 1)
+  var shelters: List<Size> = [0, 1, 2, 3, 4, 5]
+  rng.shuffle(edit shelters)
+  (from, to) = (shelters[0], shelters[1])
+  beds = rng.between(1, 3)
+  start = rng.below(12)
+  for now in 0..start + 4 {
+    _ = disturb(edit region, shelters[2..], edit rng)
+    if now == start { expect region.shift(0, beds, from, to) == :begun }
+    tick(edit region)
+  }
+
+  expect held(region)[from] == 4 - beds and held(region)[to] == 4 + beds
+}
+
+test "a long chain of shifts takes no longer than one shift" {
+  var region = even_region(30, 1)
+  for from in 0..29 {
+    expect region.shift(0, 3 * (from + 1), from, from + 1) == :begun
+  }
+
+  for _ in 0..4 { tick(edit region) }
+  expect held(region) == List.filled(29, 1) + [91]
 }
