@@ -1,15 +1,7 @@
 # Notes
 
 ## Open questions
-- **When two shifts overlap, may one take the share that was given up for the other?** We say yes:
-  the reader grants it to the first listed shelter that's owed some, even one that's cut off. So
-  with shifts from a to b and from c to d, and a cut off, b gains what c gives up, and d waits until
-  a is back. The bound holds, and both end right. The alternative is to save and finish each shift
-  separately.
-- **Must a shelter push before its share is used up, or only before it's exceeded?** We say
-  exceeded, as SPEC.md does. Nodes send only in a tick, so a group that comes between two ticks can
-  use all of a share, and the push follows at the next tick. The rest of a larger group is pending
-  until that's acknowledged, even with no outage.
+None.
 
 ## Rules that must always hold
 1. The true count of free beds, by the changes accepted so far, is within every range on display.
@@ -19,7 +11,8 @@
 4. A change that doesn't fit in the shelter's shares stays pending. No change is ever discarded,
    counted twice or accepted out of turn.
 5. A change waits only while it has to. Once the outages end, every pending change is accepted and
-   every shift is completed, even one that a crash interrupted.
+   every shift is completed, even one that a crash interrupted, within the ticks that `settle`
+   promises.
 6. A shelter or reader that's down sends nothing, hears nothing and saves nothing. Only the desk's
    register goes on.
 7. Only a full or an empty shelter refuses a change.
@@ -27,6 +20,9 @@
    are meant to have always add up to the tolerance.
 9. A crash or a restart leaves every disk as it was.
 10. A running shelter pushes in every tick that finds at least half of a share in use.
+11. A shelter gains only share that was given up for it, directly or along a chain of shifts.
+12. A shift between two shelters that are in no other unfinished shift of that reader never waits on
+    a third shelter.
 
 ## Other rules
 - Every shelter keeps a share of at least 1. So a tolerance is at least the number of shelters, and
@@ -53,6 +49,8 @@
 - A tolerance is fixed for the run, and shares move only by a shift. If a tolerance doesn't divide
   evenly, the first shelters get the odd beds.
 - Once a shelter has saved a recall, it uses none of that share for new changes.
+- A shelter pushes before its share is exceeded, and only in a tick. So the rest of a group that's
+  larger than a share is pending until that push is acknowledged, even with no outage.
 - Every tenth tick, each running shelter reports to every reader, however little has changed.
 - A tick gets a row only if a range, a share or a pending list changed in it.
 - Columns keep their opening widths. So a tick above 9999, or a pending count above a shelter's

@@ -30,6 +30,13 @@ each shelter: the share that it holds of that reader's tolerance, and its change
   that it has saved, give or take the share that each shelter may be holding.
 - **To shift a share,** the reader recalls it. The shelter waits until it's out of use, saves that
   it has given it up, and reports that. Only then does the reader grant it to another.
+- **Shifts that overlap** (src/ledger.stet) are finished separately. The reader saves who owes what
+  to whom, and what a shelter gives up pays its own debts, oldest first, a part at a time if need be.
+- **In a chain, a giver first passes on share that it's still owed,** and owes only the rest itself.
+  If north still owes south 2, a shift of 3 from south to east leaves north owing east 2, and south
+  owing east 1. What the new receiver itself owes the giver goes first, and is simply canceled. Then
+  the newest goes first. A recall is never taken back, so a shelter may give up share for a shift
+  that has been undone, and then gains it again.
 - **Messages** (src/messages.stet) hold running totals, so they can be lost, repeated or reordered.
 
 ## Scripts

@@ -27,6 +27,7 @@ pub spec data Ends {
 
   // At the reader.
   account: Account,
+  debt: Int,  // The share that the shelter has yet to give up for others.
   heard_report: Report,
   owes_terms: Bool,
 }
@@ -40,6 +41,7 @@ pub spec fn ends_of(region: Region, link: Link) -> Ends {
     share: shelter.shares[link.reader],
     heard_terms: shelter.heard[link.reader],
     account: reader.accounts[link.shelter],
+    debt: reader.ledger.owed_by[link.shelter],
     heard_report: reader.heard[link.shelter],
     owes_terms: reader.owes(link.shelter),
   }
@@ -120,7 +122,7 @@ spec fn shelter_saves(before: Ends, after: Ends) -> Bool {
 
 spec fn reader_saves(before: Ends, after: Ends) -> Bool {
   after.account.report == before.heard_report
-    and after.account.has_approached_target(before.account)
+    and after.account.has_approached_target(before.account, after.debt)
 }
 
 spec fn report_arrives(before: Ends, after: Ends, number: Int) -> Bool {

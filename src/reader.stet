@@ -1,5 +1,6 @@
 // The rules that a reader's node follows. What it hears waits in memory, and has no effect until
 // `save` writes it to disk. It displays, acknowledges and grants only by what's on disk.
+import ./ledger { Ledger }
 import ./messages { Report, Terms }
 import ./register { Beds, Register }
 
@@ -32,24 +33,20 @@ pub fn Account.reserved(self) -> Int { @granted - @report.released }
 pub fn Account.low(self) -> Int { max(@report.free - @reserved(), 0) }
 pub fn Account.high(self) -> Int { min(@report.free + @reserved(), @capacity) }
 
-// Recalls what's above the target, or grants what's missing, as far as `spare` goes. Returns how
-// much it granted.
-fn Account.approach_target(edit self, spare: Int) -> Int {
-  missing = @target - @terms().allowance()
-  if missing <= 0 {
-    @recalled -= missing
-    return 0
-  }
-
-  grant = min(missing, spare)
+// Recalls the share that the shelter owes, and grants all of its target but what it's still owed.
+// Returns how much it granted.
+fn Account.approach_target(edit self, debt: Size, awaited: Size) -> Int {
+  @recalled = max(@recalled, @report.released + debt)
+  kept = @reserved() - debt
+  grant = @target - awaited - kept
   @granted += grant
   grant
 }
 
-// Just what was above the target has been recalled, and nothing above it has been granted.
-pub spec fn Account.has_approached_target(self, before: Account) -> Bool {
+// Just what the shelter owes has been recalled, and nothing above its target has been granted.
+pub spec fn Account.has_approached_target(self, before: Account, debt: Int) -> Bool {
   @target == before.target
-    and @recalled == max(before.recalled, before.granted - @target)
+    and @recalled == max(before.recalled, @report.released + debt)
     and before.granted <= @granted <= @recalled + @target
 }
 
@@ -59,25 +56,31 @@ pub type Reader {
   // On disk.
   pub readonly tolerance: Beds,
   pub readonly accounts: List<Account>,  // By shelter.
+  pub readonly ledger: Ledger,
 
   // In memory.
   pub readonly heard: List<Report>,  // By shelter.
   pub readonly is_up: Bool,
   to_notify: Set<Size>,  // The shelters that are owed their terms.
 }
-  claim @heard.size == @accounts.size
+  claim @heard.size == @accounts.size and @ledger.owed_by.size == @accounts.size
   // No shelter is left without a share.
   claim every account in @accounts { account.target >= 1 and account.terms().allowance() >= 1 }
   claim @accounts.sum(account => account.reserved()) <= @tolerance
   // None of the tolerance is ever lost.
   claim @accounts.sum(account => account.target) == @tolerance
+  // Paying the debts would bring every shelter to its target, and each can pay from what it has.
+  claim every shelter, account in @accounts {
+    kept = account.reserved() - @ledger.owed_by[shelter]
+    kept >= 1 and kept + @ledger.owed_to[shelter] == account.target
+  }
   claim every shelter, account in @accounts { @heard[shelter].is_as_new_as(account.report) }
   // While it's down, it knows only what's on its disk.
   claim @is_up or every shelter, account in @accounts { @heard[shelter] == account.report }
   claim @is_up or @to_notify.is_empty()
 
 pub spec fn Reader.has_disk_of(self, other: Reader) -> Bool {
-  @tolerance == other.tolerance and @accounts == other.accounts
+  @tolerance == other.tolerance and @accounts == other.accounts and @ledger == other.ledger
 }
 
 // Divides the tolerance evenly, and gives any odd beds to the first shelters.
@@ -104,7 +107,8 @@ pub fn Reader.new(tolerance: Beds, registers: [Register]) -> Reader {
   }
 
   heard = accounts.map(account => account.report)
-  Reader { tolerance, accounts, heard, is_up: true, to_notify: Set() }
+  ledger = Ledger.new(accounts.size)
+  Reader { tolerance, accounts, ledger, heard, is_up: true, to_notify: Set() }
 }
 
 // This reader's copy of the region's count of free beds.
@@ -128,7 +132,7 @@ pub fn Reader.hear(edit self, shelter: Size, report: Report) {
   @to_notify.add(shelter)  // Even an old report is answered, since the last answer may be lost.
 }
 
-// Begins to move some share from one shelter to another. This only changes their targets.
+// Begins to move some share from one shelter to another. Any recall waits for the next save.
 pub fn Reader.shift(edit self, beds: Beds, from: Size, to: Size) -> Shift {
   require from != to
   claim is_shift(old self, self, beds, from, to, result)
@@ -137,6 +141,7 @@ pub fn Reader.shift(edit self, beds: Beds, from: Size, to: Size) -> Shift {
   if @accounts[from].target <= beds { return :leaves_no_share }
   @accounts[from].target -= beds
   @accounts[to].target += beds
+  @ledger.add_shift(beds, from, to)
   :begun
 }
 
@@ -181,30 +186,20 @@ pub fn Reader.save(edit self) {
   }
 
   if not @is_up { return }
-  for shelter in 0..@accounts.size { @accounts[shelter].report = @heard[shelter] }
-
-  var spare = @tolerance - @accounts.sum(account => account.reserved())
+  @ledger.pay(@newly_given_up())
   for shelter in 0..@accounts.size {
-    invariant 0 <= spare == @tolerance - @accounts.sum(account => account.reserved())
-    invariant every other, account in @accounts {
-      was = (old @accounts)[other]
-      @to_notify.has(other) == ((old @to_notify).has(other) or account.granted > was.granted)
-        and if other < shelter {
-          account.recalled == max(was.recalled, was.granted - was.target)
-            and was.granted <= account.granted <= account.recalled + account.target
-        } else {
-          account == Account { ..was, report: @heard[other] }
-        }
-    }
-
-    invariant spare == 0 or every done in 0..shelter {
-      @accounts[done].granted == @accounts[done].recalled + @accounts[done].target
-    }
-
-    grant = @accounts[shelter].approach_target(spare)
+    edit account = @accounts[shelter]
+    account.report = @heard[shelter]
+    grant = account.approach_target(@ledger.owed_by[shelter], @ledger.owed_to[shelter])
     if grant > 0 { @to_notify.add(shelter) }
-    spare -= grant
   }
+}
+
+// By shelter, the share that it has heard was given up, since it last saved.
+fn Reader.newly_given_up(self) -> List<Size> {
+  List.filled_by(@accounts.size, shelter => {
+    @heard[shelter].released - @accounts[shelter].report.released
+  })
 }
 
 // A running reader's save puts nothing off. It takes up all that it has heard, and recalls and
@@ -214,7 +209,7 @@ pub spec fn Reader.is_saved_from(self, before: Reader) -> Bool {
     and (every shelter, account in @accounts {
       was = before.accounts[shelter]
       account.report == @heard[shelter]
-        and account.has_approached_target(was)
+        and account.has_approached_target(was, @ledger.owed_by[shelter])
         and @owes(shelter) == (before.owes(shelter) or account.granted > was.granted)
     })
     and @can_grant_no_more()

@@ -112,11 +112,30 @@ test "a shift is refused if it takes a shelter's last bed of share, or the reade
   expect reader.shift(1, 0, 1) == :reader_is_down
 }
 
-test "share that's given up goes to the first shelter that's owed some, whichever shift freed it" {
+test "share that's given up goes to the shelter that its shift named" {
   var reader = Reader.new(16, List.filled(4, Register.new(10, 20)))
   expect reader.shift(3, 2, 3) == :begun and reader.shift(3, 0, 1) == :begun
   reader.save()
   reader.hear(2, Report { accepted: 0, free: 10, granted: 4, released: 3 })
   reader.save()
-  expect reader.allowances() == [1, 7, 1, 4]
+  expect reader.allowances() == [1, 4, 1, 7]
+}
+
+test "a crash keeps the order of a giver's shifts, and how much of each is left" {
+  var reader = with_tolerance(12)
+  expect reader.shift(2, 0, 2) == :begun and reader.shift(1, 0, 1) == :begun
+  for released, allowances in [[1, 4, 4], [1, 4, 5], [1, 4, 6], [1, 5, 6]] {
+    reader.crash()
+    reader.restart()
+    reader.hear(0, Report { accepted: 0, free: 10, granted: 4, released })
+    reader.save()
+    expect reader.allowances() == allowances
+  }
+}
+
+test "a shift that's undone before its recall moves nothing" {
+  var reader = with_tolerance(12)
+  expect reader.shift(3, 0, 1) == :begun and reader.shift(3, 1, 0) == :begun
+  reader.save()
+  expect reader == with_tolerance(12)
 }
