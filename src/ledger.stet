@@ -25,13 +25,23 @@ spec fn total_to(debts: [Debt], to: Int) -> Int {
   debts.sum(debt => if debt.to == to { debt.beds } else { 0 })
 }
 
+// How much a shelter's share will grow once every debt is paid.
+pub spec fn Ledger.balance(self, shelter: Size) -> Int { @owed_to[shelter] - @owed_by[shelter] }
+
 pub fn Ledger.new(shelters: Size) -> Ledger {
   Ledger { debts: [], owed_by: List.filled(shelters, 0), owed_to: List.filled(shelters, 0) }
 }
 
 // The giver first passes on share that it's still owed, and owes only the rest itself.
 pub fn Ledger.add_shift(edit self, beds: Size, from: Size, to: Size) {
-  require from != to
+  require from != to, from < @owed_by.size, to < @owed_by.size
+  claim @owed_by.size == old @owed_by.size
+  claim every shelter in 0..@owed_by.size {
+    gained = if shelter == to { beds } else { 0 }
+    lost = if shelter == from { beds } else { 0 }
+    @balance(shelter) == (old self).balance(shelter) + gained - lost
+      and @owed_to[shelter] <= max((old @owed_to)[shelter] + gained - lost, 0)
+  }
 
   passed_on = min(beds, @owed_to[from])
   if passed_on > 0 {
@@ -51,6 +61,14 @@ pub fn Ledger.add_shift(edit self, beds: Size, from: Size, to: Size) {
 fn Ledger.cancel(edit self, most: Size, from: Size, to: Size) -> Size {
   var canceled = 0
   for at in reverse 0..@debts.size {
+    invariant every shelter, beds in @owed_by {
+      total_from(@debts, shelter) == if shelter == from { beds - canceled } else { beds }
+    }
+
+    invariant every shelter, beds in @owed_to {
+      total_to(@debts, shelter) == if shelter == to { beds - canceled } else { beds }
+    }
+
     if @debts[at].from == from and @debts[at].to == to {
       part = min(most - canceled, @debts[at].beds)
       @debts[at].beds -= part
@@ -66,8 +84,16 @@ fn Ledger.cancel(edit self, most: Size, from: Size, to: Size) -> Size {
 
 // Gives the newest `beds` that one shelter is owed to another. They keep their turn to be paid.
 fn Ledger.redirect(edit self, beds: Size, receiver: Size, new_receiver: Size) {
+  require new_receiver < @owed_to.size
+
   var left = beds, at = @debts.size
   while left > 0 {
+    invariant every shelter, owed in @owed_to {
+      gained = if shelter == new_receiver { beds - left } else { 0 }
+      lost = if shelter == receiver { beds - left } else { 0 }
+      total_to(@debts, shelter) == owed + gained - lost
+    }
+
     at -= 1
     debt = @debts[at]
     if debt.to != receiver { continue }
@@ -83,9 +109,29 @@ fn Ledger.redirect(edit self, beds: Size, receiver: Size, new_receiver: Size) {
 
 // Pays each shelter's debts, oldest first, out of the share that it has just given up.
 pub fn Ledger.pay(edit self, given_up: [Size]) {
+  require given_up.size == @owed_by.size
+  claim @is_paid_from(old self, given_up)
+
   if given_up.all(beds => beds == 0) { return }  // So debts that are stuck don't slow each tick.
   var left = copy given_up
+  spec before = @debts
   for at in 0..@debts.size {
+    invariant @debts.size == before.size and every other, debt in before {
+      @debts[other].from == debt.from
+        and @debts[other].to == debt.to
+        and @debts[other].beds
+          == if other < at { debt.beds - payment(before, given_up, other) } else { debt.beds }
+    }
+
+    invariant every shelter, beds in given_up {
+      left[shelter] == max(beds - total_from(before[..at], shelter), 0)
+        and @owed_by[shelter] == (old @owed_by)[shelter] - (beds - left[shelter])
+    }
+
+    invariant every shelter, beds in @owed_to {
+      beds == (old @owed_to)[shelter] - payments_to(before, given_up, shelter, at)
+    }
+
     Debt { from, to, beds } = @debts[at]
     part = min(left[from], beds)
     left[from] -= part
@@ -95,4 +141,28 @@ pub fn Ledger.pay(edit self, given_up: [Size]) {
   }
 
   @debts.retain(debt => debt.beds > 0)
+}
+
+// A debt gets what its own giver has given up, once that giver's older debts are paid in full.
+spec fn payment(debts: [Debt], given_up: [Size], at: Int) -> Int {
+  debt = debts.get(at) else return 0
+  available = given_up.get(debt.from) else 0
+  min(max(available - total_from(debts[..at], debt.from), 0), debt.beds)
+}
+
+// What the first `count` debts pay to one shelter.
+spec fn payments_to(debts: [Debt], given_up: [Size], to: Int, count: Int) -> Int {
+  claim result >= 0
+
+  if count <= 0 or count > debts.size { return 0 }
+  last = if debts[count - 1].to == to { payment(debts, given_up, count - 1) } else { 0 }
+  payments_to(debts, given_up, to, count - 1) + last
+}
+
+pub spec fn Ledger.is_paid_from(self, before: Ledger, given_up: [Size]) -> Bool {
+  @owed_by.size == before.owed_by.size and every shelter, beds in given_up {
+    @owed_by[shelter] == max(before.owed_by[shelter] - beds, 0)
+      and @owed_to[shelter]
+        == before.owed_to[shelter] - payments_to(before.debts, given_up, shelter, before.debts.size)
+  }
 }

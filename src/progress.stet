@@ -121,7 +121,9 @@ spec fn shelter_saves(before: Ends, after: Ends) -> Bool {
 }
 
 spec fn reader_saves(before: Ends, after: Ends) -> Bool {
+  given_up = before.heard_report.released - before.account.report.released
   after.account.report == before.heard_report
+    and after.debt == max(before.debt - given_up, 0)
     and after.account.has_approached_target(before.account, after.debt)
 }
 

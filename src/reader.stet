@@ -66,7 +66,7 @@ pub type Reader {
   claim @heard.size == @accounts.size and @ledger.owed_by.size == @accounts.size
   // No shelter is left without a share.
   claim every account in @accounts { account.target >= 1 and account.terms().allowance() >= 1 }
-  claim @accounts.sum(account => account.reserved()) <= @tolerance
+  claim @accounts.sum(account => account.reserved()) == @tolerance
   // None of the tolerance is ever lost.
   claim @accounts.sum(account => account.target) == @tolerance
   // Paying the debts would bring every shelter to its target, and each can pay from what it has.
@@ -188,11 +188,37 @@ pub fn Reader.save(edit self) {
   if not @is_up { return }
   @ledger.pay(@newly_given_up())
   for shelter in 0..@accounts.size {
+    invariant every other, account in @accounts {
+      was = (old @accounts)[other]
+      @to_notify.has(other) == ((old @to_notify).has(other) or account.granted > was.granted)
+        and if other < shelter {
+          account.report == @heard[other]
+            and account.has_approached_target(was, @ledger.owed_by[other])
+            and account.reserved() + @ledger.balance(other) == account.target
+        } else {
+          account == was
+        }
+    }
+
     edit account = @accounts[shelter]
     account.report = @heard[shelter]
     grant = account.approach_target(@ledger.owed_by[shelter], @ledger.owed_to[shelter])
     if grant > 0 { @to_notify.add(shelter) }
   }
+
+  proof reserves_every_target(@accounts, @ledger, @accounts.size)
+}
+
+proof fn reserves_every_target(accounts: [Account], ledger: Ledger, count: Int) {
+  require 0 <= count <= accounts.size == ledger.owed_by.size
+  require every shelter, account in accounts {
+    account.reserved() + ledger.balance(shelter) == account.target
+  }
+
+  claim accounts[..count].sum(account => account.reserved()) + ledger.owed_to[..count].sum()
+    == accounts[..count].sum(account => account.target) + ledger.owed_by[..count].sum()
+
+  if count > 0 { reserves_every_target(accounts, ledger, count - 1) }
 }
 
 // By shelter, the share that it has heard was given up, since it last saved.
@@ -208,7 +234,9 @@ pub spec fn Reader.is_saved_from(self, before: Reader) -> Bool {
   @heard == before.heard
     and (every shelter, account in @accounts {
       was = before.accounts[shelter]
+      given_up = account.report.released - was.report.released
       account.report == @heard[shelter]
+        and @ledger.owed_by[shelter] == max(before.ledger.owed_by[shelter] - given_up, 0)
         and account.has_approached_target(was, @ledger.owed_by[shelter])
         and @owes(shelter) == (before.owes(shelter) or account.granted > was.granted)
     })

@@ -57,6 +57,7 @@ spec fn is_link_on_course(region: Region, link: Link, plan: Plan) -> Bool {
 spec fn is_recalling(ends: Ends, ticks: Int) -> Bool {
   account = ends.account
   (ticks < 1 or account.granted <= account.recalled + account.target)
+    and (ticks < 1 or account.report.released + ends.debt <= account.recalled)
     and (ticks < 1 or ends.heard_terms.recalled == account.recalled)
     and (ticks < 2 or ends.share.terms.recalled == account.recalled)
 }
