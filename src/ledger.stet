@@ -12,7 +12,9 @@ pub type Ledger {
   pub readonly owed_to: List<Size>,
 }
   claim @owed_by.size == @owed_to.size
-  claim every debt in @debts { debt.from < @owed_by.size and debt.to < @owed_to.size }
+  claim every debt in @debts {
+    debt.beds > 0 and debt.from < @owed_by.size and debt.to < @owed_to.size
+  }
   claim every shelter, beds in @owed_by { beds == total_from(@debts, shelter) }
   claim every shelter, beds in @owed_to { beds == total_to(@debts, shelter) }
   claim @owed_by.sum() == @owed_to.sum()
@@ -108,8 +110,8 @@ fn Ledger.redirect(edit self, beds: Size, receiver: Size, new_receiver: Size) {
 }
 
 // Pays each shelter's debts, oldest first, out of the share that it has just given up.
-pub fn Ledger.pay(edit self, given_up: [Size]) {
-  require given_up.size == @owed_by.size
+pub fn Ledger.pay(edit self, given_up: [Int]) {
+  require given_up.size == @owed_by.size, every beds in given_up { beds >= 0 }
   claim @is_paid_from(old self, given_up)
 
   if given_up.all(beds => beds == 0) { return }  // So debts that are stuck don't slow each tick.
@@ -117,10 +119,7 @@ pub fn Ledger.pay(edit self, given_up: [Size]) {
   spec before = @debts
   for at in 0..@debts.size {
     invariant @debts.size == before.size and every other, debt in before {
-      @debts[other].from == debt.from
-        and @debts[other].to == debt.to
-        and @debts[other].beds
-          == if other < at { debt.beds - payment(before, given_up, other) } else { debt.beds }
+      @debts[other] == if other < at { remainder(before, given_up, other) } else { debt }
     }
 
     invariant every shelter, beds in given_up {
@@ -140,18 +139,19 @@ pub fn Ledger.pay(edit self, given_up: [Size]) {
     @owed_to[to] -= part
   }
 
+  prove @debts == range_list(0, before.size).map(at => remainder(before, given_up, at))
   @debts.retain(debt => debt.beds > 0)
 }
 
 // A debt gets what its own giver has given up, once that giver's older debts are paid in full.
-spec fn payment(debts: [Debt], given_up: [Size], at: Int) -> Int {
+spec fn payment(debts: [Debt], given_up: [Int], at: Int) -> Int {
   debt = debts.get(at) else return 0
   available = given_up.get(debt.from) else 0
   min(max(available - total_from(debts[..at], debt.from), 0), debt.beds)
 }
 
 // What the first `count` debts pay to one shelter.
-spec fn payments_to(debts: [Debt], given_up: [Size], to: Int, count: Int) -> Int {
+spec fn payments_to(debts: [Debt], given_up: [Int], to: Int, count: Int) -> Int {
   claim result >= 0
 
   if count <= 0 or count > debts.size { return 0 }
@@ -159,10 +159,29 @@ spec fn payments_to(debts: [Debt], given_up: [Size], to: Int, count: Int) -> Int
   payments_to(debts, given_up, to, count - 1) + last
 }
 
-pub spec fn Ledger.is_paid_from(self, before: Ledger, given_up: [Size]) -> Bool {
-  @owed_by.size == before.owed_by.size and every shelter, beds in given_up {
-    @owed_by[shelter] == max(before.owed_by[shelter] - beds, 0)
-      and @owed_to[shelter]
-        == before.owed_to[shelter] - payments_to(before.debts, given_up, shelter, before.debts.size)
-  }
+spec fn remainder(debts: [Debt], given_up: [Int], at: Int) -> Debt {
+  claim result.beds <= (debts.get(at)?.beds else 0)
+
+  debt = debts.get(at) else return Debt { from: 0, to: 0, beds: 0 }
+  Debt { ..debt, beds: debt.beds - payment(debts, given_up, at) }
+}
+
+// Each debt has had its payment, and what's left of it has kept its place.
+pub spec fn Ledger.is_paid_from(self, before: Ledger, given_up: [Int]) -> Bool {
+  debts = before.debts
+  remainders = range_list(0, debts.size).map(at => remainder(debts, given_up, at))
+  @debts == remainders.filter(debt => debt.beds > 0)
+    and @owed_by.size == before.owed_by.size
+    and every shelter, beds in given_up {
+      received = payments_to(debts, given_up, shelter, debts.size)
+      @owed_by[shelter] == max(before.owed_by[shelter] - beds, 0)
+        and @owed_to[shelter] == before.owed_to[shelter] - received
+    }
+}
+
+// The share that was given up for a shelter: what its debtors pay it, and whatever it gave up
+// itself for a shift that has since been undone.
+pub spec fn Ledger.given_up_for(self, shelter: Size, given_up: [Int]) -> Int {
+  payments_to(@debts, given_up, shelter, @debts.size)
+    + max(given_up[shelter] - @owed_by[shelter], 0)
 }

@@ -75,7 +75,5 @@ test "the ledger matches a model that moves one bed at a time" (seed: Int) {
     expect model == ledger.debts.flat_map(debt => {
       List.filled(debt.beds, OwedBed { from: debt.from, to: debt.to })
     })
-
-    expect ledger.debts.all(debt => debt.beds > 0)
   }
 }

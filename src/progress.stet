@@ -91,7 +91,9 @@ pub spec fn is_tick(before: Region, after: Region) -> Bool {
     and after.network.now == before.network.now + 1
     and after.has_outages_of(before)
     and (every shelter in after.shelters { not shelter.is_up or shelter.can_accept_no_more() })
-    and (every reader in after.readers { not reader.is_up or reader.can_grant_no_more() })
+    and (every r, reader in after.readers {
+      not reader.is_up or reader.has_handed_over(before.readers[r])
+    })
     and every link: Link {
       if before.is_working(link) {
         is_exchange(ends_of(before, link), ends_of(after, link), after.network.now)

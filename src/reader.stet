@@ -186,7 +186,8 @@ pub fn Reader.save(edit self) {
   }
 
   if not @is_up { return }
-  @ledger.pay(@newly_given_up())
+  given_up = @newly_given_up()
+  @ledger.pay(given_up)
   for shelter in 0..@accounts.size {
     invariant every other, account in @accounts {
       was = (old @accounts)[other]
@@ -206,6 +207,7 @@ pub fn Reader.save(edit self) {
     if grant > 0 { @to_notify.add(shelter) }
   }
 
+  prove given_up == given_up_between(old @accounts, @accounts)
   proof reserves_every_target(@accounts, @ledger, @accounts.size)
 }
 
@@ -222,7 +224,7 @@ proof fn reserves_every_target(accounts: [Account], ledger: Ledger, count: Int) 
 }
 
 // By shelter, the share that it has heard was given up, since it last saved.
-fn Reader.newly_given_up(self) -> List<Size> {
+fn Reader.newly_given_up(self) -> List<Int> {
   List.filled_by(@accounts.size, shelter => {
     @heard[shelter].released - @accounts[shelter].report.released
   })
@@ -240,13 +242,25 @@ pub spec fn Reader.is_saved_from(self, before: Reader) -> Bool {
         and account.has_approached_target(was, @ledger.owed_by[shelter])
         and @owes(shelter) == (before.owes(shelter) or account.granted > was.granted)
     })
-    and @can_grant_no_more()
+    and @has_handed_over(before)
 }
 
-// Every shelter has been granted its target, or else all of the tolerance is reserved.
-pub spec fn Reader.can_grant_no_more(self) -> Bool {
-  (every account in @accounts { account.granted == account.recalled + account.target })
-    or @accounts.sum(account => account.reserved()) == @tolerance
+// Each shelter has been granted all the share that was given up for it since `before`, and no
+// other.
+pub spec fn Reader.has_handed_over(self, before: Reader) -> Bool {
+  require @accounts.size == before.accounts.size
+
+  given_up = given_up_between(before.accounts, @accounts)
+  @ledger.is_paid_from(before.ledger, given_up) and every shelter, account in @accounts {
+    grant = account.granted - before.accounts[shelter].granted
+    grant == before.ledger.given_up_for(shelter, given_up)
+  }
+}
+
+spec fn given_up_between(before: [Account], after: [Account]) -> [Int] {
+  require before.size == after.size
+
+  range_list(0, after.size).map(at => after[at].report.released - before[at].report.released)
 }
 
 pub spec fn Reader.owes(self, shelter: Size) -> Bool { @to_notify.has(shelter) }
