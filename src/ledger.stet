@@ -27,6 +27,10 @@ spec fn total_to(debts: [Debt], to: Int) -> Int {
   debts.sum(debt => if debt.to == to { debt.beds } else { 0 })
 }
 
+spec fn total_between(debts: [Debt], from: Int, to: Int) -> Int {
+  debts.sum(debt => if debt.from == from and debt.to == to { debt.beds } else { 0 })
+}
+
 // How much a shelter's share will grow once every debt is paid.
 pub spec fn Ledger.balance(self, shelter: Size) -> Int { @owed_to[shelter] - @owed_by[shelter] }
 
@@ -37,6 +41,7 @@ pub fn Ledger.new(shelters: Size) -> Ledger {
 // The giver first passes on share that it's still owed, and owes only the rest itself.
 pub fn Ledger.add_shift(edit self, beds: Size, from: Size, to: Size) {
   require from != to, from < @owed_by.size, to < @owed_by.size
+  claim adds_shift(old @debts, @debts, beds, from, to)
   claim @owed_by.size == old @owed_by.size
   claim every shelter in 0..@owed_by.size {
     gained = if shelter == to { beds } else { 0 }
@@ -59,8 +64,36 @@ pub fn Ledger.add_shift(edit self, beds: Size, from: Size, to: Size) {
   }
 }
 
+// Only what the giver was owed changes hands, and only to the receiver. If that's nothing, the
+// shift just joins the end of the list.
+pub spec fn adds_shift(before: [Debt], after: [Debt], beds: Size, from: Size, to: Size) -> Bool {
+  passed_on = min(beds, total_to(before, from))
+  canceled = min(passed_on, total_between(before, to, from))
+  (if beds == 0 { after == before })
+    and (if beds > 0 and passed_on == 0 { after == before + [Debt { from, to, beds }] })
+    and total_to(after, from) == total_to(before, from) - passed_on
+    and every debtor: Size, creditor: Size {
+      growth = total_between(after, debtor, creditor) - total_between(before, debtor, creditor)
+      passed = total_between(before, debtor, from) - total_between(after, debtor, from)
+      own = if debtor == from { beds - passed_on } else if debtor == to { -canceled } else { 0 }
+      if creditor == from {
+        growth <= 0
+      } else if creditor == to {
+        growth == passed + own
+      } else {
+        growth == 0
+      }
+    }
+}
+
 // Takes up to `most` off what one shelter owes another, newest first. Returns how much that was.
 fn Ledger.cancel(edit self, most: Size, from: Size, to: Size) -> Size {
+  claim result == min(most, total_between(old @debts, from, to))
+  claim every debtor: Size, creditor: Size {
+    lost = if debtor == from and creditor == to { result } else { 0 }
+    total_between(@debts, debtor, creditor) == total_between(old @debts, debtor, creditor) - lost
+  }
+
   var canceled = 0
   for at in reverse 0..@debts.size {
     invariant every shelter, beds in @owed_by {
@@ -69,6 +102,13 @@ fn Ledger.cancel(edit self, most: Size, from: Size, to: Size) -> Size {
 
     invariant every shelter, beds in @owed_to {
       total_to(@debts, shelter) == if shelter == to { beds - canceled } else { beds }
+    }
+
+    invariant @debts[..at] == (old @debts)[..at]
+    invariant canceled == min(most, total_between((old @debts)[at..], from, to))
+    invariant every debtor: Size, creditor: Size {
+      lost = if debtor == from and creditor == to { canceled } else { 0 }
+      total_between(@debts, debtor, creditor) == total_between(old @debts, debtor, creditor) - lost
     }
 
     if @debts[at].from == from and @debts[at].to == to {
@@ -86,7 +126,8 @@ fn Ledger.cancel(edit self, most: Size, from: Size, to: Size) -> Size {
 
 // Gives the newest `beds` that one shelter is owed to another. They keep their turn to be paid.
 fn Ledger.redirect(edit self, beds: Size, receiver: Size, new_receiver: Size) {
-  require new_receiver < @owed_to.size
+  require receiver != new_receiver, new_receiver < @owed_to.size
+  claim only_redirects(old @debts, @debts, receiver, new_receiver)
 
   var left = beds, at = @debts.size
   while left > 0 {
@@ -95,6 +136,8 @@ fn Ledger.redirect(edit self, beds: Size, receiver: Size, new_receiver: Size) {
       lost = if shelter == receiver { beds - left } else { 0 }
       total_to(@debts, shelter) == owed + gained - lost
     }
+
+    invariant only_redirects(old @debts, @debts, receiver, new_receiver)
 
     at -= 1
     debt = @debts[at]
@@ -107,6 +150,20 @@ fn Ledger.redirect(edit self, beds: Size, receiver: Size, new_receiver: Size) {
 
   @owed_to[receiver] -= beds
   @owed_to[new_receiver] += beds
+}
+
+spec fn only_redirects(before: [Debt], after: [Debt], receiver: Size, new_receiver: Size) -> Bool {
+  every debtor: Size, creditor: Size {
+    growth = total_between(after, debtor, creditor) - total_between(before, debtor, creditor)
+    passed = total_between(before, debtor, receiver) - total_between(after, debtor, receiver)
+    if creditor == receiver {
+      growth <= 0
+    } else if creditor == new_receiver {
+      growth == passed
+    } else {
+      growth == 0
+    }
+  }
 }
 
 // Pays each shelter's debts, oldest first, out of the share that it has just given up.

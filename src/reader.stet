@@ -1,6 +1,6 @@
 // The rules that a reader's node follows. What it hears waits in memory, and has no effect until
 // `save` writes it to disk. It displays, acknowledges and grants only by what's on disk.
-import ./ledger { Ledger }
+import ./ledger { Ledger, adds_shift }
 import ./messages { Report, Terms }
 import ./register { Beds, Register }
 
@@ -161,6 +161,7 @@ pub spec fn is_shift(
     :leaves_no_share => before.is_up and not has_enough and after == before
     :begun => before.is_up
       and has_enough
+      and adds_shift(before.ledger.debts, after.ledger.debts, beds, from, to)
       and after.accounts.size == before.accounts.size
       and every shelter, account in after.accounts {
         was = before.accounts[shelter]
