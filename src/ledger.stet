@@ -242,3 +242,21 @@ pub spec fn Ledger.given_up_for(self, shelter: Size, given_up: [Int]) -> Int {
   payments_to(@debts, given_up, shelter, @debts.size)
     + max(given_up[shelter] - @owed_by[shelter], 0)
 }
+
+pub spec fn Ledger.is_only_debtor(self, from: Size, to: Size) -> Bool {
+  every debt in @debts { debt.to != to or debt.from == from }
+}
+
+// A shelter that has one debtor gets no other by a payment, and is owed no more than that one owes.
+pub proof fn keeps_only_debtor(
+  before: Ledger,
+  after: Ledger,
+  given_up: [Int],
+  from: Size,
+  to: Size,
+) {
+  require given_up.size == before.owed_by.size, from < given_up.size, to < given_up.size
+  require after.is_paid_from(before, given_up), before.is_only_debtor(from, to)
+  claim after.is_only_debtor(from, to)
+  claim after.owed_to[to] <= after.owed_by[from]
+}

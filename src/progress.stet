@@ -1,8 +1,9 @@
 // What a tick achieves, and what it means to have caught up. These are the terms that the claims
 // about ticks and settling use, and none of them is ever run.
+import ./ledger { keeps_only_debtor }
 import ./messages { Report, Terms }
 import ./network { Link }
-import ./reader { Account }
+import ./reader { Account, given_up_between }
 import ./region { Region }
 import ./shelter { Share }
 
@@ -147,4 +148,63 @@ spec fn terms_arrive(before: Ends, after: Ends) -> Bool {
         or terms.recalled > terms.reclaimed {
           terms.precedes(after.heard_terms)
         }
+}
+
+// Both links work, and the giver has no change that's pending or unacknowledged. The receiver is
+// waiting for no other shelter's share, and has none of its own to give up.
+spec fn is_clear_route(region: Region, giver: Link, receiver: Link) -> Bool {
+  if not (region.is_working(giver) and region.is_working(receiver)) { return false }
+  from = ends_of(region, giver)
+  to = ends_of(region, receiver)
+  giver.reader == receiver.reader
+    and from.share.terms.acknowledged == from.recorded
+    and region.readers[giver.reader].ledger.is_only_debtor(giver.shelter, receiver.shelter)
+    and to.debt == 0
+    and to.account.recalled == to.account.report.released
+}
+
+// Such a shift is complete in four ticks, whatever state the other shelters and shifts are in.
+pub proof fn shift_waits_on_no_third_shelter(states: [Region], giver: Link, receiver: Link) {
+  require states.size == 5, every at in 0..4 { is_tick(states[at], states[at + 1]) }
+  require is_clear_route(states[0], giver, receiver)
+
+  spec account = ends_of(states[0], receiver).account
+  claim if account.reserved() < account.target {
+    ends_of(states[4], receiver).share.held() == account.target
+  }
+
+  if account.reserved() < account.target {
+    shift_advances(states[0], states[1], giver, receiver, 0)
+    shift_advances(states[1], states[2], giver, receiver, 1)
+    shift_advances(states[2], states[3], giver, receiver, 2)
+    shift_advances(states[3], states[4], giver, receiver, 3)
+  }
+}
+
+// It takes a tick each for the share to be recalled, given up, granted and saved.
+spec fn is_shifting(region: Region, giver: Link, receiver: Link, ticks: Int) -> Bool {
+  if not is_clear_route(region, giver, receiver) { return false }
+  from = ends_of(region, giver)
+  to = ends_of(region, receiver)
+  to_release = from.account.report.released + from.debt
+  to_grant = to.account.recalled + to.account.target
+  (to.account.granted < to_grant or to.heard_terms.granted == to_grant)
+    and (ticks < 1 or min(from.heard_terms.recalled, from.heard_terms.granted) >= to_release)
+    and (ticks < 2 or from.heard_report.released >= to_release)
+    and (ticks < 3 or to.account.granted == to_grant)
+    and (ticks < 4 or to.share.held() == to.account.target)
+}
+
+proof fn shift_advances(before: Region, after: Region, giver: Link, receiver: Link, ticks: Int) {
+  require is_tick(before, after), is_shifting(before, giver, receiver, ticks)
+  claim is_shifting(after, giver, receiver, ticks + 1)
+  claim ends_of(after, receiver).account.target == ends_of(before, receiver).account.target
+
+  was = before.readers[giver.reader]
+  reader = after.readers[giver.reader]
+  given_up = given_up_between(was.accounts, reader.accounts)
+  keeps_only_debtor(was.ledger, reader.ledger, given_up, giver.shelter, receiver.shelter)
+  prove after.is_working(giver) and after.is_working(receiver)
+  prove is_exchange(ends_of(before, giver), ends_of(after, giver), after.network.now)
+  prove is_exchange(ends_of(before, receiver), ends_of(after, receiver), after.network.now)
 }

@@ -258,7 +258,7 @@ pub spec fn Reader.has_handed_over(self, before: Reader) -> Bool {
   }
 }
 
-spec fn given_up_between(before: [Account], after: [Account]) -> [Int] {
+pub spec fn given_up_between(before: [Account], after: [Account]) -> [Int] {
   require before.size == after.size
 
   range_list(0, after.size).map(at => after[at].report.released - before[at].report.released)
