@@ -50,3 +50,13 @@ code=0
 timeout 60 "$PROGRAM" run names.txt 2> mistake || code=$?
 [ "$code" = 2 ] && grep -q 'line 3000002: .*"dance"' mistake \
   || { echo "names.txt: exit code $code: $(cat mistake)"; exit 1; }
+
+# A shelter that's cut off owes the most that it can, a bed at a time. That doesn't slow the ticks,
+# and one more shift then passes it all on.
+awk 'BEGIN {
+  print "shelter a 5 of 10\nshelter b 5 of 10\nshelter c 5 of 10\nreader county 1000000\ncut a"
+  for (n = 1; n <= 333333; n++) print "shift county 1 from a to b"
+  print "tick 1000000\nshift county 666665 from b to c\nsettle"
+}' > shifts.txt
+timeout 60 "$PROGRAM" run shifts.txt | tail -n 4 > last
+grep -q ' 1/1/999998 .* end$' last || { echo "shifts.txt: $(cat last)"; exit 1; }
