@@ -152,6 +152,7 @@ fn Ledger.redirect(edit self, beds: Size, receiver: Size, new_receiver: Size) {
   @owed_to[new_receiver] += beds
 }
 
+// Whatever a shelter no longer owes the one receiver, it now owes the other.
 spec fn only_redirects(before: [Debt], after: [Debt], receiver: Size, new_receiver: Size) -> Bool {
   every debtor: Size, creditor: Size {
     growth = total_between(after, debtor, creditor) - total_between(before, debtor, creditor)
@@ -216,6 +217,7 @@ spec fn payments_to(debts: [Debt], given_up: [Int], to: Int, count: Int) -> Int 
   payments_to(debts, given_up, to, count - 1) + last
 }
 
+// What's left of a debt after its payment.
 spec fn remainder(debts: [Debt], given_up: [Int], at: Int) -> Debt {
   claim result.beds <= (debts.get(at)?.beds else 0)
 

@@ -117,9 +117,6 @@ pub fn Reader.count(self) -> Int { @accounts.sum(account => account.report.free)
 pub fn Reader.range(self) -> Range {
   claim @count() - @tolerance <= result.low and result.high <= @count() + @tolerance
 
-  spec reserved = @accounts.sum(account => account.reserved())
-  prove @count() - reserved <= @accounts.sum(account => account.low())
-  prove @accounts.sum(account => account.high()) <= @count() + reserved
   Range {
     low: @accounts.sum(account => account.low()),
     high: @accounts.sum(account => account.high()),
@@ -173,8 +170,8 @@ pub spec fn is_shift(
   }
 }
 
-// One atomic write, which takes up the reports that were heard, recalls share, and grants only what
-// no shelter can still be holding.
+// One atomic write, which takes up the reports that were heard, recalls what's owed, and grants
+// what has been given up to the shelters that it was owed to.
 pub fn Reader.save(edit self) {
   claim @heard == old @heard
   claim if @is_up { @is_saved_from(old self) }
@@ -212,6 +209,8 @@ pub fn Reader.save(edit self) {
   proof reserves_every_target(@accounts, @ledger, @accounts.size)
 }
 
+// Over all the shelters the debts cancel out, so what's reserved adds up to the same as the
+// targets.
 proof fn reserves_every_target(accounts: [Account], ledger: Ledger, count: Int) {
   require 0 <= count <= accounts.size == ledger.owed_by.size
   require every shelter, account in accounts {

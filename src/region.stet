@@ -240,9 +240,6 @@ pub proof fn shares_fit_tolerance(region: Region, reader: Size) {
     share = shelter.shares[reader]
     0 <= share.unacknowledged(shelter.accepted) <= share.held()
   }
-
-  prove region.shelters.sum(shelter => shelter.shares[reader].held())
-    <= region.readers[reader].accounts.sum(account => account.reserved())
 }
 
 pub fn Region.record(edit self, shelter: Size, change: Change) -> Bool {
