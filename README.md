@@ -73,8 +73,13 @@ Most of their claims are in src/region.stet.
 - The shares that the shelters are meant to have always add up to the tolerance, and only a shift
   changes them, by just what was asked. It's refused only if the reader is down or it asks for the
   giver's whole share or more, and then it changes nothing.
+- A shelter is granted just the share that was given up for it, in the save that learns of that. A
+  debt is paid only out of what its own giver gave up, and only once that giver's older ones are.
+- A shift whose giver is owed nothing becomes the newest debt, from that giver to that receiver. In
+  a chain, only what the giver was owed changes hands, and only to the receiver that it names.
 - A reader that restarts has terms to send to every shelter that has missed a recall or a grant.
-- A crash or a restart leaves every disk, and every other node, as it was.
+- A crash or a restart leaves every disk, and every other node, as it was. That includes a reader's
+  list of debts, and their order.
 - From its crash until its restart, a shelter or reader sends nothing, hears nothing and saves
   nothing. Only the desk's register changes.
 
@@ -84,6 +89,9 @@ src/settling.stet), from any state.
   numbers that it gives. A crash saves nothing. Each reader keeps the tolerance that it was given.
 - Whatever else is down or cut off, two running nodes whose link loses and delays nothing hear each
   other's pushes, answers, recalls and grants in the tick in which they're due.
+- Say that a shelter is owed share by just one giver and has none to give up itself, and that the
+  giver has no change pending or unacknowledged. If both have such links to the reader, then after
+  four ticks in a row it holds all that it's meant to, whatever state the other shelters are in.
 - After each tick, and after people come or go there, a running shelter has a change pending only if
   it has used all that some reader allows it.
 - A running shelter pushes in every tick that finds at least half of a share in use, and in every
@@ -98,7 +106,8 @@ overflow are checked at run time.
 
 ## What's only tested
 - Changes and shifts get through while losses and crashes go on.
-- Which of two overlapping shifts is served first.
+- Which debts a giver in a chain passes on first, and that they keep their turn to be paid.
+- A shift still takes four ticks if other shelters' shifts and outages begin in the middle of it.
 - Running nodes send no more messages than they should.
 - A tolerance is divided evenly at the start.
 - The network loses, repeats and delays messages as it's set to.
