@@ -75,6 +75,7 @@ Most of their claims are in src/region.stet.
   giver's whole share or more, and then it changes nothing.
 - A shelter is granted just the share that was given up for it, in the save that learns of that. A
   debt is paid only out of what its own giver gave up, and only once that giver's older ones are.
+  Whatever a shelter gives up beyond its debts goes back to it.
 - A shift whose giver is owed nothing becomes the newest debt, from that giver to that receiver. In
   a chain, only what the giver was owed changes hands, and only to the receiver that it names.
 - A reader that restarts has terms to send to every shelter that has missed a recall or a grant.
