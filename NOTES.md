@@ -22,11 +22,15 @@ None.
 10. A running shelter pushes in every tick that finds at least half of a share in use.
 11. A shelter gains only share that was given up for it, directly or along a chain of shifts.
 12. A shift between two shelters that are in no other unfinished shift of that reader never waits on
-    a third shelter.
+    a third shelter. Here and in rule 11, a loan and its end each count as a shift.
+13. No shelter ever has more than half of its own share lent out.
+14. Lending changes nobody's own share. After `settle`, within the same ticks as in rule 5, no loan is
+    left and each shelter holds just its own share.
 
 ## Other rules
 - Every shelter keeps a share of at least 1. So a tolerance is at least the number of shelters, and
-  a shift that would take a shelter's last bed of share is refused.
+  a shift that would take the last bed of a shelter's own share is refused, whatever it has lent or
+  borrowed.
 - An unacknowledged arrival and departure don't cancel out: each uses one bed of the share. The
   reader may hold a report from between the two, whose acknowledgment was lost.
 - The desk's register outlives a crash. People who come or go while a shelter's node is down are
@@ -36,8 +40,9 @@ None.
 - A change is one bed. So a group can be accepted in part, with the rest pending.
 - An arrival at a full shelter, or a departure from an empty one, is refused on the spot and is
   never recorded. Pending changes count toward full and empty.
-- A reader that's down displays nothing and can't begin a shift. Its tolerance still binds the
-  shelters, so that its range is right when it restarts.
+- A reader that's down displays no range, and can't begin a shift, begin or end a loan, or turn
+  lending on or off. Its loans are still listed. Its tolerance still binds the shelters, so that its
+  range is right when it restarts.
 - What a node sent before it crashed still arrives or is lost as usual, and its receiver may act on
   it.
 - Running nodes still send to a node that's down. Those messages count as sent, and count as lost
@@ -46,13 +51,20 @@ None.
   grant that no saved report confirms, even one that did arrive.
 - A running reader repeats a lost grant in answer to that shelter's next report, which may wait for
   a tenth tick.
-- A tolerance is fixed for the run, and shares move only by a shift. If a tolerance doesn't divide
-  evenly, the first shelters get the odd beds.
+- A tolerance is fixed for the run, and shares move only by a shift or a loan. If a tolerance doesn't
+  divide evenly, the first shelters get the odd beds.
 - Once a shelter has saved a recall, it uses none of that share for new changes.
 - A shelter pushes before its share is exceeded, and only in a tick. So the rest of a group that's
   larger than a share is pending until that push is acknowledged, even with no outage.
 - Every tenth tick, each running shelter reports to every reader, however little has changed.
-- A tick gets a row only if a range, a share or a pending list changed in it.
+- A tick gets a row only if a range, a share or a pending list changed in it, or a loan began or
+  ended.
+- A `lend` step gets a row even if it changes nothing. `lend … off` ends no loan until the next tick.
+- A reader lends by each shelter's newest report, and takes one that has never reported to be idle.
+  A change in its pending count doesn't make a shelter push.
+- A `shift` that isn't refused, even one of 0, first ends the loans that its giver has made.
+- A row tells of loans after its other news, by reader and then in the order that they happened.
+  Loans are listed after the pending lists, by reader and then oldest first.
 - Columns keep their opening widths. So a tick above 9999, or a pending count above a shelter's
   beds, can push the rest of its row to the right.
 - A number of beds, people or share is at most 1,000,000, and a delay is at most 100 ticks.
