@@ -4,11 +4,14 @@ import ./register { Beds }
 
 // From a shelter to a reader.
 pub data Report {
-  accepted: Size,  // How many changes the shelter has accepted.
+  recorded: Size,  // How many changes are in the shelter's register.
+  accepted: Size,  // How many of them it has accepted.
   free: Beds,      // Its free beds after those changes.
   granted: Size,   // All the share that it has ever received.
   released: Size,  // All the share that it has ever given up.
 }
+
+pub fn Report.pending(self) -> Int { @recorded - @accepted }
 
 // From a reader to a shelter.
 pub data Terms {
@@ -26,6 +29,7 @@ pub fn Report.merged(self, other: Report) -> Report {
   latest = if other.accepted > @accepted { other } else { self }
   Report {
     ..latest,
+    recorded: max(@recorded, other.recorded),
     granted: max(@granted, other.granted),
     released: max(@released, other.released),
   }
@@ -45,12 +49,16 @@ pub fn Terms.merged(self, other: Terms) -> Terms {
 pub spec fn Report.precedes(self, later: Report) -> Bool {
   between = later.accepted - @accepted
   -between <= later.free - @free <= between
+    and @accepted <= @recorded <= later.recorded
     and @granted <= later.granted
     and @released <= later.released
 }
 
 pub spec fn Report.is_as_new_as(self, other: Report) -> Bool {
-  @accepted >= other.accepted and @granted >= other.granted and @released >= other.released
+  @recorded >= other.recorded
+    and @accepted >= other.accepted
+    and @granted >= other.granted
+    and @released >= other.released
 }
 
 // Whether a reader that now offers `later` could have sent this.

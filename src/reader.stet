@@ -89,7 +89,8 @@ pub fn Reader.new(tolerance: Beds, registers: [Register]) -> Reader {
   claim result.tolerance == tolerance and result.accounts.size == registers.size
   claim every shelter, account in result.accounts {
     free = registers[shelter].opening_free
-    account.report == Report { accepted: 0, free, granted: account.granted, released: 0 }
+    granted = account.granted
+    account.report == Report { recorded: 0, accepted: 0, free, granted, released: 0 }
       and result.heard[shelter] == account.report
       and account.capacity == registers[shelter].capacity
   }
@@ -101,7 +102,8 @@ pub fn Reader.new(tolerance: Beds, registers: [Register]) -> Reader {
     invariant left >= registers.size - shelter
 
     share = left.ceil_div(registers.size - shelter)
-    report = Report { accepted: 0, free: register.opening_free, granted: share, released: 0 }
+    free = register.opening_free
+    report = Report { recorded: 0, accepted: 0, free, granted: share, released: 0 }
     accounts.push(Account { capacity: register.capacity, report, target: share, granted: share })
     left -= share
   }

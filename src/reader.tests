@@ -3,6 +3,11 @@ fn with_tolerance(tolerance: Beds) -> Reader {
   Reader.new(tolerance, List.filled(3, Register.new(10, 20)))
 }
 
+// From a shelter where nobody has come or gone.
+fn share_report(granted: Size, released: Size) -> Report {
+  Report { recorded: 0, accepted: 0, free: 10, granted, released }
+}
+
 fn Reader.allowances(self) -> List<Int> { @accounts.map(account => account.terms().allowance()) }
 
 test "the whole tolerance is divided among the shelters" {
@@ -29,17 +34,27 @@ test "a range leaves out counts that the shelters couldn't have" {
 
 test "a late report doesn't undo a newer one" {
   var reader = with_tolerance(6)
-  reader.hear(0, Report { accepted: 2, free: 8, granted: 2, released: 0 })
-  reader.hear(0, Report { accepted: 1, free: 9, granted: 2, released: 0 })
+  reader.hear(0, Report { recorded: 2, accepted: 2, free: 8, granted: 2, released: 0 })
+  reader.hear(0, Report { recorded: 1, accepted: 1, free: 9, granted: 2, released: 0 })
   reader.save()
   expect reader.count() == 28
   expect reader.terms_to_send(0)?.acknowledged == 2
   expect reader.terms_to_send(0) is none
 }
 
+test "the newest report gives the pending count, in whatever order they arrive" {
+  first = Report { recorded: 5, accepted: 2, free: 8, granted: 2, released: 0 }
+  reports = [first, Report { ..first, recorded: 9 }, Report { ..first, recorded: 9, accepted: 4 }]
+  (one, other) = (each(0..3), each(0..3))
+  var reader = with_tolerance(6)
+  reader.hear(0, reports[one])
+  reader.hear(0, reports[other])
+  expect reader.heard[0].pending() == [3, 7, 5][max(one, other)]
+}
+
 test "a report isn't acknowledged before it's saved, and a crash forgets it" {
   var reader = with_tolerance(6)
-  reader.hear(0, Report { accepted: 2, free: 8, granted: 2, released: 0 })
+  reader.hear(0, Report { recorded: 2, accepted: 2, free: 8, granted: 2, released: 0 })
   expect reader.terms_to_send(0)?.acknowledged == 0
   reader.crash()
   reader.restart()
@@ -54,7 +69,7 @@ test "share is granted only as fast as it's given up" {
   expect reader.allowances() == [1, 4, 4]
   expect reader.range() == Range { low: 18, high: 42 }
 
-  reader.hear(0, Report { accepted: 0, free: 10, granted: 4, released: 2 })
+  reader.hear(0, share_report(granted: 4, released: 2))
   reader.save()
   expect reader.allowances() == [1, 6, 4]
   expect reader.terms_to_send(1)?.granted == 6
@@ -73,15 +88,13 @@ test "after a crash, a grant is repeated once, unless the shelter has reported i
   var reader = with_tolerance(12)
   expect reader.shift(3, 0, 1) == :begun
   reader.save()
-  reader.hear(0, Report { accepted: 0, free: 10, granted: 4, released: 3 })
+  reader.hear(0, share_report(granted: 4, released: 3))
   reader.save()
 
   is_reported = each(false, true)
-  if is_reported {
-    reader.hear(1, Report { accepted: 0, free: 10, granted: 7, released: 0 })
-  }
+  if is_reported { reader.hear(1, share_report(granted: 7, released: 0)) }
 
-  reader.hear(1, Report { accepted: 0, free: 10, granted: 4, released: 0 })  // A late one.
+  reader.hear(1, share_report(granted: 4, released: 0))  // A late one.
   reader.save()
   for shelter in 0..3 { _ = reader.terms_to_send(shelter) }
 
@@ -100,7 +113,7 @@ test "share that's shifted back isn't granted again while its recall may be on t
   reader.save()
   expect reader.allowances() == [1, 4, 4]
 
-  reader.hear(0, Report { accepted: 0, free: 10, granted: 4, released: 3 })
+  reader.hear(0, share_report(granted: 4, released: 3))
   reader.save()
   expect reader.allowances() == [4, 4, 4]
 }
@@ -116,7 +129,7 @@ test "share that's given up goes to the shelter that its shift named" {
   var reader = Reader.new(16, List.filled(4, Register.new(10, 20)))
   expect reader.shift(3, 2, 3) == :begun and reader.shift(3, 0, 1) == :begun
   reader.save()
-  reader.hear(2, Report { accepted: 0, free: 10, granted: 4, released: 3 })
+  reader.hear(2, share_report(granted: 4, released: 3))
   reader.save()
   expect reader.allowances() == [1, 4, 1, 7]
 }
@@ -127,7 +140,7 @@ test "a crash keeps the order of a giver's shifts, and how much of each is left"
   for released, allowances in [[1, 4, 4], [1, 4, 5], [1, 4, 6], [1, 5, 6]] {
     reader.crash()
     reader.restart()
-    reader.hear(0, Report { accepted: 0, free: 10, granted: 4, released })
+    reader.hear(0, share_report(granted: 4, released: released))
     reader.save()
     expect reader.allowances() == allowances
   }

@@ -132,6 +132,7 @@ pub spec fn Shelter.can_accept_no_more(self) -> Bool {
 pub fn Shelter.report(self, reader: Size) -> Report {
   share = @shares[reader]
   Report {
+    recorded: @register.changes.size,
     accepted: @accepted,
     free: @free,
     granted: share.terms.granted,
