@@ -55,7 +55,7 @@ pub spec fn Ends.is_settled(self) -> Bool {
   terms == @account.terms()
     and terms.acknowledged == @recorded
     and terms.reclaimed == terms.recalled
-    and terms.granted - @share.released == @account.target
+    and terms.granted - @share.released == @account.own_share
 }
 
 pub spec fn is_settled(region: Region) -> Bool {
@@ -70,14 +70,14 @@ pub proof fn settled_is_caught_up(region: Region, reader: Size) {
 
   spec accounts = region.readers[reader].accounts
   claim every s, shelter in region.shelters {
-    shelter.pending().is_empty() and shelter.shares[reader].held() == accounts[s].target
+    shelter.pending().is_empty() and shelter.shares[reader].held() == accounts[s].own_share
   }
 
   claim region.readers[reader].count() == region.true_count()
 
   prove every s, shelter in region.shelters {
     shelter.accepted == shelter.register.changes.size
-      and shelter.shares[reader].held() == accounts[s].target
+      and shelter.shares[reader].held() == accounts[s].own_share
       and accounts[s].report.free == shelter.free
   } by {
     prove ends_of(region, Link { shelter: s, reader }).is_settled()
@@ -169,11 +169,11 @@ pub proof fn shift_waits_on_no_third_shelter(states: [Region], giver: Link, rece
   require is_clear_route(states[0], giver, receiver)
 
   spec account = ends_of(states[0], receiver).account
-  claim if account.reserved() < account.target {
-    ends_of(states[4], receiver).share.held() == account.target
+  claim if account.reserved() < account.own_share {
+    ends_of(states[4], receiver).share.held() == account.own_share
   }
 
-  if account.reserved() < account.target {
+  if account.reserved() < account.own_share {
     shift_advances(states[0], states[1], giver, receiver, 0)
     shift_advances(states[1], states[2], giver, receiver, 1)
     shift_advances(states[2], states[3], giver, receiver, 2)
@@ -187,18 +187,18 @@ spec fn is_shifting(region: Region, giver: Link, receiver: Link, ticks: Int) -> 
   from = ends_of(region, giver)
   to = ends_of(region, receiver)
   to_release = from.account.report.released + from.debt
-  to_grant = to.account.recalled + to.account.target
+  to_grant = to.account.recalled + to.account.own_share
   (to.account.granted < to_grant or to.heard_terms.granted == to_grant)
     and (ticks < 1 or min(from.heard_terms.recalled, from.heard_terms.granted) >= to_release)
     and (ticks < 2 or from.heard_report.released >= to_release)
     and (ticks < 3 or to.account.granted == to_grant)
-    and (ticks < 4 or to.share.held() == to.account.target)
+    and (ticks < 4 or to.share.held() == to.account.own_share)
 }
 
 proof fn shift_advances(before: Region, after: Region, giver: Link, receiver: Link, ticks: Int) {
   require is_tick(before, after), is_shifting(before, giver, receiver, ticks)
   claim is_shifting(after, giver, receiver, ticks + 1)
-  claim ends_of(after, receiver).account.target == ends_of(before, receiver).account.target
+  claim ends_of(after, receiver).account.own_share == ends_of(before, receiver).account.own_share
 
   was = before.readers[giver.reader]
   reader = after.readers[giver.reader]

@@ -11,7 +11,7 @@ pub data Range { low: Int, high: Int }
 pub data Account {
   capacity: Beds,
   report: Report,
-  target: Size,  // The share that it's meant to have, once every shift is complete.
+  own_share: Size,  // What it's meant to have, by the opening division and the shifts since.
   granted: Size,
   recalled: Size = 0,
 }
@@ -38,16 +38,16 @@ pub fn Account.high(self) -> Int { min(@report.free + @reserved(), @capacity) }
 fn Account.approach_target(edit self, debt: Size, awaited: Size) -> Int {
   @recalled = max(@recalled, @report.released + debt)
   kept = @reserved() - debt
-  grant = @target - awaited - kept
+  grant = @own_share - awaited - kept
   @granted += grant
   grant
 }
 
 // Just what the shelter owes has been recalled, and nothing above its target has been granted.
 pub spec fn Account.has_approached_target(self, before: Account, debt: Int) -> Bool {
-  @target == before.target
+  @own_share == before.own_share
     and @recalled == max(before.recalled, @report.released + debt)
-    and before.granted <= @granted <= @recalled + @target
+    and before.granted <= @granted <= @recalled + @own_share
 }
 
 pub type Shift = begun | reader_is_down | leaves_no_share
@@ -65,14 +65,14 @@ pub type Reader {
 }
   claim @heard.size == @accounts.size and @ledger.owed_by.size == @accounts.size
   // No shelter is left without a share.
-  claim every account in @accounts { account.target >= 1 and account.terms().allowance() >= 1 }
+  claim every account in @accounts { account.own_share >= 1 and account.terms().allowance() >= 1 }
   claim @accounts.sum(account => account.reserved()) == @tolerance
   // None of the tolerance is ever lost.
-  claim @accounts.sum(account => account.target) == @tolerance
+  claim @accounts.sum(account => account.own_share) == @tolerance
   // Paying the debts would bring every shelter to its target, and each can pay from what it has.
   claim every shelter, account in @accounts {
     kept = account.reserved() - @ledger.owed_by[shelter]
-    kept >= 1 and kept + @ledger.owed_to[shelter] == account.target
+    kept >= 1 and kept + @ledger.owed_to[shelter] == account.own_share
   }
   claim every shelter, account in @accounts { @heard[shelter].is_as_new_as(account.report) }
   // While it's down, it knows only what's on its disk.
@@ -98,13 +98,13 @@ pub fn Reader.new(tolerance: Beds, registers: [Register]) -> Reader {
   var accounts = List<Account>(), left = tolerance
   for shelter, register in registers {
     invariant accounts.sum(account => account.reserved()) + left == tolerance
-    invariant accounts.sum(account => account.target) + left == tolerance
+    invariant accounts.sum(account => account.own_share) + left == tolerance
     invariant left >= registers.size - shelter
 
     share = left.ceil_div(registers.size - shelter)
     free = register.opening_free
     report = Report { recorded: 0, accepted: 0, free, granted: share, released: 0 }
-    accounts.push(Account { capacity: register.capacity, report, target: share, granted: share })
+    accounts.push(Account { capacity: register.capacity, report, own_share: share, granted: share })
     left -= share
   }
 
@@ -137,15 +137,15 @@ pub fn Reader.shift(edit self, beds: Beds, from: Size, to: Size) -> Shift {
   claim is_shift(old self, self, beds, from, to, result)
 
   if not @is_up { return :reader_is_down }
-  if @accounts[from].target <= beds { return :leaves_no_share }
-  @accounts[from].target -= beds
-  @accounts[to].target += beds
+  if @accounts[from].own_share <= beds { return :leaves_no_share }
+  @accounts[from].own_share -= beds
+  @accounts[to].own_share += beds
   @ledger.add_shift(beds, from, to)
   :begun
 }
 
 // A shift is refused only for the reason that it gives, and then changes nothing. Otherwise it
-// moves just the beds that were asked for, from the one target to the other.
+// moves just the beds that were asked for, from one shelter's own share to the other's.
 pub spec fn is_shift(
   before: Reader,
   after: Reader,
@@ -154,7 +154,7 @@ pub spec fn is_shift(
   to: Size,
   outcome: Shift,
 ) -> Bool {
-  has_enough = from < before.accounts.size and before.accounts[from].target - beds >= 1
+  has_enough = from < before.accounts.size and before.accounts[from].own_share - beds >= 1
   match outcome {
     :reader_is_down => not before.is_up and after == before
     :leaves_no_share => before.is_up and not has_enough and after == before
@@ -166,8 +166,8 @@ pub spec fn is_shift(
         was = before.accounts[shelter]
         gained = if shelter == to { beds } else { 0 }
         lost = if shelter == from { beds } else { 0 }
-        account.target == was.target + gained - lost
-          and account == Account { ..was, target: account.target }
+        account.own_share == was.own_share + gained - lost
+          and account == Account { ..was, own_share: account.own_share }
       }
   }
 }
@@ -181,7 +181,7 @@ pub fn Reader.save(edit self) {
     before = (old @accounts)[shelter]
     account.report == (if @is_up { @heard[shelter] } else { before.report })
       and account.capacity == before.capacity
-      and account.target == before.target
+      and account.own_share == before.own_share
       and before.terms().precedes(account.terms())
   }
 
@@ -195,7 +195,7 @@ pub fn Reader.save(edit self) {
         and if other < shelter {
           account.report == @heard[other]
             and account.has_approached_target(was, @ledger.owed_by[other])
-            and account.reserved() + @ledger.balance(other) == account.target
+            and account.reserved() + @ledger.balance(other) == account.own_share
         } else {
           account == was
         }
@@ -216,11 +216,11 @@ pub fn Reader.save(edit self) {
 proof fn reserves_every_target(accounts: [Account], ledger: Ledger, count: Int) {
   require 0 <= count <= accounts.size == ledger.owed_by.size
   require every shelter, account in accounts {
-    account.reserved() + ledger.balance(shelter) == account.target
+    account.reserved() + ledger.balance(shelter) == account.own_share
   }
 
   claim accounts[..count].sum(account => account.reserved()) + ledger.owed_to[..count].sum()
-    == accounts[..count].sum(account => account.target) + ledger.owed_by[..count].sum()
+    == accounts[..count].sum(account => account.own_share) + ledger.owed_by[..count].sum()
 
   if count > 0 { reserves_every_target(accounts, ledger, count - 1) }
 }

@@ -24,7 +24,7 @@ test "a tolerance is divided as if it were dealt out a bed at a time" {
 
   reader = Reader.new(tolerance, List.filled(shelters, Register.new(10, 20)))
   expect reader.allowances() == dealt
-  expect reader.accounts.map(account => Int(account.target)) == dealt
+  expect reader.accounts.map(account => Int(account.own_share)) == dealt
 }
 
 test "a range leaves out counts that the shelters couldn't have" {

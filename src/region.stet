@@ -31,9 +31,9 @@ pub type Region {
     @readers.size == old @readers.size
       and every r, reader in @readers { reader.tolerance == (old @readers)[r].tolerance }
   }
-  // Only a shift changes the share that a shelter is meant to have.
+  // Only a shift changes a shelter's own share.
   claim every method except [shift] {
-    every r, reader in @readers { have_same_targets((old @readers)[r], reader) }
+    every r, reader in @readers { have_same_own_shares((old @readers)[r], reader) }
   }
   // Only a save or a shift writes to a disk. So a crash or a restart leaves every disk as it was.
   claim every method except [save] {
@@ -133,9 +133,9 @@ pub spec fn changes_only(node: Node, before: Region, after: Region) -> Bool {
     }
 }
 
-spec fn have_same_targets(before: Reader, after: Reader) -> Bool {
+spec fn have_same_own_shares(before: Reader, after: Reader) -> Bool {
   before.accounts.size == after.accounts.size
-    and every s, account in after.accounts { account.target == before.accounts[s].target }
+    and every s, account in after.accounts { account.own_share == before.accounts[s].own_share }
 }
 
 // What's accepted stays accepted, and share that's given up stays given up.
@@ -158,7 +158,7 @@ pub spec fn Region.has_requests_of(self, before: Region) -> Bool {
   @shelters.size == before.shelters.size
     and @readers.size == before.readers.size
     and (every s, shelter in @shelters { shelter.register == before.shelters[s].register })
-    and every r, reader in @readers { have_same_targets(before.readers[r], reader) }
+    and every r, reader in @readers { have_same_own_shares(before.readers[r], reader) }
 }
 
 // The same nodes are down, the same links are cut, and the network is as poor as it was.

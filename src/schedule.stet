@@ -201,6 +201,6 @@ pub fn is_settled(region: Region) -> Bool {
     share.terms == account.terms()
       and share.terms.acknowledged == shelter.register.changes.size
       and share.terms.reclaimed == share.terms.recalled
-      and share.held() == account.target
+      and share.held() == account.own_share
   })
 }

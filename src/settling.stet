@@ -56,7 +56,7 @@ spec fn is_link_on_course(region: Region, link: Link, plan: Plan) -> Bool {
 // Stage 1, this many ticks after the start.
 spec fn is_recalling(ends: Ends, ticks: Int) -> Bool {
   account = ends.account
-  (ticks < 1 or account.granted <= account.recalled + account.target)
+  (ticks < 1 or account.granted <= account.recalled + account.own_share)
     and (ticks < 1 or account.report.released + ends.debt <= account.recalled)
     and (ticks < 1 or ends.heard_terms.recalled == account.recalled)
     and (ticks < 2 or ends.share.terms.recalled == account.recalled)
@@ -90,7 +90,7 @@ spec fn is_finishing(ends: Ends, ticks: Int) -> Bool {
   (ticks < 0 or (heard_report.accepted == recorded and (is_answered or owes_terms)))
     and (ticks < 1 or is_answered)
     and (ticks < 2 or (heard_report.released == account.recalled and (is_reclaimed or owes_terms)))
-    and (ticks < 3 or (is_reclaimed and account.granted == account.recalled + account.target))
+    and (ticks < 3 or (is_reclaimed and account.granted == account.recalled + account.own_share))
     and (ticks < 4 or ends.share.terms == account.terms())
 }
 
@@ -134,10 +134,10 @@ proof fn reader_grants_all(before: Region, after: Region, plan: Plan, reader: Si
   require reader < after.readers.size, after.network.now >= plan.heartbeat + 3
 
   spec accounts = after.readers[reader].accounts
-  claim every account in accounts { account.granted == account.recalled + account.target }
+  claim every account in accounts { account.granted == account.recalled + account.own_share }
 
   prove every shelter, account in accounts {
-    account.report.released == account.recalled and account.reserved() <= account.target
+    account.report.released == account.recalled and account.reserved() <= account.own_share
   } by {
     link = Link { shelter, reader }
     prove is_exchange(ends_of(before, link), ends_of(after, link), after.network.now)
