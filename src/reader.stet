@@ -1,6 +1,7 @@
 // The rules that a reader's node follows. What it hears waits in memory, and has no effect until
 // `save` writes it to disk. It displays, acknowledges and grants only by what's on disk.
 import ./ledger { Ledger, adds_shift }
+import ./loans { Loans, Standing }
 import ./messages { Report, Terms }
 import ./register { Beds, Register }
 
@@ -35,10 +36,10 @@ pub fn Account.high(self) -> Int { min(@report.free + @reserved(), @capacity) }
 
 // Recalls the share that the shelter owes, and grants all of its target but what it's still owed.
 // Returns how much it granted.
-fn Account.approach_target(edit self, debt: Size, awaited: Size) -> Int {
+fn Account.approach_target(edit self, target: Int, debt: Size, awaited: Size) -> Int {
   @recalled = max(@recalled, @report.released + debt)
   kept = @reserved() - debt
-  grant = @own_share - awaited - kept
+  grant = target - awaited - kept
   @granted += grant
   grant
 }
@@ -57,6 +58,8 @@ pub type Reader {
   pub readonly tolerance: Beds,
   pub readonly accounts: List<Account>,  // By shelter.
   pub readonly ledger: Ledger,
+  pub readonly loans: Loans,
+  pub readonly is_lending: Bool = false,
 
   // In memory.
   pub readonly heard: List<Report>,  // By shelter.
@@ -80,7 +83,11 @@ pub type Reader {
   claim @is_up or @to_notify.is_empty()
 
 pub spec fn Reader.has_disk_of(self, other: Reader) -> Bool {
-  @tolerance == other.tolerance and @accounts == other.accounts and @ledger == other.ledger
+  @tolerance == other.tolerance
+    and @accounts == other.accounts
+    and @ledger == other.ledger
+    and @loans == other.loans
+    and @is_lending == other.is_lending
 }
 
 // Divides the tolerance evenly, and gives any odd beds to the first shelters.
@@ -110,7 +117,8 @@ pub fn Reader.new(tolerance: Beds, registers: [Register]) -> Reader {
 
   heard = accounts.map(account => account.report)
   ledger = Ledger.new(accounts.size)
-  Reader { tolerance, accounts, ledger, heard, is_up: true, to_notify: Set() }
+  loans = Loans.new(accounts.size)
+  Reader { tolerance, accounts, ledger, loans, heard, is_up: true, to_notify: Set() }
 }
 
 // This reader's copy of the region's count of free beds.
@@ -131,13 +139,15 @@ pub fn Reader.hear(edit self, shelter: Size, report: Report) {
   @to_notify.add(shelter)  // Even an old report is answered, since the last answer may be lost.
 }
 
-// Begins to move some share from one shelter to another. Any recall waits for the next save.
+// Begins to move some share from one shelter to another, after ending the giver's loans to others.
+// Any recall waits for the next save.
 pub fn Reader.shift(edit self, beds: Beds, from: Size, to: Size) -> Shift {
   require from != to
   claim is_shift(old self, self, beds, from, to, result)
 
   if not @is_up { return :reader_is_down }
   if @accounts[from].own_share <= beds { return :leaves_no_share }
+  if @loans.lent[from] > 0 { @loans.end_where(edit @ledger, loan => loan.lender == from) }
   @accounts[from].own_share -= beds
   @accounts[to].own_share += beds
   @ledger.add_shift(beds, from, to)
@@ -172,6 +182,34 @@ pub spec fn is_shift(
   }
 }
 
+// Returns false, and does nothing, if the reader is down.
+pub fn Reader.set_lending(edit self, is_on: Bool) -> Bool {
+  if @is_up { @is_lending = is_on }
+  @is_up
+}
+
+// Ends and begins loans, by the newest reports. This comes just before a save.
+pub fn Reader.review_loans(edit self) {
+  if not @is_up { return }
+  if not @is_lending {
+    @loans.end_where(edit @ledger, _ => true)
+    return
+  }
+
+  standings = @standings()
+  @loans.end_where(edit @ledger, loan => {
+    standings[loan.lender].is_busy() or not standings[loan.borrower].is_busy()
+  })
+
+  @loans.serve(edit @ledger, standings)
+}
+
+fn Reader.standings(self) -> List<Standing> {
+  List.filled_by(@accounts.size, shelter => {
+    Standing { own_share: @accounts[shelter].own_share, pending: @heard[shelter].pending() }
+  })
+}
+
 // One atomic write, which takes up the reports that were heard, recalls what's owed, and grants
 // what has been given up to the shelters that it was owed to.
 pub fn Reader.save(edit self) {
@@ -203,7 +241,8 @@ pub fn Reader.save(edit self) {
 
     edit account = @accounts[shelter]
     account.report = @heard[shelter]
-    grant = account.approach_target(@ledger.owed_by[shelter], @ledger.owed_to[shelter])
+    target = account.own_share + @loans.balance(shelter)
+    grant = account.approach_target(target, @ledger.owed_by[shelter], @ledger.owed_to[shelter])
     if grant > 0 { @to_notify.add(shelter) }
   }
 

@@ -1,3 +1,6 @@
+import random
+import ./loans { Loan }
+
 // A reader of three shelters, each with 10 of its 20 beds free.
 fn with_tolerance(tolerance: Beds) -> Reader {
   Reader.new(tolerance, List.filled(3, Register.new(10, 20)))
@@ -151,4 +154,113 @@ test "a shift that's undone before its recall moves nothing" {
   expect reader.shift(3, 0, 1) == :begun and reader.shift(3, 1, 0) == :begun
   reader.save()
   expect reader == with_tolerance(12)
+}
+
+// The model of lending keeps no totals, and follows the rules a sentence at a time.
+data LendingModel {
+  own_shares: List<Int>,
+  pending: List<Int>,
+  ledger: Ledger,
+  is_on: Bool = false,
+  loans: List<Loan> = [],
+}
+
+fn LendingModel.end_loans(edit self, is_over: fn(Loan) -> Bool) {
+  while @loans.find_where(loan => is_over(loan)) is some(oldest) {
+    loan = @loans.remove(oldest)
+    @ledger.add_shift(loan.beds, loan.borrower, loan.lender)
+  }
+}
+
+fn LendingModel.review(edit self) {
+  (pending, is_on) = (@pending, @is_on)
+  @end_loans(loan => not is_on or pending[loan.borrower] == 0 or pending[loan.lender] > 0)
+  if not is_on { return }
+  for count in reverse 1..=pending.sum() {
+    for borrower, waiting in pending {
+      if waiting == count { @serve(borrower) }
+    }
+  }
+}
+
+fn LendingModel.serve(edit self, borrower: Size) {
+  for lender in 0..@pending.size {
+    borrowed = @loans.filter(loan => loan.borrower == borrower).sum(loan => loan.beds)
+    lent = @loans.filter(loan => loan.lender == lender).sum(loan => loan.beds)
+    need = @pending[borrower] - 2 * @own_shares[borrower] - borrowed
+    beds = min(need, @own_shares[lender] / 2 - lent)
+    if @pending[lender] == 0 and beds > 0 {
+      @loans.push(Loan { lender, borrower, beds })
+      @ledger.add_shift(beds, lender, borrower)
+    }
+  }
+}
+
+fn LendingModel.shift(edit self, beds: Size, from: Size, to: Size) -> Shift {
+  if beds >= @own_shares[from] { return :leaves_no_share }
+  @end_loans(loan => loan.lender == from)
+  @own_shares[from] -= beds
+  @own_shares[to] += beds
+  @ledger.add_shift(beds, from, to)
+  :begun
+}
+
+test "loans, and the shifts that they make, match a plain model" (seed: Int) {
+  var reader = Reader.new(23, List.filled(5, Register.new(10, 20))), rng = random.new(seed)
+  var model = LendingModel {
+    own_shares: [5, 5, 5, 4, 4],
+    pending: List.filled(5, 0),
+    ledger: Ledger.new(5),
+  }
+
+  for _ in 0..100 {
+    shelter = rng.below(5)
+    match rng.below(10) {
+      0 => {
+        model.is_on = rng.chance(0.8)
+        expect reader.set_lending(model.is_on)
+      }
+      1 => {
+        (beds, to) = (rng.below(6), (shelter + rng.between(1, 4)) % 5)
+        expect reader.shift(beds, shelter, to) == model.shift(beds, shelter, to)
+      }
+      2..=5 => {
+        model.pending[shelter] = if rng.chance(0.5) { 0 } else { rng.below(18) }
+        last = reader.heard[shelter]
+        recorded = last.recorded + model.pending[shelter]
+        released = rng.between(last.released, reader.accounts[shelter].recalled)
+        reader.hear(shelter, Report { ..last, recorded, accepted: last.recorded, released })
+        reader.hear(shelter, last)
+      }
+      else => {
+        model.review()
+        model.ledger.pay(reader.newly_given_up())
+        reader.review_loans()
+        reader.save()
+        reader.crash()
+        reader.restart()
+      }
+    }
+
+    expect reader.loans.open == model.loans and reader.ledger == model.ledger
+    expect reader.accounts.map(account => Int(account.own_share)) == model.own_shares
+  }
+}
+
+test "a reader that's down keeps its loans and its setting" {
+  var reader = with_tolerance(12)
+  expect reader.set_lending(true)
+  reader.hear(0, Report { recorded: 9, accepted: 0, free: 10, granted: 4, released: 0 })
+  reader.review_loans()
+  reader.save()
+  expect reader.set_lending(false)
+
+  reader.crash()
+  expect not reader.set_lending(true)
+  reader.review_loans()
+  expect reader.loans.open == [Loan { lender: 1, borrower: 0, beds: 1 }]
+
+  reader.restart()
+  reader.review_loans()
+  expect reader.loans.open.is_empty()
 }

@@ -35,11 +35,12 @@ pub type Region {
   claim every method except [shift] {
     every r, reader in @readers { have_same_own_shares((old @readers)[r], reader) }
   }
-  // Only a save or a shift writes to a disk. So a crash or a restart leaves every disk as it was.
+  // Only a save, a shift or a `lend` step writes to a disk. So a crash or a restart leaves every
+  // disk as it was.
   claim every method except [save] {
     every s, shelter in @shelters { shelter.has_disk_of((old @shelters)[s]) }
   }
-  claim every method except [save, shift] {
+  claim every method except [save, shift, set_lending] {
     every r, reader in @readers { reader.has_disk_of((old @readers)[r]) }
   }
   // No node goes down, or comes back, by itself.
@@ -263,6 +264,10 @@ pub fn Region.shift(edit self, reader: Size, beds: Beds, from: Size, to: Size) -
   @readers[reader].shift(beds, from, to)
 }
 
+pub fn Region.set_lending(edit self, reader: Size, is_on: Bool) -> Bool {
+  @readers[reader].set_lending(is_on)
+}
+
 pub fn Region.save(edit self, node: Node) {
   claim if node is :shelter(s) and @is_up(node) { @shelters[s].is_saved_from((old @shelters)[s]) }
   claim if node is :reader(r) and @is_up(node) { @readers[r].is_saved_from((old @readers)[r]) }
@@ -270,7 +275,10 @@ pub fn Region.save(edit self, node: Node) {
 
   match node {
     :shelter(shelter) => @shelters[shelter].save()
-    :reader(reader) => @readers[reader].save()
+    :reader(reader) => {
+      @readers[reader].review_loans()
+      @readers[reader].save()
+    }
   }
 }
 

@@ -190,10 +190,11 @@ spec fn are_running(region: Region, count: Int) -> Bool {
     and every r, reader in region.readers { region.shelters.size + r >= count or reader.is_up }
 }
 
-// Whether every change is accepted and acknowledged, and every shift is complete.
+// Whether every change is accepted and acknowledged, every shift is complete and no loan is left.
 pub fn is_settled(region: Region) -> Bool {
   claim result == progress.is_settled(region)
 
+  if region.readers.any(reader => not reader.loans.open.is_empty()) { return false }
   links(region).all(link => {
     shelter = region.shelters[link.shelter]
     share = shelter.shares[link.reader]
