@@ -1,4 +1,4 @@
-// Shows a region as text: the rows of its timeline, its pending lists and its totals.
+// Shows a region as text: the rows of its timeline, its pending lists, its loans and its totals.
 import unicode
 import ./region { Region }
 import ./register { Change }
@@ -102,6 +102,19 @@ pub fn pending_lists(setup: Setup, region: Region) -> List<Text> {
   }
 
   if lines.is_empty() { ["  nothing is pending"] } else { lines }
+}
+
+// A line for each loan, by reader and then oldest first.
+pub fn open_loans(setup: Setup, region: Region) -> List<Text> {
+  var lines = List<Text>()
+  for at, reader in region.readers {
+    for loan in reader.loans.open {
+      lent = setup.describe_move(loan.beds, loan.lender, loan.borrower)
+      lines.push("  lent by {setup.readers[at].name}: {lent}")
+    }
+  }
+
+  lines
 }
 
 pub fn totals(region: Region) -> List<Text> {

@@ -4,6 +4,7 @@ import server/scenarios { CommandResult, run_command, write_file }
 const storm_script: [u8] = embed "../examples/storm.txt"
 const storm_output: [u8] = embed "../examples/storm.out"
 const nodes = "shelter a 2 of 3\nshelter b 3 of 3\nreader r 2\n"
+const three_shelters = "shelter north 50 of 60\nshelter south 40 of 50\nshelter east 40 of 50\n"
 const four_shelters = """
   shelter north 30 of 40
   shelter south 20 of 30
@@ -547,6 +548,301 @@ test "a shift from a shelter to itself is a mistake in the script" with scenario
   with_tool(() => {
     expect run_command("run -", input: four_shelters + steps)
       == refused("line 7: a shift can't be from a shelter to itself")
+  })
+}
+
+test "idle shelters lend to a busy one, and get their share back" with scenarios {
+  steps = """
+    reader county 12
+    lend county on
+    arrive north 40
+    tick 4
+    show
+    settle
+    """
+  timeline = """
+    tick  true  county ±12  shares    pending   event
+    0     130   118..142    4/4/4     0/0/0     start
+    0     130   118..142    4/4/4     0/0/0     county starts lending
+    0     126   118..142    4/4/4     36/0/0    40 arrivals at north; north accepts 4
+    2     126   114..138    4/4/4     36/0/0    county updates; county lends 2 from south to north; county lends 2 from east to north
+    3     122   114..138    4/2/2     32/0/0    north accepts 4; south gives up 2 to county; east gives up 2 to county
+    4     122   110..134    4/2/2     32/0/0    county updates
+      pending at north: 32 arrivals
+      lent by county: 2 from south to north
+      lent by county: 2 from east to north
+    4     122   110..134    4/2/2     32/0/0    all outages end
+    5     114   110..134    8/2/2     24/0/0    north gains 4 from county; north accepts 8
+    6     114   102..126    8/2/2     24/0/0    county updates
+    7     106   102..126    8/2/2     16/0/0    north accepts 8
+    8     106   94..118     8/2/2     16/0/0    county updates
+    9     98    94..118     8/2/2     8/0/0     north accepts 8
+    10    98    86..110     8/2/2     8/0/0     county updates
+    11    90    86..110     8/2/2     0/0/0     north accepts 8
+    12    90    78..102     8/2/2     0/0/0     county updates; county returns 2 from north to south; county returns 2 from north to east
+    13    90    78..102     4/2/2     0/0/0     north gives up 4 to county
+    15    90    78..102     4/4/4     0/0/0     south gains 2 from county; east gains 2 from county
+    15    90    78..102     4/4/4     0/0/0     end
+      nothing is pending
+    messages: 46 sent, 0 repeated, 0 lost
+    changes: 40 recorded, 40 accepted, 0 pending
+
+    """
+  expect_output(three_shelters + steps, timeline)
+}
+
+test "a small queue borrows nothing, and the longest is served first" with scenarios {
+  steps = """
+    shelter west 40 of 50
+    reader county 19
+    lend county on
+    arrive north 15
+    tick 10
+    arrive south 17
+    arrive east 18
+    tick 2
+    """
+  timeline = """
+    tick  true  county ±19  shares       pending      event
+    0     170   151..189    5/5/5/4      0/0/0/0      start
+    0     170   151..189    5/5/5/4      0/0/0/0      county starts lending
+    0     165   151..189    5/5/5/4      10/0/0/0     15 arrivals at north; north accepts 5
+    2     165   146..184    5/5/5/4      10/0/0/0     county updates
+    3     160   146..184    5/5/5/4      5/0/0/0      north accepts 5
+    4     160   141..179    5/5/5/4      5/0/0/0      county updates
+    5     155   141..179    5/5/5/4      0/0/0/0      north accepts 5
+    6     155   136..174    5/5/5/4      0/0/0/0      county updates
+    10    150   136..174    5/5/5/4      0/12/0/0     17 arrivals at south; south accepts 5
+    10    145   136..174    5/5/5/4      0/12/13/0    18 arrivals at east; east accepts 5
+    12    145   126..164    5/5/5/4      0/12/13/0    county updates; county lends 2 from north to east; county lends 1 from west to east; county lends 1 from west to south
+    12    145   126..164    5/5/5/4      0/12/13/0    end
+      pending at south: 12 arrivals
+      pending at east: 13 arrivals
+      lent by county: 2 from north to east
+      lent by county: 1 from west to east
+      lent by county: 1 from west to south
+    messages: 28 sent, 0 repeated, 0 lost
+    changes: 50 recorded, 25 accepted, 25 pending
+
+    """
+  expect_output(three_shelters + steps, timeline)
+}
+
+test "a lender that gets busy has its loan ended, and lends again later" with scenarios {
+  steps = """
+    reader county 12
+    lend county on
+    arrive north 50
+    tick 4
+    cut north
+    arrive south 5
+    tick 2
+    show
+    tick 3
+    settle
+    """
+  timeline = """
+    tick  true  county ±12  shares    pending   event
+    0     130   118..142    4/4/4     0/0/0     start
+    0     130   118..142    4/4/4     0/0/0     county starts lending
+    0     126   118..142    4/4/4     46/0/0    50 arrivals at north; north accepts 4
+    2     126   114..138    4/4/4     46/0/0    county updates; county lends 2 from south to north; county lends 2 from east to north
+    3     122   114..138    4/2/2     42/0/0    north accepts 4; south gives up 2 to county; east gives up 2 to county
+    4     122   110..134    4/2/2     42/0/0    county updates
+    4     122   110..134    4/2/2     42/0/0    north is cut off from every reader
+    4     120   110..134    4/2/2     42/3/0    5 arrivals at south; south accepts 2
+    5     112   110..134    8/2/2     34/3/0    north gains 4 from county; north accepts 8
+    6     112   108..132    8/2/2     34/3/0    county updates; county returns 2 from north to south
+      pending at north: 34 arrivals
+      pending at south: 3 arrivals
+      lent by county: 2 from east to north
+    7     110   108..132    8/2/2     34/1/0    south accepts 2
+    8     110   106..130    8/2/2     34/1/0    county updates
+    9     109   106..130    8/2/2     34/0/0    south accepts 1
+    9     109   106..130    8/2/2     34/0/0    all outages end
+    10    109   105..129    8/2/2     34/0/0    county updates; county lends 2 from south to north
+    11    109   97..121     8/2/2     34/0/0    county updates
+    12    103   97..121     6/2/2     28/0/0    north gives up 2 to county; north accepts 6
+    13    103   91..115     6/2/2     28/0/0    county updates
+    14    95    91..115     8/2/2     20/0/0    north gains 2 from county; north accepts 8
+    15    95    83..107     8/2/2     20/0/0    county updates
+    16    87    83..107     8/2/2     12/0/0    north accepts 8
+    17    87    75..99      8/2/2     12/0/0    county updates
+    18    79    75..99      8/2/2     4/0/0     north accepts 8
+    19    79    71..91      8/2/2     4/0/0     county updates
+    20    75    71..91      8/2/2     0/0/0     north accepts 4
+    21    75    71..87      8/2/2     0/0/0     county updates; county returns 2 from north to east; county returns 2 from north to south
+    22    75    71..87      4/2/2     0/0/0     north gives up 4 to county
+    23    75    67..87      4/2/2     0/0/0     county updates
+    24    75    67..87      4/4/4     0/0/0     south gains 2 from county; east gains 2 from county
+    24    75    67..87      4/4/4     0/0/0     end
+      nothing is pending
+    messages: 78 sent, 0 repeated, 10 lost
+    changes: 55 recorded, 55 accepted, 0 pending
+
+    """
+  expect_output(three_shelters + steps, timeline)
+}
+
+test "loans outlive a reader's crash, and end in the tick after lending stops" with scenarios {
+  steps = """
+    reader county 12
+    lend county on
+    arrive north 50
+    tick 2
+    crash county
+    lend county off
+    show
+    tick 2
+    restart county
+    tick 3
+    lend county off
+    show
+    tick 4
+    """
+  timeline = """
+    tick  true  county ±12  shares    pending   event
+    0     130   118..142    4/4/4     0/0/0     start
+    0     130   118..142    4/4/4     0/0/0     county starts lending
+    0     126   118..142    4/4/4     46/0/0    50 arrivals at north; north accepts 4
+    2     126   114..138    4/4/4     46/0/0    county updates; county lends 2 from south to north; county lends 2 from east to north
+    2     126   down        4/4/4     46/0/0    county crashes
+    2     126   down        4/4/4     46/0/0    county stops lending (refused: the reader is down)
+      pending at north: 46 arrivals
+      lent by county: 2 from south to north
+      lent by county: 2 from east to north
+    3     122   down        4/2/2     42/0/0    north accepts 4; south gives up 2 to county; east gives up 2 to county
+    4     122   114..138    4/2/2     42/0/0    county restarts
+    6     122   110..134    4/2/2     42/0/0    county updates
+    7     114   110..134    8/2/2     34/0/0    north gains 4 from county; north accepts 8
+    7     114   110..134    8/2/2     34/0/0    county stops lending
+      pending at north: 34 arrivals
+      lent by county: 2 from south to north
+      lent by county: 2 from east to north
+    8     114   102..126    8/2/2     34/0/0    county updates; county returns 2 from north to south; county returns 2 from north to east
+    9     110   102..126    4/2/2     30/0/0    north gives up 4 to county; north accepts 4
+    10    110   98..122     4/2/2     30/0/0    county updates
+    11    106   98..122     4/4/4     26/0/0    north accepts 4; south gains 2 from county; east gains 2 from county
+    11    106   98..122     4/4/4     26/0/0    end
+      pending at north: 26 arrivals
+    messages: 40 sent, 0 repeated, 0 lost
+    changes: 50 recorded, 24 accepted, 26 pending
+
+    """
+  expect_output(three_shelters + steps, timeline)
+}
+
+test "a shift goes by its giver's own share, and first ends that giver's loans" with scenarios {
+  steps = """
+    reader county 12
+    lend county on
+    arrive north 50
+    tick 4
+    shift county 4 from north to east
+    shift county 3 from south to east
+    show
+    tick
+    show
+    settle
+    """
+  timeline = """
+    tick  true  county ±12  shares    pending   event
+    0     130   118..142    4/4/4     0/0/0     start
+    0     130   118..142    4/4/4     0/0/0     county starts lending
+    0     126   118..142    4/4/4     46/0/0    50 arrivals at north; north accepts 4
+    2     126   114..138    4/4/4     46/0/0    county updates; county lends 2 from south to north; county lends 2 from east to north
+    3     122   114..138    4/2/2     42/0/0    north accepts 4; south gives up 2 to county; east gives up 2 to county
+    4     122   110..134    4/2/2     42/0/0    county updates
+    4     122   110..134    4/2/2     42/0/0    county shifts 4 from north to east (refused: it would leave no share)
+    4     122   110..134    4/2/2     42/0/0    county shifts 3 from south to east; county returns 2 from north to south
+      pending at north: 42 arrivals
+      lent by county: 2 from east to north
+    5     114   110..134    8/2/2     34/0/0    north gains 4 from county; north accepts 8; county lends 1 from east to north
+      pending at north: 34 arrivals
+      lent by county: 2 from east to north
+      lent by county: 1 from east to north
+    5     114   110..134    8/2/2     34/0/0    all outages end
+    6     114   102..126    8/1/2     34/0/0    south gives up 1 to county; county updates
+    7     107   102..126    7/1/2     27/0/0    north gives up 1 to county; north accepts 7
+    8     107   95..119     7/1/3     27/0/0    east gains 1 from county; county updates
+    9     100   95..119     7/1/4     20/0/0    north accepts 7; east gains 1 from county
+    10    100   88..112     7/1/4     20/0/0    county updates
+    11    93    88..112     7/1/4     13/0/0    north accepts 7
+    12    93    81..105     7/1/4     13/0/0    county updates
+    13    86    81..105     7/1/4     6/0/0     north accepts 7
+    14    86    75..98      7/1/4     6/0/0     county updates
+    15    80    75..98      7/1/4     0/0/0     north accepts 6
+    16    80    75..92      7/1/4     0/0/0     county updates; county returns 2 from north to east; county returns 1 from north to east
+    17    80    75..92      4/1/4     0/0/0     north gives up 3 to county
+    18    80    72..92      4/1/4     0/0/0     county updates
+    19    80    72..92      4/1/7     0/0/0     east gains 3 from county
+    19    80    72..92      4/1/7     0/0/0     end
+      nothing is pending
+    messages: 60 sent, 0 repeated, 0 lost
+    changes: 50 recorded, 50 accepted, 0 pending
+
+    """
+  expect_output(three_shelters + steps, timeline)
+}
+
+test "each reader lends by the reports that it has" with scenarios {
+  steps = """
+    reader county 9
+    reader state 12
+    lend county on
+    lend state on
+    lend state on
+    arrive east 20
+    arrive south 20
+    tick 2
+    show
+    settle
+    """
+  timeline = """
+    tick  true  county ±9  shares  state ±12  shares    pending   event
+    0     130   121..139   3/3/3   118..142   4/4/4     0/0/0     start
+    0     130   121..139   3/3/3   118..142   4/4/4     0/0/0     county starts lending
+    0     130   121..139   3/3/3   118..142   4/4/4     0/0/0     state starts lending
+    0     130   121..139   3/3/3   118..142   4/4/4     0/0/0     state starts lending
+    0     127   121..139   3/3/3   118..142   4/4/4     0/0/17    20 arrivals at east; east accepts 3
+    0     124   121..139   3/3/3   118..142   4/4/4     0/17/17   20 arrivals at south; south accepts 3
+    2     124   115..133   3/3/3   112..136   4/4/4     0/17/17   county updates; state updates; county lends 1 from north to south; state lends 2 from north to south
+      pending at south: 17 arrivals
+      pending at east: 17 arrivals
+      lent by county: 1 from north to south
+      lent by state: 2 from north to south
+    2     124   115..133   3/3/3   112..136   4/4/4     0/17/17   all outages end
+    3     118   115..133   2/3/3   112..136   2/4/4     0/14/14   north gives up 1 to county; north gives up 2 to state; south accepts 3; east accepts 3
+    4     118   109..127   2/3/3   106..130   2/4/4     0/14/14   county updates; state updates
+    5     111   109..127   2/4/3   106..130   2/6/4     0/10/11   south gains 1 from county; south gains 2 from state; south accepts 4; east accepts 3
+    6     111   102..120   2/4/3   99..123    2/6/4     0/10/11   county updates; state updates
+    7     104   102..120   2/4/3   99..123    2/6/4     0/6/8     south accepts 4; east accepts 3
+    8     104   95..113    2/4/3   92..116    2/6/4     0/6/8     county updates; state updates
+    9     97    95..113    2/4/3   92..116    2/6/4     0/2/5     south accepts 4; east accepts 3
+    10    97    88..106    2/4/3   85..109    2/6/4     0/2/5     county updates; state updates
+    11    92    88..106    2/4/3   85..109    2/6/4     0/0/2     south accepts 2; east accepts 3
+    12    92    83..101    2/4/3   82..106    2/6/4     0/0/2     county updates; state updates; county returns 1 from south to north
+    13    90    83..101    2/3/3   82..106    2/6/4     0/0/0     south gives up 1 to county; east accepts 2
+    14    90    81..99     2/3/3   80..104    2/6/4     0/0/0     county updates; state updates
+    15    90    81..99     3/3/3   80..104    2/6/4     0/0/0     north gains 1 from county
+    21    90    81..99     3/3/3   78..102    2/6/4     0/0/0     state updates; state returns 2 from south to north
+    22    90    81..99     3/3/3   78..102    2/4/4     0/0/0     south gives up 2 to state
+    24    90    81..99     3/3/3   78..102    4/4/4     0/0/0     north gains 2 from state
+    24    90    81..99     3/3/3   78..102    4/4/4     0/0/0     end
+      nothing is pending
+    messages: 139 sent, 0 repeated, 0 lost
+    changes: 40 recorded, 40 accepted, 0 pending
+
+    """
+  expect_output(three_shelters + steps, timeline)
+}
+
+test "a lend step needs a reader, and on or off" with scenarios {
+  with_tool(() => {
+    expect run_command("run -", input: four_shelters + "arrive north 3\nlend county yes")
+      == refused("line 7: expected lend READER on|off, but found \"lend county yes\"")
+    expect run_command("run -", input: four_shelters + "lend north on")
+      == refused("line 6: expected a reader, but found \"north\"")
   })
 }
 

@@ -14,6 +14,7 @@ pub data Route { from: Size, to: Size } where from != to
 pub type Step =
   | record(shelter: Size, change: Change, count: Beds)
   | shift(reader: Size, beds: Beds, route: Route)
+  | lend(reader: Size, is_on: Bool)
   | cut(shelter: Size, reader: Size?)  // With no reader, all of the shelter's links.
   | mend(shelter: Size, reader: Size?)
   | crash(Node)
@@ -32,6 +33,10 @@ pub fn Setup.name_of(self, node: Node) -> Str {
     :shelter(at) => @shelters[at].name
     :reader(at) => @readers[at].name
   }
+}
+
+pub fn Setup.describe_move(self, beds: Size, from: Size, to: Size) -> Text {
+  "{beds} from {@shelters[from].name} to {@shelters[to].name}"
 }
 
 pub fn Setup.new_region(self, seed: Int) -> Region {

@@ -76,6 +76,8 @@ fn parse_step(names: Names, words: [Str]) -> Step {
       :record(find_shelter(names, shelter), :departure, parse_beds(count))
     ["shift", reader, beds, "from", from, "to", to] =>
       :shift(find_reader(names, reader), parse_beds(beds), parse_route(names, from, to))
+    ["lend", reader, "on"] => :lend(find_reader(names, reader), true)
+    ["lend", reader, "off"] => :lend(find_reader(names, reader), false)
     ["cut", shelter] => :cut(find_shelter(names, shelter), none)
     ["cut", shelter, reader] => :cut(find_shelter(names, shelter), find_reader(names, reader))
     ["mend", shelter] => :mend(find_shelter(names, shelter), none)
@@ -99,6 +101,7 @@ fn usage(command: Str) -> Text {
     "reader" => "reader NAME TOLERANCE"
     "arrive" | "leave" => "{command} SHELTER PEOPLE"
     "shift" => "shift READER BEDS from SHELTER to SHELTER"
+    "lend" => "lend READER on|off"
     "cut" | "mend" => "{command} SHELTER [READER]"
     "crash" | "restart" => "{command} NAME"
     "loss" | "repeats" => "{command} PERCENT"

@@ -14,6 +14,8 @@ test "every command is read" {
     arrive north 3  # A family.
     leave south 1
     shift county 1 from south to north
+    lend county on
+    lend county off
     cut north
     cut south county
     mend north
@@ -35,6 +37,8 @@ test "every command is read" {
     :record(0, :arrival, 3),
     :record(1, :departure, 1),
     :shift(0, 1, Route { from: 1, to: 0 }),
+    :lend(0, true),
+    :lend(0, false),
     :cut(0, none),
     :cut(1, 0),
     :mend(0, none),
@@ -73,5 +77,8 @@ test mistake_in_step {
   "delay 0"              => "expected a number from 1 to 100, but found \"0\""
   "tick soon"            => "expected a number of ticks, but found \"soon\""
   "arrive north"         => "expected arrive SHELTER PEOPLE, but found \"arrive north\""
+  "lend north on"        => "expected a reader, but found \"north\""
+  "lend county yes"      => "expected lend READER on|off, but found \"lend county yes\""
+  "lend county"          => "expected lend READER on|off, but found \"lend county\""
   "dance"                => "expected a command, but found \"dance\""
 }

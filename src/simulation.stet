@@ -10,6 +10,8 @@ import ./schedule
 import ./settling { Plan }
 import ./steps
 
+const refused_while_down = " (refused: the reader is down)"
+
 pub type Simulation { setup: Setup, region: Region, timeline: Timeline, last_seen: Snapshot }
   // The tolerances in the header are the ones that the readers keep to.
   claim @region.readers.size == @setup.readers.size
@@ -35,6 +37,7 @@ pub fn Simulation.apply(edit self, step: Step) {
   match step {
     :record(shelter, change, count) => @record(shelter, change, count)
     :shift(reader, beds, route) => @shift(reader, beds, route.from, route.to)
+    :lend(reader, is_on) => @set_lending(reader, is_on)
     :cut(shelter, reader) => @set_cut(shelter, reader, true)
     :mend(shelter, reader) => @set_cut(shelter, reader, false)
     :crash(node) => {
@@ -49,14 +52,14 @@ pub fn Simulation.apply(edit self, step: Step) {
     :repeats(repeats) => @set_conditions(Conditions { ..conditions, repeats })
     :delay(max_delay) => @set_conditions(Conditions { ..conditions, max_delay })
     :tick(count) => for _ in 0..count { @tick() }
-    :show => @print_pending()
+    :show => @print_lists()
     :settle => @settle()
   }
 }
 
 pub fn Simulation.finish(edit self) {
   @print_row("end")
-  @print_pending()
+  @print_lists()
   for line in display.totals(@region) { Console.print(line) }
 }
 
@@ -90,12 +93,17 @@ fn Simulation.record(edit self, shelter: Size, change: Change, count: Beds) {
 fn Simulation.shift(edit self, reader: Size, beds: Beds, from: Size, to: Size) {
   refusal = match @region.shift(reader, beds, from, to) {
     :begun => ""
-    :reader_is_down => " (refused: the reader is down)"
+    :reader_is_down => refused_while_down
     :leaves_no_share => " (refused: it would leave no share)"
   }
 
-  route = "from {@setup.shelters[from].name} to {@setup.shelters[to].name}"
-  @print_row("{@setup.readers[reader].name} shifts {beds} {route}{refusal}")
+  @print_row("{@setup.readers[reader].name} shifts {@setup.describe_move(beds, from, to)}{refusal}")
+}
+
+fn Simulation.set_lending(edit self, reader: Size, is_on: Bool) {
+  refusal = if @region.set_lending(reader, is_on) { "" } else { refused_while_down }
+  verb = if is_on { "starts" } else { "stops" }
+  @print_row("{@setup.readers[reader].name} {verb} lending{refusal}")
 }
 
 fn Simulation.set_cut(edit self, shelter: Size, only_reader: Size?, is_cut: Bool) {
@@ -166,6 +174,7 @@ fn Simulation.print_row(edit self, event: Str?) {
   if news.size > 0 { Console.print(@timeline.row(@region, news.join("; "))) }
 }
 
-fn Simulation.print_pending(self) {
+fn Simulation.print_lists(self) {
   for line in display.pending_lists(@setup, @region) { Console.print(line) }
+  for line in display.open_loans(@setup, @region) { Console.print(line) }
 }

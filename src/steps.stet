@@ -13,6 +13,7 @@ pub spec fn is_step(before: Region, after: Region, step: Step) -> Bool {
   match step {
     :record(shelter, change, count) => records(before, after, shelter, change, count)
     :shift(reader, beds, route) => shifts(before, after, reader, beds, route.from, route.to)
+    :lend(reader, is_on) => sets_lending(before, after, reader, is_on)
     :cut(shelter, reader) => sets_cut(before, after, shelter, reader, true)
     :mend(shelter, reader) => sets_cut(before, after, shelter, reader, false)
     :crash(node) => sets_running(before, after, node, false)
@@ -57,6 +58,18 @@ spec fn shifts(
     and any outcome: Shift {
       is_shift(before.readers[reader], after.readers[reader], beds, from, to, outcome)
     }
+}
+
+// No loan begins or ends until the next tick.
+spec fn sets_lending(before: Region, after: Region, reader: Size, is_on: Bool) -> Bool {
+  was = before.readers[reader]
+  now = after.readers[reader]
+  changes_only(:reader(reader), before, after)
+    and after.has_outages_of(before)
+    and now.is_lending == (if was.is_up { is_on } else { was.is_lending })
+    and now.accounts == was.accounts
+    and now.ledger == was.ledger
+    and now.loans == was.loans
 }
 
 // Just the links that are named are cut, or mended.
