@@ -27,6 +27,7 @@ data RandomOptions {
   loss: Percent = 20,                 // the percentage of messages that are lost
   repeats: Percent = 10,              // the percentage of messages that are sent twice
   delay: Delay = 3,                   // the most ticks that a message takes
+  lend: Bool,                         // have every reader lend share to where people are waiting
 }
   where tolerances.all(tolerance => tolerance >= shelters),
     "give each reader a --tolerance of at least --shelters"
@@ -54,6 +55,10 @@ fn run_random(options: RandomOptions) -> u8 {
     repeats: options.repeats,
     max_delay: options.delay,
   })
+
+  if options.lend {
+    for reader in 0..options.tolerances.size { run.apply(:lend(reader, true)) }
+  }
 
   for _ in 0..options.ticks {
     for step in generator.next_steps() { run.apply(step) }

@@ -895,6 +895,7 @@ test "every row of a random run keeps the rules" (
     output = run_command(arguments).stdout
     expect output.contains("network: {loss}% lost, {repeats}% repeated, delay up to {delay}\n")
     expect_rules_hold(output, [4, 13])
+    expect_rules_hold(run_command(arguments + " --lend").stdout, [4, 13])
   })
 }
 
@@ -908,6 +909,32 @@ test "the default random run has each kind of trouble, and its seed repeats it" 
 
     expect run_command("random --seed 1").stdout == output
     expect run_command("random --seed 2").stdout != output
+  })
+}
+
+// The tick and the step of each row that has one, in a random run with two readers.
+fn steps_in(output: Str) -> List<Text> {
+  news = [" accepts ", " gives up ", " gains ", " updates", " lends ", " returns "]
+  var steps = List<Text>()
+  for row in output.lines().filter(line => line[0].is_digit()) {
+    cells = row.cut(';').0.words().list()
+    event = cells[7..].join(" ")
+    if event != "end" and not news.any(verb => event.contains(verb)) {
+      steps.push("{cells[0]} {event}")
+    }
+  }
+
+  steps
+}
+
+test "a random run with lending turns it on, and then plays the same steps" with scenarios {
+  with_tool(() => {
+    plain = steps_in(run_command("random --ticks 200").stdout)
+    output = run_command("random --ticks 200 --lend").stdout
+    starts: List<Text> = ["0 reader1 starts lending", "0 reader2 starts lending"]
+    expect plain[1].starts_with("0 network: ")
+    expect steps_in(output) == plain[..2] + starts + plain[2..]
+    expect output.contains("reader1 lends ") and output.contains("reader1 returns ")
   })
 }
 
