@@ -1,7 +1,12 @@
 # Notes
 
 ## Open questions
-None.
+- **Should `settle` keep its deadline by an extra report, or promise more ticks?** The rules for
+  lending can't always meet it by themselves. With two or more readers, the end of one reader's loan
+  can hold up a queue that another lets through a bed at a time, until it misses a tenth tick's
+  report. The script `held_up_queue(10)` in src/main.tests would take 54 ticks, where 53 are
+  promised. For now the deadline wins over "reports are sent by today's rules": in just the runs that
+  would be late, every shelter reports to every reader four ticks before the deadline.
 
 ## Rules that must always hold
 1. The true count of free beds, by the changes accepted so far, is within every range on display.

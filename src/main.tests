@@ -850,6 +850,62 @@ fn number(text: Str) -> Int {
   text.to_int() else panic("the output should have a number here")
 }
 
+// North's queue moves a bed every other tick, and loses two ticks when south's loan is ended.
+fn held_up_queue(ticks_before: Int) -> Text {
+  """
+    shelter north 50 of 60
+    shelter south 50 of 60
+    reader county 7
+    reader state 2
+    shift county 3 from north to south
+    lend county on
+    arrive north 20
+    crash state
+    tick {ticks_before}
+    arrive south 5
+    settle
+    """
+}
+
+fn cells_of_row(output: Str, event: Str) -> List<Str> {
+  row = output.lines().first_where(line => line.ends_with("  {event}")) else panic("no such row")
+  row.words().list()
+}
+
+test "settle keeps its deadline when the end of a loan has held a queue up" with scenarios {
+  start = each(10..20)
+  with_tool(() => {
+    output = run_command("run -", input: held_up_queue(start)).stdout
+    expect cells_of_row(output, "all outages end")[6] == "19/4"
+    end = cells_of_row(output, "end")
+    expect number(end[0]) <= start + 15 + 2 * 19
+    expect end[3] == "1/6" and end[6] == "0/0" and not output.contains("lent by")
+  })
+}
+
+test "a queue that's held up, but will settle in time, gets no extra reports" with scenarios {
+  input = """
+    shelter north 50 of 60
+    shelter south 50 of 60
+    reader county 2
+    reader state 8
+    shift state 3 from north to south
+    lend state on
+    arrive north 12
+    cut north
+    tick 8
+    arrive north 12
+    tick 4
+    arrive south 5
+
+    """
+  with_tool(() => {
+    settled = run_command("run -", input: input + "settle").stdout
+    left_alone = run_command("run -", input: input + "mend north\ntick 53").stdout
+    expect settled == left_alone.replace("north is reconnected to every reader", "all outages end")
+  })
+}
+
 // Checks the rules on a timeline's text alone.
 fn expect_rules_hold(output: Str, tolerances: [Int]) {
   rows = output.lines().filter(line => line[0].is_digit())

@@ -30,8 +30,9 @@ fn links(region: Region) -> List<Link> {
   all
 }
 
-// Delivery comes last, so that a crash between two ticks loses what a node has just heard.
-pub fn tick(edit region: Region) {
+// Delivery comes last, so that a crash between two ticks loses what a node has just heard. In a
+// roll call, each shelter reports as it does at a heartbeat.
+pub fn tick(edit region: Region, is_roll_call: Bool = false) {
   claim terminates
   claim region.follows(old region) and region.has_requests_of(old region)
 
@@ -44,7 +45,7 @@ pub fn tick(edit region: Region) {
   }
 
   save_all(edit region)
-  send_all(edit region)
+  send_all(edit region, is_roll_call)
   region.deliver()
 }
 
@@ -89,7 +90,7 @@ spec fn must_report(region: Region, link: Link, number: Int) -> Bool {
       or progress.is_heartbeat(number))
 }
 
-fn send_all(edit region: Region) {
+fn send_all(edit region: Region, is_roll_call: Bool) {
   spec start = old region
   claim only_sends(start, region)
   claim every link: Link {
@@ -120,7 +121,7 @@ fn send_all(edit region: Region) {
       if must_report(start, done, start.network.now + 1) { Region.send_report(link: done) called }
     }
 
-    if is_heartbeat or region.shelters[link.shelter].must_push(link.reader) {
+    if is_heartbeat or is_roll_call or region.shelters[link.shelter].must_push(link.reader) {
       region.send_report(link)
     }
 
@@ -204,4 +205,14 @@ pub fn is_settled(region: Region) -> Bool {
       and share.terms.reclaimed == share.terms.recalled
       and share.held() == account.own_share
   })
+}
+
+// Whether the region would be settled by this tick, if it were left alone.
+pub fn would_settle_by(take region: Region, deadline: Int) -> Bool {
+  for _ in region.network.now..deadline {
+    if is_settled(region) { return true }
+    tick(edit region)
+  }
+
+  is_settled(region)
 }

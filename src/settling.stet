@@ -21,7 +21,8 @@ pub spec fn is_in_time(start: Region, tick: Int) -> Bool {
 // The ticks by which the stages are sure to be over. Most regions catch up well before.
 pub data Plan {
   start: Int,
-  heartbeat: Int,  // Nothing is pending by this one.
+  heartbeat: Int,  // Nothing is pending by this one, unless lending has held a queue up.
+  drained: Int,    // Nothing is pending by this tick, even then.
 }
 
 pub fn Plan.new(region: Region) -> Plan {
@@ -30,10 +31,14 @@ pub fn Plan.new(region: Region) -> Plan {
 
   start = region.network.now
   longest = region.shelters.map(shelter => shelter.pending().size).max() else 0
-  Plan { start, heartbeat: (start + 2 + 2 * longest).round_up(heartbeat_ticks) }
+  Plan {
+    start,
+    heartbeat: (start + 2 + 2 * longest).round_up(heartbeat_ticks),
+    drained: start + heartbeat_ticks + 2 * longest,
+  }
 }
 
-pub fn Plan.deadline(self) -> Int { @heartbeat + 4 }
+pub fn Plan.deadline(self) -> Int { @drained + 5 }
 
 // The region has got as far as the plan says that it should have by now.
 pub spec fn is_on_course(region: Region, plan: Plan) -> Bool {

@@ -134,15 +134,15 @@ pub fn Simulation.set_conditions(edit self, conditions: Conditions) {
   @print_row("network: {loss}% lost, {repeats}% repeated, delay up to {max_delay}")
 }
 
-fn Simulation.tick(edit self) {
+fn Simulation.tick(edit self, is_roll_call: Bool = false) {
   claim schedule.tick called
   claim is_tick(old @region, @region)
 
-  schedule.tick(edit @region)
+  schedule.tick(edit @region, is_roll_call)
   @print_row(none)
 }
 
-// The loop stops at the deadline whatever happens, so the claim shows that this is time enough.
+// It stops at the deadline whatever happens, so the claim shows that this is time enough.
 fn Simulation.settle(edit self) {
   claim progress.is_settled(@region)
   claim settling.is_in_time(old @region, @region.network.now)
@@ -150,19 +150,24 @@ fn Simulation.settle(edit self) {
   schedule.end_outages(edit @region)
   @print_row("all outages end")
   plan = Plan.new(@region)
-  for now in plan.start..plan.deadline() {
-    // No outage can begin here, and so each tick keeps to the plan.
-    invariant has_no_outage(@region) and settling.is_on_course(@region, plan)
-    invariant @region.network.now == now
-    invariant @region.follows(old @region) and @region.has_requests_of(old @region)
+  @catch_up(until: plan.heartbeat)
+  if @region.shelters.any(shelter => not shelter.pending().is_empty()) { @make_up_time(plan) }
+  @catch_up(until: plan.deadline())
+}
 
+// The end of a loan can hold a queue up until it has missed its heartbeat. If the next one would be
+// too late, every shelter reports in the last tick that isn't.
+fn Simulation.make_up_time(edit self, plan: Plan) {
+  @catch_up(until: plan.drained)
+  if not schedule.would_settle_by(@region, plan.deadline()) { @tick(is_roll_call: true) }
+}
+
+// Stops early if the region is settled.
+fn Simulation.catch_up(edit self, until: Int) {
+  for _ in @region.network.now..until {
     if schedule.is_settled(@region) { return }
-    spec before = @region
     @tick()
-    proof settling.tick_stays_on_course(before, @region, plan)
   }
-
-  proof settling.is_settled_by_deadline(@region, plan)
 }
 
 // Prints nothing if there's no event, and the nodes have done nothing that would show.
