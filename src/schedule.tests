@@ -256,3 +256,45 @@ test "a long chain of shifts takes no longer than one shift" {
   for _ in 0..4 { tick(edit region) }
   expect held(region) == List.filled(29, 1) + [91]
 }
+
+fn expect_loans_within_bounds(region: Region, model: Model) {
+  for at, reader in region.readers {
+    for shelter, own_share in model.shares[at] {
+      lent = reader.loans.open.filter(loan => loan.lender == shelter).sum(loan => loan.beds)
+      expect 2 * lent <= own_share and reader.accounts[shelter].own_share == own_share
+    }
+  }
+}
+
+test "the rules hold with lending too, and every loan is returned afterward" (
+  seed: Int,
+  events: u8,
+) {
+  var region = new_region(seed), model = Model {}, rng = random.stream(seed, 1)
+  region.set_conditions(Conditions { loss: 15, repeats: 30, max_delay: 6 })
+  for _ in 0..Int(events) * 4 {
+    if rng.chance(0.05) { _ = region.set_lending(rng.below(2), rng.chance(0.8)) }
+    if rng.chance(0.004) { fill_or_empty(edit region, edit model, rng.below(3)) }
+    act(edit region, edit model, edit rng)
+    if rng.chance(0.2) { tick(edit region) }
+    expect_safe(region, model)
+    expect_loans_within_bounds(region, model)
+  }
+
+  end_outages(edit region)
+  plan = Plan.new(region)
+  for now in plan.start..plan.deadline() {
+    tick(edit region, is_roll_call: now == plan.drained)
+    expect_safe(region, model)
+    expect_loans_within_bounds(region, model)
+  }
+
+  expect region.readers.all(reader => reader.loans.open.is_empty())
+  expect_caught_up(region, model)
+}
+
+// Whichever takes the larger crowd.
+fn fill_or_empty(edit region: Region, edit model: Model, shelter: Size) {
+  change: Change = if free_after(model.changes[shelter]) >= 5 { :arrival } else { :departure }
+  while region.record(shelter, change) { model.changes[shelter].push(change) }
+}
