@@ -50,6 +50,10 @@ pub fn Ledger.add_shift(edit self, beds: Size, from: Size, to: Size) {
       and @owed_to[shelter] <= max((old @owed_to)[shelter] + gained - lost, 0)
   }
 
+  claim every other in 0..@owed_by.size {
+    other == from or other == to or @is_same_for(other, old self)
+  }
+
   passed_on = min(beds, @owed_to[from])
   if passed_on > 0 {
     canceled = @cancel(passed_on, to, from)
@@ -62,6 +66,15 @@ pub fn Ledger.add_shift(edit self, beds: Size, from: Size, to: Size) {
     @owed_by[from] += rest
     @owed_to[to] += rest
   }
+}
+
+// The shelter owes as much as it did, and is owed the same by the same shelters.
+pub spec fn Ledger.is_same_for(self, shelter: Size, before: Ledger) -> Bool {
+  @owed_by[shelter] == before.owed_by[shelter]
+    and @owed_to[shelter] == before.owed_to[shelter]
+    and every debtor: Size {
+      total_between(@debts, debtor, shelter) == total_between(before.debts, debtor, shelter)
+    }
 }
 
 // Only what the giver was owed changes hands, and only to the receiver. If that's nothing, the
@@ -261,4 +274,16 @@ pub proof fn keeps_only_debtor(
   require after.is_paid_from(before, given_up), before.is_only_debtor(from, to)
   claim after.is_only_debtor(from, to)
   claim after.owed_to[to] <= after.owed_by[from]
+}
+
+// Nor does it get another by other shelters' shifts.
+pub proof fn same_only_debtor(before: Ledger, after: Ledger, from: Size, to: Size) {
+  require to < before.owed_by.size == after.owed_by.size
+  require after.is_same_for(to, before), before.is_only_debtor(from, to)
+  claim after.is_only_debtor(from, to)
+
+  prove every debt in after.debts { debt.to != to or debt.from == from } by {
+    prove total_between(after.debts, debt.from, debt.to) > 0
+    prove debt.from == from or total_between(before.debts, debt.from, to) == 0
+  }
 }

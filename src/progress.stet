@@ -1,9 +1,9 @@
 // What a tick achieves, and what it means to have caught up. These are the terms that the claims
 // about ticks and settling use, and none of them is ever run.
-import ./ledger { keeps_only_debtor }
+import ./ledger { keeps_only_debtor, same_only_debtor }
 import ./messages { Report, Terms }
 import ./network { Link }
-import ./reader { Account, given_up_between }
+import ./reader { Account, Reader, given_up_between }
 import ./region { Region }
 import ./shelter { Share }
 
@@ -31,6 +31,20 @@ pub spec data Ends {
   debt: Int,  // The share that the shelter has yet to give up for others.
   heard_report: Report,
   owes_terms: Bool,
+  lent: Size,
+  borrowed: Size,
+  is_lending: Bool,
+  has_steady_loans: Bool,
+}
+
+pub spec fn Ends.is_in_loan(self) -> Bool { @lent > 0 or @borrowed > 0 }
+
+// The reader has heard all that the shelter has saved, and owes it an answer.
+pub spec fn Ends.has_reported(self) -> Bool {
+  @heard_report.recorded >= @recorded
+    and @heard_report.accepted >= @accepted
+    and @heard_report.released >= @share.released
+    and @owes_terms
 }
 
 pub spec fn ends_of(region: Region, link: Link) -> Ends {
@@ -45,11 +59,21 @@ pub spec fn ends_of(region: Region, link: Link) -> Ends {
     debt: reader.ledger.owed_by[link.shelter],
     heard_report: reader.heard[link.shelter],
     owes_terms: reader.owes(link.shelter),
+    lent: reader.loans.lent[link.shelter],
+    borrowed: reader.loans.borrowed[link.shelter],
+    is_lending: reader.is_lending,
+    has_steady_loans: reader.has_steady_loans(),
+  }
+}
+
+pub spec fn all_have_reported(region: Region) -> Bool {
+  every link: Link {
+    if region.is_working(link) { ends_of(region, link).has_reported() }
   }
 }
 
 // Every change is accepted and acknowledged, every recall is answered, and the shelter holds just
-// the share that it's meant to.
+// its own share.
 pub spec fn Ends.is_settled(self) -> Bool {
   terms = @share.terms
   terms == @account.terms()
@@ -59,12 +83,13 @@ pub spec fn Ends.is_settled(self) -> Bool {
 }
 
 pub spec fn is_settled(region: Region) -> Bool {
-  every link: Link {
+  (every reader in region.readers { reader.loans.open.is_empty() }) and every link: Link {
     if region.has_link(link) { ends_of(region, link).is_settled() }
   }
 }
 
-// In a settled region nobody is waiting, every shift is complete, and every reader's count is true.
+// In a settled region nobody is waiting, no loan is left, each shelter holds just its own share,
+// and every reader's count is true.
 pub proof fn settled_is_caught_up(region: Region, reader: Size) {
   require is_settled(region), reader < region.readers.size
 
@@ -73,6 +98,7 @@ pub proof fn settled_is_caught_up(region: Region, reader: Size) {
     shelter.pending().is_empty() and shelter.shares[reader].held() == accounts[s].own_share
   }
 
+  claim region.readers[reader].loans.open.is_empty()
   claim region.readers[reader].count() == region.true_count()
 
   prove every s, shelter in region.shelters {
@@ -93,13 +119,21 @@ pub spec fn is_tick(before: Region, after: Region) -> Bool {
     and after.has_outages_of(before)
     and (every shelter in after.shelters { not shelter.is_up or shelter.can_accept_no_more() })
     and (every r, reader in after.readers {
-      not reader.is_up or reader.has_handed_over(before.readers[r])
+      not reader.is_up or any reviewed: Reader { hands_over(before.readers[r], reviewed, reader) }
     })
     and every link: Link {
       if before.is_working(link) {
         is_exchange(ends_of(before, link), ends_of(after, link), after.network.now)
       }
     }
+}
+
+// A reader's loans change first, and then it grants what was given up.
+spec fn hands_over(before: Reader, reviewed: Reader, after: Reader) -> Bool {
+  after.accounts.size == reviewed.accounts.size
+    and reviewed.is_reviewed_from(before)
+    and after.loans == reviewed.loans
+    and after.has_handed_over(reviewed)
 }
 
 pub spec fn is_perfect_tick(before: Region, after: Region) -> Bool {
@@ -109,6 +143,7 @@ pub spec fn is_perfect_tick(before: Region, after: Region) -> Bool {
 // What happens on one link, in the tick with this number.
 pub spec fn is_exchange(before: Ends, after: Ends, number: Int) -> Bool {
   shelter_saves(before, after)
+    and reader_reviews_loans(before, after)
     and reader_saves(before, after)
     and report_arrives(before, after, number)
     and terms_arrive(before, after)
@@ -123,20 +158,27 @@ spec fn shelter_saves(before: Ends, after: Ends) -> Bool {
     and after.share.released >= min(terms.recalled, terms.granted - in_use)
 }
 
-spec fn reader_saves(before: Ends, after: Ends) -> Bool {
+spec fn reader_reviews_loans(before: Ends, after: Ends) -> Bool {
+  is_busy = before.heard_report.recorded > before.heard_report.accepted
   given_up = before.heard_report.released - before.account.report.released
+  unpaid = max(before.debt - given_up, 0)
+  after.is_lending == before.is_lending
+    and (if after.lent > 0 { after.is_lending and not is_busy })
+    and (if after.borrowed > 0 { after.is_lending and is_busy })
+    and (if (is_busy or not after.is_lending) and before.has_steady_loans { after.debt <= unpaid })
+    and if not before.is_in_loan() and not after.is_in_loan() { after.debt == unpaid }
+}
+
+spec fn reader_saves(before: Ends, after: Ends) -> Bool {
+  target = after.account.own_share + after.borrowed - after.lent
   after.account.report == before.heard_report
-    and after.debt == max(before.debt - given_up, 0)
-    and after.account.has_approached_target(before.account, after.debt)
+    and after.account.has_approached_target(before.account, target, after.debt)
 }
 
 spec fn report_arrives(before: Ends, after: Ends, number: Int) -> Bool {
-  heard = after.heard_report
-  heard.is_as_new_as(before.heard_report)
+  after.heard_report.is_as_new_as(before.heard_report)
     and if after.share.calls_for_push(after.accepted) or is_heartbeat(number) {
-      heard.accepted >= after.accepted
-        and heard.released >= after.share.released
-        and after.owes_terms
+      after.has_reported()
     }
 }
 
@@ -163,10 +205,19 @@ spec fn is_clear_route(region: Region, giver: Link, receiver: Link) -> Bool {
     and to.account.recalled == to.account.report.released
 }
 
-// Such a shift is complete in four ticks, whatever state the other shelters and shifts are in.
+spec fn are_in_no_loan(region: Region, giver: Link, receiver: Link) -> Bool {
+  region.has_link(giver)
+    and region.has_link(receiver)
+    and not ends_of(region, giver).is_in_loan()
+    and not ends_of(region, receiver).is_in_loan()
+}
+
+// Such a shift is complete in four ticks, whatever state the other shelters, shifts and loans are
+// in.
 pub proof fn shift_waits_on_no_third_shelter(states: [Region], giver: Link, receiver: Link) {
   require states.size == 5, every at in 0..4 { is_tick(states[at], states[at + 1]) }
   require is_clear_route(states[0], giver, receiver)
+  require every state in states { are_in_no_loan(state, giver, receiver) }
 
   spec account = ends_of(states[0], receiver).account
   claim if account.reserved() < account.own_share {
@@ -197,13 +248,24 @@ spec fn is_shifting(region: Region, giver: Link, receiver: Link, ticks: Int) -> 
 
 proof fn shift_advances(before: Region, after: Region, giver: Link, receiver: Link, ticks: Int) {
   require is_tick(before, after), is_shifting(before, giver, receiver, ticks)
+  require are_in_no_loan(before, giver, receiver), are_in_no_loan(after, giver, receiver)
   claim is_shifting(after, giver, receiver, ticks + 1)
   claim ends_of(after, receiver).account.own_share == ends_of(before, receiver).account.own_share
 
   was = before.readers[giver.reader]
   reader = after.readers[giver.reader]
-  given_up = given_up_between(was.accounts, reader.accounts)
-  keeps_only_debtor(was.ledger, reader.ledger, given_up, giver.shelter, receiver.shelter)
+  (from, to) = (giver.shelter, receiver.shelter)
+  prove every reviewed: Reader {
+    if hands_over(was, reviewed, reader) {
+      ledger = reader.ledger
+      ledger.is_only_debtor(from, to) and ledger.owed_to[to] <= ledger.owed_by[from]
+    }
+  } by {
+    given_up = given_up_between(reviewed.accounts, reader.accounts)
+    same_only_debtor(was.ledger, reviewed.ledger, from, to)
+    keeps_only_debtor(reviewed.ledger, reader.ledger, given_up, from, to)
+  }
+
   prove after.is_working(giver) and after.is_working(receiver)
   prove is_exchange(ends_of(before, giver), ends_of(after, giver), after.network.now)
   prove is_exchange(ends_of(before, receiver), ends_of(after, receiver), after.network.now)

@@ -1,7 +1,7 @@
 // The rules that a reader's node follows. What it hears waits in memory, and has no effect until
 // `save` writes it to disk. It displays, acknowledges and grants only by what's on disk.
 import ./ledger { Ledger, adds_shift }
-import ./loans { Loans, Standing }
+import ./loans { Loan, Loans, Standing, are_shifts, every_loan_counts, total_lent }
 import ./messages { Report, Terms }
 import ./register { Beds, Register }
 
@@ -45,10 +45,10 @@ fn Account.approach_target(edit self, target: Int, debt: Size, awaited: Size) ->
 }
 
 // Just what the shelter owes has been recalled, and nothing above its target has been granted.
-pub spec fn Account.has_approached_target(self, before: Account, debt: Int) -> Bool {
+pub spec fn Account.has_approached_target(self, before: Account, target: Int, debt: Int) -> Bool {
   @own_share == before.own_share
     and @recalled == max(before.recalled, @report.released + debt)
-    and before.granted <= @granted <= @recalled + @own_share
+    and before.granted <= @granted <= @recalled + target
 }
 
 pub type Shift = begun | reader_is_down | leaves_no_share
@@ -67,6 +67,7 @@ pub type Reader {
   to_notify: Set<Size>,  // The shelters that are owed their terms.
 }
   claim @heard.size == @accounts.size and @ledger.owed_by.size == @accounts.size
+  claim @loans.lent.size == @accounts.size
   // No shelter is left without a share.
   claim every account in @accounts { account.own_share >= 1 and account.terms().allowance() >= 1 }
   claim @accounts.sum(account => account.reserved()) == @tolerance
@@ -75,12 +76,21 @@ pub type Reader {
   // Paying the debts would bring every shelter to its target, and each can pay from what it has.
   claim every shelter, account in @accounts {
     kept = account.reserved() - @ledger.owed_by[shelter]
-    kept >= 1 and kept + @ledger.owed_to[shelter] == account.own_share
+    kept >= 1 and kept + @ledger.owed_to[shelter] == @target(shelter)
+  }
+  // No shelter has more than half of its own share lent out.
+  claim every shelter, account in @accounts {
+    2 * total_lent(@loans.open, shelter) <= account.own_share
   }
   claim every shelter, account in @accounts { @heard[shelter].is_as_new_as(account.report) }
   // While it's down, it knows only what's on its disk.
   claim @is_up or every shelter, account in @accounts { @heard[shelter] == account.report }
   claim @is_up or @to_notify.is_empty()
+
+// The share that a shelter will have once every shift is complete, while its loans last.
+pub spec fn Reader.target(self, shelter: Size) -> Int {
+  @accounts[shelter].own_share + @loans.borrowed[shelter] - @loans.lent[shelter]
+}
 
 pub spec fn Reader.has_disk_of(self, other: Reader) -> Bool {
   @tolerance == other.tolerance
@@ -147,7 +157,10 @@ pub fn Reader.shift(edit self, beds: Beds, from: Size, to: Size) -> Shift {
 
   if not @is_up { return :reader_is_down }
   if @accounts[from].own_share <= beds { return :leaves_no_share }
+  proof every_loan_counts(@loans)
   if @loans.lent[from] > 0 { @loans.end_where(edit @ledger, loan => loan.lender == from) }
+  prove @loans.lent[from] == 0
+  prove are_shifts(old @loans, @loans, old @ledger, @ledger)
   @accounts[from].own_share -= beds
   @accounts[to].own_share += beds
   @ledger.add_shift(beds, from, to)
@@ -155,7 +168,8 @@ pub fn Reader.shift(edit self, beds: Beds, from: Size, to: Size) -> Shift {
 }
 
 // A shift is refused only for the reason that it gives, and then changes nothing. Otherwise it
-// moves just the beds that were asked for, from one shelter's own share to the other's.
+// moves just the beds that were asked for, from one shelter's own share to the other's. It ends the
+// loans that its giver has made, and no others.
 pub spec fn is_shift(
   before: Reader,
   after: Reader,
@@ -170,7 +184,13 @@ pub spec fn is_shift(
     :leaves_no_share => before.is_up and not has_enough and after == before
     :begun => before.is_up
       and has_enough
-      and adds_shift(before.ledger.debts, after.ledger.debts, beds, from, to)
+      and after.is_lending == before.is_lending
+      and after.loans.open == before.loans.open.filter(loan => loan.lender != from)
+      and (any returned: Ledger {
+        are_shifts(before.loans, after.loans, before.ledger, returned)
+          and (before.loans.lent[from] > 0 or returned == before.ledger)
+          and adds_shift(returned.debts, after.ledger.debts, beds, from, to)
+      })
       and after.accounts.size == before.accounts.size
       and every shelter, account in after.accounts {
         was = before.accounts[shelter]
@@ -190,7 +210,26 @@ pub fn Reader.set_lending(edit self, is_on: Bool) -> Bool {
 
 // Ends and begins loans, by the newest reports. This comes just before a save.
 pub fn Reader.review_loans(edit self) {
+  claim if @is_up { @is_reviewed_from(old self) } else { identical(self, old self) }
+
+  // A loan lasts for as long as its reason does.
+  spec kept = (old @loans.open).filter(loan => (old self).would_keep(loan))
+  claim if @is_up { kept.is_prefix_of(@loans.open) }
+
+  // No shelter borrows more than it needs, or less while another has share to spare.
+  claim every shelter, beds in @loans.borrowed {
+    beds <= (old @loans.borrowed)[shelter] or @unmet_need(shelter) >= 0
+  }
+
+  claim if @is_up and @is_lending {
+    (every shelter in 0..@accounts.size { @unmet_need(shelter) <= 0 })
+      or every shelter, account in @accounts {
+        @sees_busy(shelter) or @loans.lent[shelter] == account.own_share / 2
+      }
+  }
+
   if not @is_up { return }
+  proof every_loan_counts(@loans)
   if not @is_lending {
     @loans.end_where(edit @ledger, _ => true)
     return
@@ -201,7 +240,62 @@ pub fn Reader.review_loans(edit self) {
     standings[loan.lender].is_busy() or not standings[loan.borrower].is_busy()
   })
 
+  prove @loans.open == kept
+  prove every shelter in 0..@accounts.size {
+    if @sees_busy(shelter) { @loans.lent[shelter] == 0 } else { @loans.borrowed[shelter] == 0 }
+  }
+
   @loans.serve(edit @ledger, standings)
+}
+
+pub spec fn Reader.sees_busy(self, shelter: Size) -> Bool {
+  @heard[shelter].recorded > @heard[shelter].accepted
+}
+
+spec fn Reader.unmet_need(self, shelter: Size) -> Int {
+  Report { recorded, accepted, .. } = @heard[shelter]
+  recorded - accepted - 2 * @accounts[shelter].own_share - @loans.borrowed[shelter]
+}
+
+// No loan is about to end, except where its borrower is idle.
+pub spec fn Reader.has_steady_loans(self) -> Bool {
+  every shelter, beds in @loans.lent { beds == 0 or (@is_lending and not @sees_busy(shelter)) }
+}
+
+spec fn Reader.would_keep(self, loan: Loan) -> Bool {
+  @is_lending
+    and loan.lender < @heard.size
+    and loan.borrower < @heard.size
+    and @sees_busy(loan.borrower)
+    and not @sees_busy(loan.lender)
+}
+
+// Only idle shelters are left lending, to busy ones, and only with lending on. While the loans are
+// steady, only an idle shelter gets a new debt. A shelter that's in no loan is left alone.
+pub spec fn Reader.is_reviewed_from(self, before: Reader) -> Bool {
+  @accounts == before.accounts
+    and @heard == before.heard
+    and @is_lending == before.is_lending
+    and identical(@to_notify, before.to_notify)
+    and (if before.loans.open.is_empty() and @loans.open.is_empty() { @ledger == before.ledger })
+    and every shelter in 0..@accounts.size {
+      is_busy = @sees_busy(shelter)
+      (if @loans.lent[shelter] > 0 { @is_lending and not is_busy })
+        and (if @loans.borrowed[shelter] > 0 { @is_lending and is_busy })
+        and (if (is_busy or not @is_lending) and before.has_steady_loans() {
+          @ledger.owed_by[shelter] <= before.ledger.owed_by[shelter]
+        })
+        and if not before.loans.involve(shelter) and not @loans.involve(shelter) {
+          @ledger.is_same_for(shelter, before.ledger)
+        }
+    }
+}
+
+// What a running reader does in a tick.
+pub spec fn Reader.is_reviewed_and_saved_from(self, before: Reader) -> Bool {
+  any reviewed: Reader {
+    reviewed.is_reviewed_from(before) and @is_saved_from(reviewed)
+  }
 }
 
 fn Reader.standings(self) -> List<Standing> {
@@ -232,8 +326,8 @@ pub fn Reader.save(edit self) {
       @to_notify.has(other) == ((old @to_notify).has(other) or account.granted > was.granted)
         and if other < shelter {
           account.report == @heard[other]
-            and account.has_approached_target(was, @ledger.owed_by[other])
-            and account.reserved() + @ledger.balance(other) == account.own_share
+            and account.has_approached_target(was, @target(other), @ledger.owed_by[other])
+            and account.reserved() + @ledger.balance(other) == @target(other)
         } else {
           account == was
         }
@@ -247,21 +341,24 @@ pub fn Reader.save(edit self) {
   }
 
   prove given_up == given_up_between(old @accounts, @accounts)
-  proof reserves_every_target(@accounts, @ledger, @accounts.size)
+  proof reserves_every_target(@accounts, @ledger, @loans, @accounts.size)
 }
 
-// Over all the shelters the debts cancel out, so what's reserved adds up to the same as the
-// targets.
-proof fn reserves_every_target(accounts: [Account], ledger: Ledger, count: Int) {
-  require 0 <= count <= accounts.size == ledger.owed_by.size
+// Over all the shelters the debts cancel out, and so do the loans. So what's reserved adds up to
+// the same as their own shares.
+proof fn reserves_every_target(accounts: [Account], ledger: Ledger, loans: Loans, count: Int) {
+  require 0 <= count <= accounts.size == ledger.owed_by.size, loans.lent.size == accounts.size
   require every shelter, account in accounts {
-    account.reserved() + ledger.balance(shelter) == account.own_share
+    account.reserved() + ledger.balance(shelter) == account.own_share + loans.balance(shelter)
   }
 
   claim accounts[..count].sum(account => account.reserved()) + ledger.owed_to[..count].sum()
-    == accounts[..count].sum(account => account.own_share) + ledger.owed_by[..count].sum()
+    == accounts[..count].sum(account => account.own_share)
+      + ledger.owed_by[..count].sum()
+      + loans.borrowed[..count].sum()
+      - loans.lent[..count].sum()
 
-  if count > 0 { reserves_every_target(accounts, ledger, count - 1) }
+  if count > 0 { reserves_every_target(accounts, ledger, loans, count - 1) }
 }
 
 // By shelter, the share that it has heard was given up, since it last saved.
@@ -275,12 +372,14 @@ fn Reader.newly_given_up(self) -> List<Int> {
 // grants all that it can. A shelter that's granted more is owed its terms.
 pub spec fn Reader.is_saved_from(self, before: Reader) -> Bool {
   @heard == before.heard
+    and @loans == before.loans
+    and @is_lending == before.is_lending
     and (every shelter, account in @accounts {
       was = before.accounts[shelter]
       given_up = account.report.released - was.report.released
       account.report == @heard[shelter]
         and @ledger.owed_by[shelter] == max(before.ledger.owed_by[shelter] - given_up, 0)
-        and account.has_approached_target(was, @ledger.owed_by[shelter])
+        and account.has_approached_target(was, @target(shelter), @ledger.owed_by[shelter])
         and @owes(shelter) == (before.owes(shelter) or account.granted > was.granted)
     })
     and @has_handed_over(before)

@@ -154,11 +154,12 @@ pub spec fn Region.follows(self, before: Region) -> Bool {
   }
 }
 
-// No change has been recorded, and no shift has begun or been dropped.
+// No change has been recorded, no shift has begun or been dropped, and the same readers lend.
 pub spec fn Region.has_requests_of(self, before: Region) -> Bool {
   @shelters.size == before.shelters.size
     and @readers.size == before.readers.size
     and (every s, shelter in @shelters { shelter.register == before.shelters[s].register })
+    and (every r, reader in @readers { reader.is_lending == before.readers[r].is_lending })
     and every r, reader in @readers { have_same_own_shares(before.readers[r], reader) }
 }
 
@@ -270,7 +271,10 @@ pub fn Region.set_lending(edit self, reader: Size, is_on: Bool) -> Bool {
 
 pub fn Region.save(edit self, node: Node) {
   claim if node is :shelter(s) and @is_up(node) { @shelters[s].is_saved_from((old @shelters)[s]) }
-  claim if node is :reader(r) and @is_up(node) { @readers[r].is_saved_from((old @readers)[r]) }
+  claim if node is :reader(r) and @is_up(node) {
+    @readers[r].is_reviewed_and_saved_from((old @readers)[r])
+  }
+
   claim changes_only(node, old self, self)
 
   match node {

@@ -38,6 +38,7 @@ pub fn tick(edit region: Region, is_roll_call: Bool = false) {
 
   // An outage holds up only the nodes and links that it's on.
   claim is_tick(old region, region)
+  claim if is_roll_call { progress.all_have_reported(region) }
 
   // Whatever the network loses, a shelter pushes once it has used half of an allowance.
   claim every link: Link {
@@ -76,7 +77,7 @@ spec fn has_saved(before: Region, after: Region, count: Int) -> Bool {
         and if before.shelters.size + r >= count {
           identical(reader, was)
         } else {
-          not was.is_up or reader.is_saved_from(was)
+          not was.is_up or reader.is_reviewed_and_saved_from(was)
         }
     }
 }
@@ -94,7 +95,7 @@ fn send_all(edit region: Region, is_roll_call: Bool) {
   spec start = old region
   claim only_sends(start, region)
   claim every link: Link {
-    if start.is_working(link) { has_sent(start, region, link) }
+    if start.is_working(link) { has_sent(start, region, link, is_roll_call) }
   }
 
   claim every link: Link {
@@ -107,7 +108,7 @@ fn send_all(edit region: Region, is_roll_call: Bool) {
     // No node saves or hears here, so every message comes from the state at the start.
     invariant only_sends(start, region)
     invariant every done in all[..at] {
-      if start.is_working(done) { has_sent(start, region, done) }
+      if start.is_working(done) { has_sent(start, region, done, is_roll_call) }
     }
 
     invariant every other: Link {
@@ -141,8 +142,8 @@ spec fn only_sends(before: Region, after: Region) -> Bool {
 }
 
 // All that the two ends of a link had to say is about to arrive.
-spec fn has_sent(before: Region, after: Region, link: Link) -> Bool {
-  (if must_report(before, link, before.network.now + 1) {
+spec fn has_sent(before: Region, after: Region, link: Link, is_roll_call: Bool) -> Bool {
+  (if is_roll_call or must_report(before, link, before.network.now + 1) {
     after.network.is_due(link, before.report_on(link))
   })
     and if before.readers[link.reader].must_send(link.shelter) {
@@ -209,10 +210,29 @@ pub fn is_settled(region: Region) -> Bool {
 
 // Whether the region would be settled by this tick, if it were left alone.
 pub fn would_settle_by(take region: Region, deadline: Int) -> Bool {
-  for _ in region.network.now..deadline {
+  claim result == settles_within(old region, deadline - old region.network.now)
+
+  spec start = region
+  for now in region.network.now..deadline {
+    invariant region.network.now == now
+    invariant settles_within(region, deadline - now)
+      == settles_within(start, deadline - start.network.now)
+
     if is_settled(region) { return true }
-    tick(edit region)
+    region = ticked(region)
   }
 
   is_settled(region)
+}
+
+pub spec fn settles_within(region: Region, ticks: Int) -> Bool {
+  decreases ticks
+
+  progress.is_settled(region)
+    or (ticks > 0 and ticked(region) returns _ and settles_within(ticked(region), ticks - 1))
+}
+
+pub fn ticked(take region: Region) -> Region {
+  tick(edit region)
+  region
 }

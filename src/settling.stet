@@ -1,8 +1,11 @@
 // Why a region catches up once its outages end, and by when. It goes through three stages:
-// 1. In two ticks, every shelter has saved every recall. So no allowance shrinks after that.
+// 1. Every shelter with a queue hears its last recall, so its allowance shrinks no more. That takes
+//    one tick. With lending it takes until just after the first heartbeat, since a loan ends when
+//    the reader learns that its lender is busy.
 // 2. Each shelter then accepts a change at least every other tick, which is one round trip.
-// 3. The next heartbeat reports the last changes. In the four ticks after it, they're acknowledged,
-//    recalled share is given up, it's granted, and the grants are saved.
+// 3. A heartbeat or a roll call reports the last changes. In the four ticks after it, they're
+//    acknowledged as the loans end, recalled share is given up, it's granted, and that's saved.
+import ./loans { every_loan_counts }
 import ./messages { Terms }
 import ./network { Link }
 import ./progress { Ends, ends_of, is_exchange, is_perfect_tick }
@@ -40,46 +43,63 @@ pub fn Plan.new(region: Region) -> Plan {
 
 pub fn Plan.deadline(self) -> Int { @drained + 5 }
 
-// The region has got as far as the plan says that it should have by now.
+// The region has got as far through stages 1 and 2 as the plan says that it should have by now.
 pub spec fn is_on_course(region: Region, plan: Plan) -> Bool {
-  plan.start <= region.network.now
-    and plan.start + 2 <= plan.heartbeat
+  now = region.network.now
+  plan.start <= now
+    and plan.start + 2 <= plan.heartbeat <= plan.drained + 1
+    and plan.start + 10 <= plan.drained
     and progress.is_heartbeat(plan.heartbeat)
-    and every link: Link {
-      if region.has_link(link) { is_link_on_course(region, link, plan) }
+    and (if now == plan.heartbeat { progress.all_have_reported(region) })
+    and (if nobody_lends(region) { is_draining(region, plan.heartbeat) })
+    and if now.floor_div(10) > plan.start.floor_div(10) {
+      is_draining(region, plan.drained)
+    } else {
+      every link: Link {
+        if region.has_link(link) {
+          ends = ends_of(region, link)
+          2 * (ends.recorded - ends.accepted) <= plan.drained - plan.start - 10
+        }
+      }
     }
 }
 
-spec fn is_link_on_course(region: Region, link: Link, plan: Plan) -> Bool {
-  ends = ends_of(region, link)
-  now = region.network.now
-  is_recalling(ends, now - plan.start)
-    and is_draining(ends, now - plan.start, plan.heartbeat - plan.start)
-    and is_finishing(ends, now - plan.heartbeat)
+pub spec fn nobody_lends(region: Region) -> Bool {
+  every reader in region.readers { not reader.is_lending }
 }
 
-// Stage 1, this many ticks after the start.
-spec fn is_recalling(ends: Ends, ticks: Int) -> Bool {
-  account = ends.account
-  (ticks < 1 or account.granted <= account.recalled + account.own_share)
-    and (ticks < 1 or account.report.released + ends.debt <= account.recalled)
-    and (ticks < 1 or ends.heard_terms.recalled == account.recalled)
-    and (ticks < 2 or ends.share.terms.recalled == account.recalled)
+// Nothing will be pending by this tick.
+spec fn is_draining(region: Region, tick: Int) -> Bool {
+  every link: Link {
+    if region.has_link(link) {
+      is_link_draining(ends_of(region, link), tick - region.network.now)
+    }
+  }
 }
 
-// Stage 2, this many ticks after the start. The shelter has accepted its quota, has heard terms
-// that leave room for the next tick's, and is about to hear terms for the one after that.
-spec fn is_draining(ends: Ends, ticks: Int, length: Int) -> Bool {
-  ceiling = ceiling_of(ends.heard_terms)
+// A reader that lends knows of every change. Either stage 1 is over, or there's time to finish it.
+spec fn is_link_draining(ends: Ends, ticks_left: Int) -> Bool {
+  ticks_to_start = if ends.has_reported() { 1 } else { 3 }
+  (if ends.is_lending { ends.heard_report.recorded == ends.recorded })
+    and (ends.accepted >= quota(ends, ticks_left - ticks_to_start) or keeps_pace(ends, ticks_left))
+}
+
+// Stage 2. No recall is still to come. The shelter has accepted its quota, has heard terms that
+// leave room for the next tick's, and is about to hear terms for the one after that.
+spec fn keeps_pace(ends: Ends, ticks_left: Int) -> Bool {
+  ceiling = max(ends.accepted, ceiling_of(ends.heard_terms))
   next_ceiling = if ends.owes_terms {
     max(ceiling, ends.heard_report.accepted + 1)
   } else {
     ceiling
   }
 
-  ends.accepted >= quota(ends, length - max(ticks, 3))
-    and (ticks < 3 or ceiling >= quota(ends, length - ticks - 1))
-    and (ticks < 2 or next_ceiling >= quota(ends, length - ticks - 2))
+  ends.has_steady_loans
+    and ends.account.report.released + ends.debt <= ends.account.recalled
+    and ends.heard_terms.recalled == ends.account.recalled
+    and ends.accepted >= quota(ends, ticks_left)
+    and ceiling >= quota(ends, ticks_left - 1)
+    and next_ceiling >= quota(ends, ticks_left - 2)
 }
 
 // How many changes have to be accepted, when there are this many ticks left to accept the rest.
@@ -87,60 +107,203 @@ spec fn quota(ends: Ends, ticks_left: Int) -> Int { ends.recorded - (max(ticks_l
 
 spec fn ceiling_of(terms: Terms) -> Int { terms.acknowledged + terms.granted - terms.recalled }
 
-// Stage 3, this many ticks after the heartbeat.
-spec fn is_finishing(ends: Ends, ticks: Int) -> Bool {
+// Stage 3 began with the reports of this tick.
+pub spec fn is_finishing(region: Region, tick: Int) -> Bool {
+  tick <= region.network.now and every link: Link {
+    if region.has_link(link) {
+      is_link_finishing(ends_of(region, link), region.network.now - tick)
+    }
+  }
+}
+
+// Stage 3, this many ticks after it began.
+spec fn is_link_finishing(ends: Ends, ticks: Int) -> Bool {
   Ends { recorded, account, heard_terms, heard_report, owes_terms, .. } = ends
   is_answered = heard_terms.acknowledged == recorded and heard_terms.granted == account.granted
+  is_recalled = account.granted <= account.recalled + account.own_share
+    and account.report.released + ends.debt <= account.recalled
+    and heard_terms.recalled == account.recalled
   is_reclaimed = heard_terms.reclaimed == account.recalled
-  (ticks < 0 or (heard_report.accepted == recorded and (is_answered or owes_terms)))
-    and (ticks < 1 or is_answered)
+  heard_report.accepted == recorded
+    and (if ticks < 1 { owes_terms } else { is_answered and is_recalled and not ends.is_in_loan() })
     and (ticks < 2 or (heard_report.released == account.recalled and (is_reclaimed or owes_terms)))
     and (ticks < 3 or (is_reclaimed and account.granted == account.recalled + account.own_share))
     and (ticks < 4 or ends.share.terms == account.terms())
 }
 
-pub proof fn tick_stays_on_course(before: Region, after: Region, plan: Plan) {
-  require is_on_course(before, plan), is_perfect_tick(before, after)
-  claim is_on_course(after, plan)
+// Either stage 3 began in time, or plain ticks have been found to be enough.
+pub spec fn will_settle_by(region: Region, deadline: Int) -> Bool {
+  (any tick: Int { tick + 4 <= deadline and is_finishing(region, tick) })
+    or schedule.settles_within(region, deadline - region.network.now)
+}
 
-  prove every link: Link {
-    if after.has_link(link) { is_link_on_course(after, link, plan) }
+// Whatever stage the region was in, it has gone on through it in step with the clock.
+pub spec fn keeps_up(before: Region, after: Region) -> Bool {
+  (every plan: Plan {
+    if is_on_course(before, plan) { is_on_course(after, plan) }
+  })
+    and every deadline: Int {
+      if will_settle_by(before, deadline) { will_settle_by(after, deadline) }
+    }
+}
+
+pub proof fn tick_keeps_up(before: Region, after: Region) {
+  require is_perfect_tick(before, after), after.has_requests_of(before)
+  require not progress.is_settled(before)
+  require schedule.ticked(before) returns _ and identical(after, schedule.ticked(before))
+  claim keeps_up(before, after)
+
+  prove every plan: Plan {
+    if is_on_course(before, plan) { is_on_course(after, plan) }
   } by {
-    link_stays_on_course(before, after, plan, link)
+    tick_stays_on_course(before, after, plan)
+  }
+
+  prove every tick: Int {
+    if is_finishing(before, tick) { is_finishing(after, tick) }
+  } by {
+    tick_goes_on_finishing(before, after, tick)
   }
 }
 
-proof fn link_stays_on_course(before: Region, after: Region, plan: Plan, link: Link) {
-  require is_on_course(before, plan), is_perfect_tick(before, after), after.has_link(link)
-  claim is_link_on_course(after, link, plan)
+proof fn tick_stays_on_course(before: Region, after: Region, plan: Plan) {
+  require is_on_course(before, plan), is_perfect_tick(before, after), after.has_requests_of(before)
+  claim is_on_course(after, plan)
 
-  shelter_meets_quota(before, after, plan, link)
-  if after.network.now >= plan.heartbeat + 3 { reader_grants_all(before, after, plan, link.reader) }
+  if is_draining(before, plan.heartbeat) { tick_goes_on_draining(before, after, plan.heartbeat) }
+  if is_draining(before, plan.drained) { tick_goes_on_draining(before, after, plan.drained) }
+}
+
+proof fn tick_goes_on_draining(before: Region, after: Region, tick: Int) {
+  require is_draining(before, tick), is_perfect_tick(before, after)
+  claim is_draining(after, tick)
+
+  prove every link: Link {
+    if after.has_link(link) {
+      is_link_draining(ends_of(after, link), tick - after.network.now)
+    }
+  } by {
+    link_goes_on_draining(before, after, tick, link)
+  }
+}
+
+proof fn link_goes_on_draining(before: Region, after: Region, tick: Int, link: Link) {
+  require is_draining(before, tick), is_perfect_tick(before, after), after.has_link(link)
+  claim is_link_draining(ends_of(after, link), tick - after.network.now)
+
+  shelter_meets_quota(before, after, tick, link)
+  loans_are_steady(before, after, tick, link.reader)
+  prove is_exchange(ends_of(before, link), ends_of(after, link), after.network.now)
 }
 
 // A shelter only stops at some reader's ceiling, and each of those is at least its quota.
-proof fn shelter_meets_quota(before: Region, after: Region, plan: Plan, link: Link) {
-  require is_on_course(before, plan), is_perfect_tick(before, after), after.has_link(link)
+proof fn shelter_meets_quota(before: Region, after: Region, tick: Int, link: Link) {
+  require is_draining(before, tick), is_perfect_tick(before, after), after.has_link(link)
 
   spec shelter = after.shelters[link.shelter]
-  spec due = quota(ends_of(after, link), plan.heartbeat - after.network.now)
-  claim if after.network.now > plan.start + 3 { shelter.accepted >= due } by {
-    prove every reader, share in shelter.shares { ceiling_of(share.terms) >= due } by {
-      other = Link { shelter: link.shelter, reader }
-      prove is_exchange(ends_of(before, other), ends_of(after, other), after.network.now)
+  spec due = quota(ends_of(after, link), tick - after.network.now)
+  claim shelter.accepted >= due
+
+  prove every reader, share in shelter.shares {
+    max(shelter.accepted, ceiling_of(share.terms)) >= due
+  } by {
+    other = Link { shelter: link.shelter, reader }
+    prove is_exchange(ends_of(before, other), ends_of(after, other), after.network.now)
+  }
+}
+
+// Only idle shelters are left lending. The reader knows of all their changes, so they stay idle.
+proof fn loans_are_steady(before: Region, after: Region, tick: Int, reader: Size) {
+  require is_draining(before, tick), is_perfect_tick(before, after), reader < after.readers.size
+  claim after.readers[reader].has_steady_loans()
+
+  node = after.readers[reader]
+  prove every shelter, beds in node.loans.lent {
+    beds == 0 or (node.is_lending and not node.sees_busy(shelter))
+  } by {
+    link = Link { shelter, reader }
+    prove is_exchange(ends_of(before, link), ends_of(after, link), after.network.now)
+  }
+}
+
+spec fn has_no_queue(region: Region) -> Bool {
+  every shelter in region.shelters { shelter.accepted == shelter.register.changes.size }
+}
+
+// Stage 2 is over when the plan says.
+pub proof fn is_drained_on_time(region: Region, plan: Plan) {
+  require is_on_course(region, plan)
+
+  spec now = region.network.now
+  claim if now >= plan.drained or (now >= plan.heartbeat and nobody_lends(region)) {
+    progress.is_settled(region) or has_no_queue(region)
+  } by {
+    prove every shelter, node in region.shelters {
+      if region.readers.size > 0 { node.accepted == node.register.changes.size }
+    } by {
+      ends = ends_of(region, Link { shelter, reader: 0 })
+      prove ends.accepted == ends.recorded
     }
   }
 }
 
-// Once all that was recalled is given up, no shelter reserves more than its target. The targets add
-// up to the tolerance, so if all of that is reserved, each shelter has just its target.
-proof fn reader_grants_all(before: Region, after: Region, plan: Plan, reader: Size) {
-  require is_on_course(before, plan), is_perfect_tick(before, after)
-  require reader < after.readers.size, after.network.now >= plan.heartbeat + 3
+// Stage 3 begins once every shelter has reported that it has no queue.
+pub proof fn begins_finishing(region: Region, deadline: Int) {
+  require progress.has_no_outage(region)
+
+  spec now = region.network.now
+  claim if has_no_queue(region) and progress.all_have_reported(region) and now + 4 <= deadline {
+    will_settle_by(region, deadline)
+  } by {
+    prove is_finishing(region, now)
+  }
+}
+
+proof fn tick_goes_on_finishing(before: Region, after: Region, tick: Int) {
+  require is_finishing(before, tick), is_perfect_tick(before, after)
+  claim is_finishing(after, tick)
+
+  prove every link: Link {
+    if after.has_link(link) {
+      is_link_finishing(ends_of(after, link), after.network.now - tick)
+    }
+  } by {
+    link_goes_on_finishing(before, after, tick, link)
+  }
+}
+
+proof fn link_goes_on_finishing(before: Region, after: Region, tick: Int, link: Link) {
+  require is_finishing(before, tick), is_perfect_tick(before, after), after.has_link(link)
+  claim is_link_finishing(ends_of(after, link), after.network.now - tick)
+
+  reader_ends_every_loan(before, after, tick, link.reader)
+  if after.network.now >= tick + 3 { reader_grants_all(before, after, tick, link.reader) }
+  prove is_exchange(ends_of(before, link), ends_of(after, link), after.network.now)
+}
+
+// Every shelter is idle, so none is left borrowing.
+proof fn reader_ends_every_loan(before: Region, after: Region, tick: Int, reader: Size) {
+  require is_finishing(before, tick), is_perfect_tick(before, after), reader < after.readers.size
+  claim after.readers[reader].loans.open.is_empty()
+
+  prove every shelter, beds in after.readers[reader].loans.borrowed { beds == 0 } by {
+    link = Link { shelter, reader }
+    prove is_exchange(ends_of(before, link), ends_of(after, link), after.network.now)
+  }
+
+  every_loan_counts(after.readers[reader].loans)
+}
+
+// Once all that was recalled is given up, no shelter reserves more than its own share. Those add up
+// to the tolerance, so if all of that is reserved, each shelter has just its own.
+proof fn reader_grants_all(before: Region, after: Region, tick: Int, reader: Size) {
+  require is_finishing(before, tick), is_perfect_tick(before, after)
+  require reader < after.readers.size, after.network.now >= tick + 3
 
   spec accounts = after.readers[reader].accounts
   claim every account in accounts { account.granted == account.recalled + account.own_share }
 
+  reader_ends_every_loan(before, after, tick, reader)
   prove every shelter, account in accounts {
     account.report.released == account.recalled and account.reserved() <= account.own_share
   } by {
@@ -149,7 +312,26 @@ proof fn reader_grants_all(before: Region, after: Region, plan: Plan, reader: Si
   }
 }
 
-pub proof fn is_settled_by_deadline(region: Region, plan: Plan) {
-  require is_on_course(region, plan), region.network.now >= plan.heartbeat + 4
+pub proof fn is_settled_by_deadline(region: Region, deadline: Int) {
+  require will_settle_by(region, deadline)
+  claim if region.network.now >= deadline { progress.is_settled(region) }
+
+  prove every tick: Int {
+    if is_finishing(region, tick) and region.network.now >= tick + 4 { progress.is_settled(region) }
+  } by {
+    finishes_in_four_ticks(region, tick)
+  }
+}
+
+proof fn finishes_in_four_ticks(region: Region, tick: Int) {
+  require is_finishing(region, tick), region.network.now >= tick + 4
   claim progress.is_settled(region)
+
+  prove every reader, node in region.readers { node.loans.open.is_empty() } by {
+    prove every shelter, beds in node.loans.borrowed { beds == 0 } by {
+      prove not ends_of(region, Link { shelter, reader }).is_in_loan()
+    }
+
+    every_loan_counts(node.loans)
+  }
 }
