@@ -282,8 +282,5 @@ pub proof fn same_only_debtor(before: Ledger, after: Ledger, from: Size, to: Siz
   require after.is_same_for(to, before), before.is_only_debtor(from, to)
   claim after.is_only_debtor(from, to)
 
-  prove every debt in after.debts { debt.to != to or debt.from == from } by {
-    prove total_between(after.debts, debt.from, debt.to) > 0
-    prove debt.from == from or total_between(before.debts, debt.from, to) == 0
-  }
+  prove every debt in after.debts { debt.to != to or debt.from == from }
 }

@@ -214,7 +214,6 @@ pub fn would_settle_by(take region: Region, deadline: Int) -> Bool {
 
   spec start = region
   for now in region.network.now..deadline {
-    invariant region.network.now == now
     invariant settles_within(region, deadline - now)
       == settles_within(start, deadline - start.network.now)
 

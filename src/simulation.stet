@@ -195,8 +195,6 @@ fn Simulation.catch_up(edit self, until: Int) {
     // No outage can begin here, and so each tick keeps to the plan.
     invariant has_no_outage(@region) and settling.keeps_up(start, @region)
     invariant @region.network.now == now
-    invariant @region.follows(start) and @region.has_requests_of(start)
-    invariant if progress.is_settled(start) { identical(@region, start) }
 
     if schedule.is_settled(@region) { return }
     spec before = @region
