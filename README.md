@@ -8,6 +8,7 @@ the true count.
     stet build                          # writes tmp/main
     tmp/main run examples/storm.txt     # plays a script
     tmp/main random                     # makes up a run; see random --help
+    tmp/main random --lend              # the same run, with every reader lending
     tmp/main random --seed 7 --shelters 4 --tolerance 8 --tolerance 40 --loss 50
 
 Here are some rows from the first. examples/storm.out has them all.
@@ -23,6 +24,27 @@ Here are some rows from the first. examples/storm.out has them all.
 `true` is the free beds, by the changes accepted so far. `shares` and `pending` have a number for
 each shelter: the share that it holds of that reader's tolerance, and its changes that are waiting.
 
+## A busload
+In examples/busload.txt, 150 people come to one of 12 shelters. Without its `lend county on`, the
+last of them is accepted in tick 149.
+
+    tick  true  county ±24  shares                               pending                    event
+    0     253   231..277    2/2/2/2/2/2/2/2/2/2/2/2              148/0/0/0/0/0/0/0/0/0/0/0  150 arrivals at arena; arena accepts 2
+    3     251   229..277    2/2/2/2/2/2/2/2/2/2/2/2              146/0/0/0/0/0/0/0/0/0/0/0  arena accepts 2
+    5     249   227..275    2/2/2/2/2/2/2/2/2/2/2/2              144/0/0/0/0/0/0/0/0/0/0/0  arena accepts 2
+    149   105   83..131     2/2/2/2/2/2/2/2/2/2/2/2              0/0/0/0/0/0/0/0/0/0/0/0    arena accepts 2
+
+With it, each idle shelter lends half of its share, and that takes 27 ticks. The share then goes back.
+
+    tick  true  county ±24  shares                               pending                    event
+    0     253   231..277    2/2/2/2/2/2/2/2/2/2/2/2              148/0/0/0/0/0/0/0/0/0/0/0  150 arrivals at arena; arena accepts 2
+    2     253   229..277    2/2/2/2/2/2/2/2/2/2/2/2              148/0/0/0/0/0/0/0/0/0/0/0  county updates; county lends 1 from hall1 to arena; …
+    5     238   227..266    13/1/1/1/1/1/1/1/1/1/1/1             133/0/0/0/0/0/0/0/0/0/0/0  arena gains 11 from county; arena accepts 13
+    7     225   214..262    13/1/1/1/1/1/1/1/1/1/1/1             120/0/0/0/0/0/0/0/0/0/0/0  arena accepts 13
+    27    105   84..132     13/1/1/1/1/1/1/1/1/1/1/1             0/0/0/0/0/0/0/0/0/0/0/0    arena accepts 3
+    31    105   81..129     13/1/1/1/1/1/1/1/1/1/1/1             0/0/0/0/0/0/0/0/0/0/0/0    county updates; county returns 1 from arena to hall1; …
+    34    105   81..129     2/2/2/2/2/2/2/2/2/2/2/2              0/0/0/0/0/0/0/0/0/0/0/0    hall1 gains 1 from county; hall2 gains 1 from county; …
+
 ## How it works
 - **A shelter** (src/shelter.stet) accepts a change only if its unacknowledged changes will still
   fit in its share of every reader's tolerance. It pushes a report once half of a share is in use.
@@ -37,6 +59,13 @@ each shelter: the share that it holds of that reader's tolerance, and its change
   owing east 1. What the new receiver itself owes the giver goes first, and is simply canceled. Then
   the newest goes first. A recall is never taken back, so a shelter may give up share for a shift
   that has been undone, and then gains it again.
+- **With lending on** (src/loans.stet), a shelter is busy if its newest report shows changes pending,
+  and otherwise idle. In each tick, just before it saves, the reader ends each loan whose borrower is
+  idle or whose lender is busy. It then serves the busy shelters, longest queue first. Each needs its
+  pending count, less twice its own share, less what it has borrowed. The idle ones lend that in
+  script order, each up to half of its own share. A loan is a shift, and its end is a shift back.
+- **A shelter's own share** comes from the opening division and `shift` steps alone. A `shift` step
+  goes by that, and first ends the loans that its giver has made.
 - **Messages** (src/messages.stet) hold running totals, so they can be lost, repeated or reordered.
 
 ## Scripts
@@ -49,13 +78,14 @@ is reported before anything runs, with exit code 2.
 | `reader county 8` | A reader whose count may be off by 8 beds, divided evenly among the shelters |
 | `arrive north 3`, `leave north 1` | People take beds or free them |
 | `shift county 2 from south to north` | Begin to move some share. It's a mistake to name the same shelter twice |
+| `lend county on`, `lend county off` | Start or stop lending. It starts off. Once it's off, the next tick ends every loan |
 | `cut north`, `mend north` | Cut or mend all of a shelter's links, or one, as in `cut north county` |
 | `crash north`, `restart north` | Any node can crash, which loses what it has heard but not saved. It's silent until it restarts |
 | `loss 30`, `repeats 10` | The percentage of messages to lose, or to send twice. Both start at 0 |
 | `delay 4` | Messages take from 1 to 4 ticks. It starts at 1 |
 | `tick`, `tick 5` | In each tick the nodes save, then send, and then hear |
-| `show` | Print the pending lists |
-| `settle` | End all outages, make the network perfect, and tick until everyone has caught up |
+| `show` | Print the pending lists, and then the loans |
+| `settle` | End all outages, make the network perfect, and tick until everyone has caught up and no loan is left |
 
 ## What's proved
 These hold for any number of nodes, and any order of changes, shifts, saves, crashes and messages.

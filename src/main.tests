@@ -3,6 +3,7 @@ import server/scenarios { CommandResult, run_command, write_file }
 
 const storm_script: [u8] = embed "../examples/storm.txt"
 const storm_output: [u8] = embed "../examples/storm.out"
+const busload_script: [u8] = embed "../examples/busload.txt"
 const nodes = "shelter a 2 of 3\nshelter b 3 of 3\nreader r 2\n"
 const three_shelters = "shelter north 50 of 60\nshelter south 40 of 50\nshelter east 40 of 50\n"
 const four_shelters = """
@@ -20,6 +21,16 @@ test "the example prints what it's said to" with scenarios {
   with_tool(() => {
     write_file("storm.txt", storm_script)
     expect run_command("run storm.txt") == CommandResult { stdout: storm_output.utf8_lossy() }
+  })
+}
+
+test "the busload is accepted in 27 ticks with lending, and in 149 without" with scenarios {
+  (step, ticks) = each(("lend county on", 27), ("", 149))
+  input = busload_script.utf8_lossy().replace("lend county on", step)
+  with_tool(() => {
+    output = run_command("run -", input: input).stdout
+    last = output.lines().last_where(line => line.contains(" accepts ")) else panic("no such row")
+    expect last.starts_with("{ticks} ") and output.ends_with("150 accepted, 0 pending\n")
   })
 }
 
