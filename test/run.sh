@@ -60,3 +60,16 @@ awk 'BEGIN {
 }' > shifts.txt
 timeout 60 "$PROGRAM" run shifts.txt | tail -n 4 > last
 grep -q ' 1/1/999998 .* end$' last || { echo "shifts.txt: $(cat last)"; exit 1; }
+
+# The most loans that a tolerance allows are all made, and all returned.
+awk 'BEGIN {
+  print "shelter arena 1000000 of 1000000"
+  for (n = 1; n < 500000; n++) print "shelter s" n " 5 of 10"
+  print "reader county 1000000\nlend county on\narrive arena 1000000\nsettle"
+}' > loans.txt
+timeout 60 "$PROGRAM" run loans.txt > timeline
+expect_last_line 'changes: 1000000 recorded, 1000000 accepted, 0 pending' cat timeline
+for verb in lends returns; do
+  count=$(tr ';' '\n' < timeline | grep -c "county $verb 1 from")
+  [ "$count" = 499999 ] || { echo "loans.txt: county $verb $count times"; exit 1; }
+done
