@@ -21,8 +21,8 @@
 6. A shelter or reader that's down sends nothing, hears nothing and saves nothing. Only the desk's
    register goes on.
 7. Only a full or an empty shelter refuses a change.
-8. A shift moves just what was asked, and a refused one moves nothing. The shares that the shelters
-   are meant to have always add up to the tolerance.
+8. A shift moves just what was asked, and a refused one moves nothing. The shelters' own shares
+   always add up to the tolerance.
 9. A crash or a restart leaves every disk as it was.
 10. A running shelter pushes in every tick that finds at least half of a share in use.
 11. A shelter gains only share that was given up for it, directly or along a chain of shifts.

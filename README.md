@@ -88,8 +88,8 @@ is reported before anything runs, with exit code 2.
 | `settle` | End all outages, make the network perfect, and tick until everyone has caught up and no loan is left |
 
 ## What's proved
-These hold for any number of nodes, and any order of changes, shifts, saves, crashes and messages.
-Most of their claims are in src/region.stet.
+These hold for any number of nodes, and any order of changes, shifts, loans, saves, crashes and
+messages. Most of their claims are in src/region.stet and src/reader.stet.
 - The true count is within every reader's range, and those are the numbers in a row's cells. Its
   other cells are made from each share that's held and the length of each pending list.
 - A range reaches no further than the tolerance from its reader's count. It's never below zero, or
@@ -100,17 +100,23 @@ Most of their claims are in src/region.stet.
 - Only a full shelter refuses an arrival, and only an empty one refuses a departure, even during
   a crash.
 - No recorded change is discarded, repeated or reordered, and what's accepted stays accepted.
-- The shares that the shelters are meant to have always add up to the tolerance, and only a shift
-  changes them, by just what was asked. It's refused only if the reader is down or it asks for the
-  giver's whole share or more, and then it changes nothing.
+- The shelters' own shares always add up to the tolerance. Lending never changes them. Only a `shift`
+  step does, by just what was asked, and it ends just the loans that its giver has made. It's refused
+  only if the reader is down or it asks for all of the giver's own share or more, and then it changes
+  nothing.
+- No shelter ever has more than half of its own share lent out.
+- When a reader saves, it's left with loans only from idle shelters to busy ones, and none if lending
+  is off. With lending on, it ends no such loan. It lends no shelter more than it needs, or less while
+  an idle one has share to spare.
 - A shelter is granted just the share that was given up for it, in the save that learns of that. A
   debt is paid only out of what its own giver gave up, and only once that giver's older ones are.
   Whatever a shelter gives up beyond its debts goes back to it.
-- A shift whose giver is owed nothing becomes the newest debt, from that giver to that receiver. In
-  a chain, only what the giver was owed changes hands, and only to the receiver that it names.
+- A shift whose giver has lent nothing and is owed nothing becomes the newest debt, from that giver
+  to that receiver. In a chain, only what the giver is owed once its loans have ended changes hands,
+  and only to the receiver that it names.
 - A reader that restarts has terms to send to every shelter that has missed a recall or a grant.
 - A crash or a restart leaves every disk, and every other node, as it was. That includes a reader's
-  list of debts, and their order.
+  debts and loans, their order, and whether it's lending.
 - From its crash until its restart, a shelter or reader sends nothing, hears nothing and saves
   nothing. Only the desk's register changes.
 
@@ -121,14 +127,17 @@ src/settling.stet), from any state.
 - Whatever else is down or cut off, two running nodes whose link loses and delays nothing hear each
   other's pushes, answers, recalls and grants in the tick in which they're due.
 - Say that a shelter is owed share by just one giver and has none to give up itself, and that the
-  giver has no change pending or unacknowledged. If both have such links to the reader, then after
-  four ticks in a row it holds all that it's meant to, whatever state the other shelters are in.
+  giver has no change pending or unacknowledged. If both have such links to the reader, and neither
+  lends or borrows meanwhile, then after four ticks in a row it holds all of its own share, whatever
+  state the other shelters and their loans are in.
 - After each tick, and after people come or go there, a running shelter has a change pending only if
   it has used all that some reader allows it.
 - A running shelter pushes in every tick that finds at least half of a share in use, and in every
   tenth tick. A group that comes between two ticks can use all of a share first, but never more.
 - `settle` takes at most 15 ticks, plus two for each change in the longest pending list. By then
-  every change is accepted, every shift is completed, and every reader's count is the true one.
+  every change is accepted, no loan is left, each shelter holds just its own share, and every
+  reader's count is the true one. In the rare run where lending would make it late, `settle` has
+  every shelter send an extra report (see the question in NOTES.md). It never does if lending is off.
 
 The proofs are about the simulated world. There, a save is atomic, disks and the desks' registers
 survive a crash, and messages are never corrupted. Catching up is only proved once every node is
@@ -138,6 +147,10 @@ overflow are checked at run time.
 ## What's only tested
 - Changes and shifts get through while losses and crashes go on.
 - Which debts a giver in a chain passes on first, and that they keep their turn to be paid.
+- The order in which loans end, busy shelters are served and idle ones lend, and which debts a loan or
+  its end adds or passes on.
+- A late report never changes the pending count that a reader goes by.
+- `settle` asks for no extra report if it would be in time without.
 - A shift still takes four ticks if other shelters' shifts and outages begin in the middle of it.
 - Running nodes send no more messages than they should.
 - A tolerance is divided evenly at the start.
@@ -145,4 +158,4 @@ overflow are checked at run time.
 - Scripts and options are read correctly, a run starts with the beds that they give, and their steps
   are played in order.
 - The rest of what's printed: the header, when there's a row, how its cells are laid out, its event,
-  the pending lists and the totals.
+  the pending lists, the loans and the totals.
