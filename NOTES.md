@@ -67,7 +67,8 @@
 - A `lend` step gets a row even if it changes nothing. `lend … off` ends no loan until the next tick.
 - A reader lends by each shelter's newest report, and takes one that has never reported to be idle.
   A change in its pending count doesn't make a shelter push.
-- A `shift` that isn't refused, even one of 0, first ends the loans that its giver has made.
+- A `shift` that isn't refused, even one of 0, first ends the loans that its giver has made. It's
+  then part of a chain with their return, so its receiver may wait on the borrower.
 - A row tells of loans after its other news, by reader and then in the order that they happened.
   Loans are listed after the pending lists, by reader and then oldest first.
 - Columns keep their opening widths. So a tick above 9999, or a pending count above a shelter's
