@@ -1,12 +1,13 @@
 # Notes
 
 ## Open questions
-- **Should `settle` keep its deadline by an extra report, or promise more ticks?** The rules for
-  lending can't always meet it by themselves. With two or more readers, the end of one reader's loan
-  can hold up a queue that another lets through a bed at a time, until it misses a tenth tick's
-  report. The script `held_up_queue(10)` in src/main.tests would take 54 ticks, where 53 are
-  promised. For now the deadline wins over "reports are sent by today's rules": in just the runs that
-  would be late, every shelter reports to every reader four ticks before the deadline.
+- **Should a recount move `true` at once, even when it doesn't fit in the shelter's shares?** The
+  ticket says that the figure "becomes north's count at once", and that readers learn of it by
+  today's reports. But with 30 free beds and a share of 4, `recount north 10` would then put the true
+  count outside a range on display, against rules 1 and 4. At a shelter that's down, it would be a
+  save, against rule 6. For now those rules win. The desk's register always takes the figure at once.
+  `true` moves in the same row as far as the shares allow, and the rest of the difference is pending,
+  behind any changes that were already waiting.
 
 ## Rules that must always hold
 1. The true count of free beds, by the changes accepted so far, is within every range on display.
@@ -17,7 +18,8 @@
    counted twice or accepted out of turn.
 5. A change waits only while it has to. Once the outages end, every pending change is accepted and
    every shift is completed, even one that a crash interrupted, within the ticks that `settle`
-   promises.
+   promises. That's 15, plus two for each change in the longest pending list, plus ten if any reader
+   has lending on.
 6. A shelter or reader that's down sends nothing, hears nothing and saves nothing. Only the desk's
    register goes on.
 7. Only a full or an empty shelter refuses a change.
@@ -31,6 +33,9 @@
 13. No shelter ever has more than half of its own share lent out.
 14. Lending changes nobody's own share. After `settle`, within the same ticks as in rule 5, no loan is
     left and each shelter holds just its own share.
+15. After a recount, the desk's register has just that many free beds, and later arrivals and
+    departures find the shelter full or empty by that figure.
+16. The same recount twice in a row corrects the count only once.
 
 ## Other rules
 - Every shelter keeps a share of at least 1. So a tolerance is at least the number of shelters, and
@@ -40,7 +45,11 @@
   reader may hold a report from between the two, whose acknowledgment was lost.
 - The desk's register outlives a crash. People who come or go while a shelter's node is down are
   written there, and are pending until the node is back.
-- A running shelter saves at each `arrive` or `leave`, even of nobody, as well as in each tick.
+- A running shelter saves at each `arrive`, `leave` or `recount`, even one that changes nothing, as
+  well as in each tick.
+- A recount's difference is from the desk's register, pending changes included. It's written there
+  as an arrival for each bed fewer, or a departure for each bed more, and the pending lists show it
+  as those. It cancels no change that's waiting.
 - Crashing a node that's down, or restarting one that's running, gets a row and changes nothing.
 - A change is one bed. So a group can be accepted in part, with the rest pending.
 - An arrival at a full shelter, or a departure from an empty one, is refused on the spot and is
