@@ -134,10 +134,9 @@ src/settling.stet), from any state.
   it has used all that some reader allows it.
 - A running shelter pushes in every tick that finds at least half of a share in use, and in every
   tenth tick. A group that comes between two ticks can use all of a share first, but never more.
-- `settle` takes at most 15 ticks, plus two for each change in the longest pending list. By then
-  every change is accepted, no loan is left, each shelter holds just its own share, and every
-  reader's count is the true one. In the rare run where lending would make it late, `settle` has
-  every shelter send an extra report (see the question in NOTES.md). It never does if lending is off.
+- `settle` takes at most 15 ticks, plus two for each change in the longest pending list, plus ten if
+  any reader has lending on. By then every change is accepted, no loan is left, each shelter holds
+  just its own share, and every reader's count is the true one.
 
 The proofs are about the simulated world. There, a save is atomic, disks and the desks' registers
 survive a crash, and messages are never corrupted. Catching up is only proved once every node is
@@ -150,9 +149,8 @@ overflow are checked at run time.
 - The order in which loans end, busy shelters are served and idle ones lend, and which debts a loan or
   its end adds or passes on.
 - A late report never changes the pending count that a reader goes by.
-- `settle` asks for no extra report if it would be in time without.
 - A shift still takes four ticks if other shelters' shifts and outages begin in the middle of it.
-- Running nodes send no more messages than they should.
+- Running nodes send no more messages than they should, in `settle` or at any other time.
 - A tolerance is divided evenly at the start.
 - The network loses, repeats and delays messages as it's set to.
 - Scripts and options are read correctly, a run starts with the beds that they give, and their steps

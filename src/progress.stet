@@ -66,12 +66,6 @@ pub spec fn ends_of(region: Region, link: Link) -> Ends {
   }
 }
 
-pub spec fn all_have_reported(region: Region) -> Bool {
-  every link: Link {
-    if region.is_working(link) { ends_of(region, link).has_reported() }
-  }
-}
-
 // Every change is accepted and acknowledged, every recall is answered, and the shelter holds just
 // its own share.
 pub spec fn Ends.is_settled(self) -> Bool {

@@ -30,15 +30,13 @@ fn links(region: Region) -> List<Link> {
   all
 }
 
-// Delivery comes last, so that a crash between two ticks loses what a node has just heard. In a
-// roll call, each shelter reports as it does at a heartbeat.
-pub fn tick(edit region: Region, is_roll_call: Bool = false) {
+// Delivery comes last, so that a crash between two ticks loses what a node has just heard.
+pub fn tick(edit region: Region) {
   claim terminates
   claim region.follows(old region) and region.has_requests_of(old region)
 
   // An outage holds up only the nodes and links that it's on.
   claim is_tick(old region, region)
-  claim if is_roll_call { progress.all_have_reported(region) }
 
   // Whatever the network loses, a shelter pushes once it has used half of an allowance.
   claim every link: Link {
@@ -46,7 +44,7 @@ pub fn tick(edit region: Region, is_roll_call: Bool = false) {
   }
 
   save_all(edit region)
-  send_all(edit region, is_roll_call)
+  send_all(edit region)
   region.deliver()
 }
 
@@ -91,11 +89,11 @@ spec fn must_report(region: Region, link: Link, number: Int) -> Bool {
       or progress.is_heartbeat(number))
 }
 
-fn send_all(edit region: Region, is_roll_call: Bool) {
+fn send_all(edit region: Region) {
   spec start = old region
   claim only_sends(start, region)
   claim every link: Link {
-    if start.is_working(link) { has_sent(start, region, link, is_roll_call) }
+    if start.is_working(link) { has_sent(start, region, link) }
   }
 
   claim every link: Link {
@@ -108,7 +106,7 @@ fn send_all(edit region: Region, is_roll_call: Bool) {
     // No node saves or hears here, so every message comes from the state at the start.
     invariant only_sends(start, region)
     invariant every done in all[..at] {
-      if start.is_working(done) { has_sent(start, region, done, is_roll_call) }
+      if start.is_working(done) { has_sent(start, region, done) }
     }
 
     invariant every other: Link {
@@ -122,7 +120,7 @@ fn send_all(edit region: Region, is_roll_call: Bool) {
       if must_report(start, done, start.network.now + 1) { Region.send_report(link: done) called }
     }
 
-    if is_heartbeat or is_roll_call or region.shelters[link.shelter].must_push(link.reader) {
+    if is_heartbeat or region.shelters[link.shelter].must_push(link.reader) {
       region.send_report(link)
     }
 
@@ -142,8 +140,8 @@ spec fn only_sends(before: Region, after: Region) -> Bool {
 }
 
 // All that the two ends of a link had to say is about to arrive.
-spec fn has_sent(before: Region, after: Region, link: Link, is_roll_call: Bool) -> Bool {
-  (if is_roll_call or must_report(before, link, before.network.now + 1) {
+spec fn has_sent(before: Region, after: Region, link: Link) -> Bool {
+  (if must_report(before, link, before.network.now + 1) {
     after.network.is_due(link, before.report_on(link))
   })
     and if before.readers[link.reader].must_send(link.shelter) {
@@ -206,32 +204,4 @@ pub fn is_settled(region: Region) -> Bool {
       and share.terms.reclaimed == share.terms.recalled
       and share.held() == account.own_share
   })
-}
-
-// Whether the region would be settled by this tick, if it were left alone.
-pub fn would_settle_by(take region: Region, deadline: Int) -> Bool {
-  claim result == settles_within(old region, deadline - old region.network.now)
-
-  spec start = region
-  for now in region.network.now..deadline {
-    invariant settles_within(region, deadline - now)
-      == settles_within(start, deadline - start.network.now)
-
-    if is_settled(region) { return true }
-    region = ticked(region)
-  }
-
-  is_settled(region)
-}
-
-pub spec fn settles_within(region: Region, ticks: Int) -> Bool {
-  decreases ticks
-
-  progress.is_settled(region)
-    or (ticks > 0 and ticked(region) returns _ and settles_within(ticked(region), ticks - 1))
-}
-
-pub fn ticked(take region: Region) -> Region {
-  tick(edit region)
-  region
 }

@@ -89,7 +89,7 @@ test "the rules hold in any order of events, and everything gets through afterwa
   // With a share of 1, each change takes a round trip of two ticks.
   longest = region.shelters.map(shelter => shelter.pending().size).max() else 0
   end_outages(edit region)
-  deadline = Plan.new(region).heartbeat + 4  // Nobody is lending, so no queue is held up.
+  deadline = Plan.new(region).deadline()
   expect deadline <= region.network.now + 15 + 2 * longest
   while not is_settled(region) {
     expect region.network.now < deadline
@@ -281,10 +281,13 @@ test "the rules hold with lending too, and every loan is returned afterward" (
     expect_loans_within_bounds(region, model)
   }
 
+  longest = region.shelters.map(shelter => shelter.pending().size).max() else 0
+  extra = if region.readers.any(reader => reader.is_lending) { 10 } else { 0 }
   end_outages(edit region)
   plan = Plan.new(region)
-  for now in plan.start..plan.deadline() {
-    tick(edit region, is_roll_call: now == plan.drained)
+  expect plan.deadline() <= region.network.now + 15 + 2 * longest + extra
+  for _ in plan.start..plan.deadline() {
+    tick(edit region)
     expect_safe(region, model)
     expect_loans_within_bounds(region, model)
   }

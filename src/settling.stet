@@ -3,8 +3,8 @@
 //    one tick. With lending it takes until just after the first heartbeat, since a loan ends when
 //    the reader learns that its lender is busy.
 // 2. Each shelter then accepts a change at least every other tick, which is one round trip.
-// 3. A heartbeat or a roll call reports the last changes. In the four ticks after it, they're
-//    acknowledged as the loans end, recalled share is given up, it's granted, and that's saved.
+// 3. The next heartbeat reports the last changes. In the four ticks after it, they're acknowledged
+//    as the loans end, recalled share is given up, it's granted, and that's saved.
 import ./loans { every_loan_counts }
 import ./messages { Terms }
 import ./network { Link }
@@ -12,10 +12,11 @@ import ./progress { Ends, ends_of, is_exchange, is_perfect_tick }
 import ./region { Region }
 import ./schedule { heartbeat_ticks }
 
-// Whether a region that's settled at this tick has taken at most 15 ticks, plus two for each change
-// in its longest pending list.
+// Whether a region that's settled at this tick has taken at most 15 ticks, or 25 if any reader has
+// lending on, plus two for each change in its longest pending list.
 pub spec fn is_in_time(start: Region, tick: Int) -> Bool {
-  extra = tick - start.network.now - 15
+  is_lending = any reader in start.readers { reader.is_lending }
+  extra = tick - start.network.now - (if is_lending { 25 } else { 15 })
   extra <= 0 or any shelter in start.shelters {
     extra <= 2 * (shelter.register.changes.size - shelter.accepted)
   }
@@ -24,8 +25,7 @@ pub spec fn is_in_time(start: Region, tick: Int) -> Bool {
 // The ticks by which the stages are sure to be over. Most regions catch up well before.
 pub data Plan {
   start: Int,
-  heartbeat: Int,  // Nothing is pending by this one, unless lending has held a queue up.
-  drained: Int,    // Nothing is pending by this tick, even then.
+  heartbeat: Int,  // Nothing is pending by this one.
 }
 
 pub fn Plan.new(region: Region) -> Plan {
@@ -34,38 +34,31 @@ pub fn Plan.new(region: Region) -> Plan {
 
   start = region.network.now
   longest = region.shelters.map(shelter => shelter.pending().size).max() else 0
-  Plan {
-    start,
-    heartbeat: (start + 2 + 2 * longest).round_up(heartbeat_ticks),
-    drained: start + heartbeat_ticks + 2 * longest,
-  }
+  ticks_to_start = if region.readers.any(reader => reader.is_lending) { heartbeat_ticks } else { 2 }
+  Plan { start, heartbeat: (start + ticks_to_start + 2 * longest).round_up(heartbeat_ticks) }
 }
 
-pub fn Plan.deadline(self) -> Int { @drained + 5 }
+pub fn Plan.deadline(self) -> Int { @heartbeat + 4 }
 
-// The region has got as far through stages 1 and 2 as the plan says that it should have by now.
+// The region has got as far as the plan says that it should have by now.
 pub spec fn is_on_course(region: Region, plan: Plan) -> Bool {
-  now = region.network.now
-  plan.start <= now
-    and plan.start + 2 <= plan.heartbeat <= plan.drained + 1
-    and plan.start + 10 <= plan.drained
+  plan.start <= region.network.now
     and progress.is_heartbeat(plan.heartbeat)
-    and (if now == plan.heartbeat { progress.all_have_reported(region) })
-    and (if nobody_lends(region) { is_draining(region, plan.heartbeat) })
-    and if now.floor_div(10) > plan.start.floor_div(10) {
-      is_draining(region, plan.drained)
+    and if region.network.now < plan.heartbeat {
+      can_await_heartbeat(region, plan) or is_draining(region, plan.heartbeat)
     } else {
-      every link: Link {
-        if region.has_link(link) {
-          ends = ends_of(region, link)
-          2 * (ends.recorded - ends.accepted) <= plan.drained - plan.start - 10
-        }
-      }
+      is_finishing(region, plan.heartbeat)
     }
 }
 
-pub spec fn nobody_lends(region: Region) -> Bool {
-  every reader in region.readers { not reader.is_lending }
+// The first heartbeat is still to come, and the plan leaves time for every queue after it.
+spec fn can_await_heartbeat(region: Region, plan: Plan) -> Bool {
+  region.network.now.floor_div(10) == plan.start.floor_div(10) and every link: Link {
+    if region.has_link(link) {
+      ends = ends_of(region, link)
+      2 * (ends.recorded - ends.accepted) <= plan.heartbeat - plan.start - 10
+    }
+  }
 }
 
 // Nothing will be pending by this tick.
@@ -108,7 +101,7 @@ spec fn quota(ends: Ends, ticks_left: Int) -> Int { ends.recorded - (max(ticks_l
 spec fn ceiling_of(terms: Terms) -> Int { terms.acknowledged + terms.granted - terms.recalled }
 
 // Stage 3 began with the reports of this tick.
-pub spec fn is_finishing(region: Region, tick: Int) -> Bool {
+spec fn is_finishing(region: Region, tick: Int) -> Bool {
   tick <= region.network.now and every link: Link {
     if region.has_link(link) {
       is_link_finishing(ends_of(region, link), region.network.now - tick)
@@ -131,47 +124,12 @@ spec fn is_link_finishing(ends: Ends, ticks: Int) -> Bool {
     and (ticks < 4 or ends.share.terms == account.terms())
 }
 
-// Either stage 3 began in time, or plain ticks have been found to be enough.
-pub spec fn will_settle_by(region: Region, deadline: Int) -> Bool {
-  (any tick: Int { tick + 4 <= deadline and is_finishing(region, tick) })
-    or schedule.settles_within(region, deadline - region.network.now)
-}
-
-// Whatever stage the region was in, it has gone on through it in step with the clock.
-pub spec fn keeps_up(before: Region, after: Region) -> Bool {
-  (every plan: Plan {
-    if is_on_course(before, plan) { is_on_course(after, plan) }
-  })
-    and every deadline: Int {
-      if will_settle_by(before, deadline) { will_settle_by(after, deadline) }
-    }
-}
-
-pub proof fn tick_keeps_up(before: Region, after: Region) {
-  require is_perfect_tick(before, after), after.has_requests_of(before)
-  require not progress.is_settled(before)
-  require schedule.ticked(before) returns _ and identical(after, schedule.ticked(before))
-  claim keeps_up(before, after)
-
-  prove every plan: Plan {
-    if is_on_course(before, plan) { is_on_course(after, plan) }
-  } by {
-    tick_stays_on_course(before, after, plan)
-  }
-
-  prove every tick: Int {
-    if is_finishing(before, tick) { is_finishing(after, tick) }
-  } by {
-    tick_goes_on_finishing(before, after, tick)
-  }
-}
-
-proof fn tick_stays_on_course(before: Region, after: Region, plan: Plan) {
+pub proof fn tick_stays_on_course(before: Region, after: Region, plan: Plan) {
   require is_on_course(before, plan), is_perfect_tick(before, after), after.has_requests_of(before)
   claim is_on_course(after, plan)
 
   if is_draining(before, plan.heartbeat) { tick_goes_on_draining(before, after, plan.heartbeat) }
-  if is_draining(before, plan.drained) { tick_goes_on_draining(before, after, plan.drained) }
+  if is_finishing(before, plan.heartbeat) { tick_goes_on_finishing(before, after, plan.heartbeat) }
 }
 
 proof fn tick_goes_on_draining(before: Region, after: Region, tick: Int) {
@@ -223,39 +181,6 @@ proof fn loans_are_steady(before: Region, after: Region, tick: Int, reader: Size
   } by {
     link = Link { shelter, reader }
     prove is_exchange(ends_of(before, link), ends_of(after, link), after.network.now)
-  }
-}
-
-spec fn has_no_queue(region: Region) -> Bool {
-  every shelter in region.shelters { shelter.accepted == shelter.register.changes.size }
-}
-
-// Stage 2 is over when the plan says.
-pub proof fn is_drained_on_time(region: Region, plan: Plan) {
-  require is_on_course(region, plan)
-
-  spec now = region.network.now
-  claim if now >= plan.drained or (now >= plan.heartbeat and nobody_lends(region)) {
-    progress.is_settled(region) or has_no_queue(region)
-  } by {
-    prove every shelter, node in region.shelters {
-      if region.readers.size > 0 { node.accepted == node.register.changes.size }
-    } by {
-      ends = ends_of(region, Link { shelter, reader: 0 })
-      prove ends.accepted == ends.recorded
-    }
-  }
-}
-
-// Stage 3 begins once every shelter has reported that it has no queue.
-pub proof fn begins_finishing(region: Region, deadline: Int) {
-  require progress.has_no_outage(region)
-
-  spec now = region.network.now
-  claim if has_no_queue(region) and progress.all_have_reported(region) and now + 4 <= deadline {
-    will_settle_by(region, deadline)
-  } by {
-    prove is_finishing(region, now)
   }
 }
 
@@ -312,19 +237,8 @@ proof fn reader_grants_all(before: Region, after: Region, tick: Int, reader: Siz
   }
 }
 
-pub proof fn is_settled_by_deadline(region: Region, deadline: Int) {
-  require will_settle_by(region, deadline)
-  claim if region.network.now >= deadline { progress.is_settled(region) }
-
-  prove every tick: Int {
-    if is_finishing(region, tick) and region.network.now >= tick + 4 { progress.is_settled(region) }
-  } by {
-    finishes_in_four_ticks(region, tick)
-  }
-}
-
-proof fn finishes_in_four_ticks(region: Region, tick: Int) {
-  require is_finishing(region, tick), region.network.now >= tick + 4
+pub proof fn is_settled_by_deadline(region: Region, plan: Plan) {
+  require is_on_course(region, plan), region.network.now >= plan.heartbeat + 4
   claim progress.is_settled(region)
 
   prove every reader, node in region.readers { node.loans.open.is_empty() } by {

@@ -136,71 +136,35 @@ pub fn Simulation.set_conditions(edit self, conditions: Conditions) {
   @print_row("network: {loss}% lost, {repeats}% repeated, delay up to {max_delay}")
 }
 
-fn Simulation.tick(edit self, is_roll_call: Bool = false) {
+fn Simulation.tick(edit self) {
   claim schedule.tick called
   claim is_tick(old @region, @region)
-  claim if is_roll_call { progress.all_have_reported(@region) }
-  claim if not is_roll_call {
-    schedule.ticked(old @region) returns _ and identical(@region, schedule.ticked(old @region))
-  }
 
-  schedule.tick(edit @region, is_roll_call)
+  schedule.tick(edit @region)
   @print_row(none)
 }
 
-// It stops at the deadline whatever happens, so the claim shows that this is time enough.
+// The loop stops at the deadline whatever happens, so the claim shows that this is time enough.
 fn Simulation.settle(edit self) {
   claim progress.is_settled(@region)
   claim settling.is_in_time(old @region, @region.network.now)
-  claim if settling.nobody_lends(old @region) { Simulation.tick(is_roll_call: true) never called }
 
   schedule.end_outages(edit @region)
   @print_row("all outages end")
   plan = Plan.new(@region)
-  @catch_up(until: plan.heartbeat)
-  proof settling.is_drained_on_time(@region, plan)
-  proof settling.begins_finishing(@region, plan.deadline())
-  if @region.shelters.any(shelter => not shelter.pending().is_empty()) { @make_up_time(plan) }
-  prove settling.will_settle_by(@region, plan.deadline())
-  @catch_up(until: plan.deadline())
-  proof settling.is_settled_by_deadline(@region, plan.deadline())
-}
-
-// The end of a loan can hold a queue up until it has missed its heartbeat. If the next one would be
-// too late, every shelter reports in the last tick that isn't.
-fn Simulation.make_up_time(edit self, plan: Plan) {
-  proved require has_no_outage(@region) and settling.is_on_course(@region, plan)
-  proved require progress.is_settled(@region) or @region.network.now <= plan.drained
-  claim has_no_outage(@region) and settling.will_settle_by(@region, plan.deadline())
-  claim @region.network.now <= max(old @region.network.now, plan.deadline())
-  claim if progress.is_settled(old @region) { Simulation.tick(is_roll_call: true) never called }
-
-  @catch_up(until: plan.drained)
-  proof settling.is_drained_on_time(@region, plan)
-  if not schedule.would_settle_by(@region, plan.deadline()) { @tick(is_roll_call: true) }
-  proof settling.begins_finishing(@region, plan.deadline())
-}
-
-// Stops early if the region is settled.
-fn Simulation.catch_up(edit self, until: Int) {
-  spec start = old @region
-  proved require has_no_outage(@region)
-  claim has_no_outage(@region) and settling.keeps_up(start, @region)
-  claim @region.network.now <= max(start.network.now, until)
-  claim progress.is_settled(@region) or @region.network.now >= until
-  claim if progress.is_settled(start) { identical(@region, start) }
-  claim Simulation.tick(is_roll_call: true) never called
-
-  for now in @region.network.now..until {
+  for now in plan.start..plan.deadline() {
     // No outage can begin here, and so each tick keeps to the plan.
-    invariant has_no_outage(@region) and settling.keeps_up(start, @region)
+    invariant has_no_outage(@region) and settling.is_on_course(@region, plan)
     invariant @region.network.now == now
+    invariant @region.follows(old @region) and @region.has_requests_of(old @region)
 
     if schedule.is_settled(@region) { return }
     spec before = @region
     @tick()
-    proof settling.tick_keeps_up(before, @region)
+    proof settling.tick_stays_on_course(before, @region, plan)
   }
+
+  proof settling.is_settled_by_deadline(@region, plan)
 }
 
 // Prints nothing if there's no event, and the nodes have done nothing that would show.
