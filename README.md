@@ -77,6 +77,7 @@ is reported before anything runs, with exit code 2.
 | `shelter north 30 of 40` | A shelter with 30 of its 40 beds free |
 | `reader county 8` | A reader whose count may be off by 8 beds, divided evenly among the shelters |
 | `arrive north 3`, `leave north 1` | People take beds or free them |
+| `recount north 27` | Staff count 27 free beds, which may be from 0 to all of the shelter's beds. Each bed of difference from the desk's register is a change |
 | `shift county 2 from south to north` | Begin to move some share. It's a mistake to name the same shelter twice |
 | `lend county on`, `lend county off` | Start or stop lending. It starts off. Once it's off, the next tick ends every loan |
 | `cut north`, `mend north` | Cut or mend all of a shelter's links, or one, as in `cut north county` |

@@ -91,6 +91,11 @@ pub fn counted(change: Change, count: Int) -> Text {
   count.with_noun(change.name, "{change.name}s")
 }
 
+pub fn fewer_or_more(difference: Int) -> Text {
+  if difference == 0 { return "no change" }
+  if difference < 0 { "{-difference} fewer" } else { "{difference} more" }
+}
+
 // A line for each shelter that has pending changes, which lists them oldest first.
 pub fn pending_lists(setup: Setup, region: Region) -> List<Text> {
   var lines = List<Text>()

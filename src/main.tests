@@ -6,6 +6,7 @@ const storm_output: [u8] = embed "../examples/storm.out"
 const busload_script: [u8] = embed "../examples/busload.txt"
 const nodes = "shelter a 2 of 3\nshelter b 3 of 3\nreader r 2\n"
 const three_shelters = "shelter north 50 of 60\nshelter south 40 of 50\nshelter east 40 of 50\n"
+const two_shelters = "shelter north 30 of 40\nshelter south 18 of 20\n"
 const four_shelters = """
   shelter north 30 of 40
   shelter south 20 of 30
@@ -854,6 +855,215 @@ test "a lend step needs a reader, and on or off" with scenarios {
       == refused("line 7: expected lend READER on|off, but found \"lend county yes\"")
     expect run_command("run -", input: four_shelters + "lend north on")
       == refused("line 6: expected a reader, but found \"north\"")
+  })
+}
+
+test "a recount corrects the count in its own row, and only once" with scenarios {
+  steps = """
+    reader county 8
+    recount north 27
+    recount north 27
+    recount south 20
+    tick 3
+    """
+  timeline = """
+    tick  true  county ±8  shares  pending  event
+    0     48    40..54     4/4     0/0      start
+    0     45    40..54     4/4     0/0      recount at north finds 27 free (3 fewer); north accepts 3
+    0     45    40..54     4/4     0/0      recount at north finds 27 free (no change)
+    0     47    40..54     4/4     0/0      recount at south finds 20 free (2 more); south accepts 2
+    2     47    39..51     4/4     0/0      county updates
+    3     47    39..51     4/4     0/0      end
+      nothing is pending
+    messages: 8 sent, 0 repeated, 0 lost
+    changes: 5 recorded, 5 accepted, 0 pending
+
+    """
+  expect_output(two_shelters + steps, timeline)
+}
+
+test "a recount goes by the register, after the people who came and went" with scenarios {
+  steps = """
+    reader county 8
+    reader state 20
+    arrive north 2
+    tick 3
+    recount north 28
+    leave north 1
+    recount north 30
+    settle
+    """
+  timeline = """
+    tick  true  county ±8  shares  state ±20  shares  pending  event
+    0     48    40..54     4/4     28..60     10/10   0/0      start
+    0     46    40..54     4/4     28..60     10/10   0/0      2 arrivals at north; north accepts 2
+    2     46    38..52     4/4     28..60     10/10   0/0      county updates
+    3     46    38..52     4/4     28..60     10/10   0/0      recount at north finds 28 free (no change)
+    3     47    38..52     4/4     28..60     10/10   0/0      1 departure at north; north accepts 1
+    3     48    38..52     4/4     28..60     10/10   0/0      recount at north finds 30 free (1 more); north accepts 1
+    3     48    38..52     4/4     28..60     10/10   0/0      all outages end
+    5     48    40..54     4/4     28..60     10/10   0/0      county updates
+    12    48    40..54     4/4     28..60     10/10   0/0      end
+      nothing is pending
+    messages: 16 sent, 0 repeated, 0 lost
+    changes: 4 recorded, 4 accepted, 0 pending
+
+    """
+  expect_output(two_shelters + steps, timeline)
+}
+
+test "a shelter is full or empty by its recount" with scenarios {
+  input = """
+    shelter north 2 of 40
+    shelter south 18 of 20
+    reader county 12
+    recount north 0
+    arrive north 1
+    leave north 2
+    arrive north 3
+    recount south 20
+    leave south 1
+    settle
+    """
+  timeline = """
+    tick  true  county ±12  shares  pending  event
+    0     20    12..28      6/6     0/0      start
+    0     18    12..28      6/6     0/0      recount at north finds 0 free (2 fewer); north accepts 2
+    0     18    12..28      6/6     0/0      1 arrival at north (1 refused: it's full)
+    0     20    12..28      6/6     0/0      2 departures at north; north accepts 2
+    0     18    12..28      6/6     0/0      3 arrivals at north (1 refused: it's full); north accepts 2
+    0     20    12..28      6/6     0/0      recount at south finds 20 free (2 more); south accepts 2
+    0     20    12..28      6/6     0/0      1 departure at south (1 refused: it's empty)
+    0     20    12..28      6/6     0/0      all outages end
+    2     20    12..26      6/6     0/0      county updates
+    11    20    14..26      6/6     0/0      county updates
+    12    20    14..26      6/6     0/0      end
+      nothing is pending
+    messages: 8 sent, 0 repeated, 0 lost
+    changes: 8 recorded, 8 accepted, 0 pending
+
+    """
+  expect_output(input, timeline)
+}
+
+test "a shelter saves at a recount, even with no change" with scenarios {
+  steps = """
+    reader county 8
+    shift county 2 from south to north
+    tick 3
+    recount north 30
+    recount north 25
+    settle
+    """
+  timeline = """
+    tick  true  county ±8  shares  pending  event
+    0     48    40..54     4/4     0/0      start
+    0     48    40..54     4/4     0/0      county shifts 2 from south to north
+    2     48    40..54     4/2     0/0      south gives up 2 to county
+    3     48    40..56     4/2     0/0      county updates
+    3     48    40..56     6/2     0/0      recount at north finds 30 free (no change); north gains 2 from county
+    3     43    40..56     6/2     0/0      recount at north finds 25 free (5 fewer); north accepts 5
+    3     43    40..56     6/2     0/0      all outages end
+    5     43    35..51     6/2     0/0      county updates
+    6     43    35..51     6/2     0/0      end
+      nothing is pending
+    messages: 11 sent, 0 repeated, 0 lost
+    changes: 5 recorded, 5 accepted, 0 pending
+
+    """
+  expect_output(two_shelters + steps, timeline)
+}
+
+test "what doesn't fit of a recount is pending, and isn't entered twice" with scenarios {
+  steps = """
+    reader county 8
+    recount north 20
+    recount north 20
+    show
+    tick 6
+    """
+  timeline = """
+    tick  true  county ±8  shares  pending  event
+    0     48    40..54     4/4     0/0      start
+    0     44    40..54     4/4     6/0      recount at north finds 20 free (10 fewer); north accepts 4
+    0     44    40..54     4/4     6/0      recount at north finds 20 free (no change)
+      pending at north: 6 arrivals
+    2     44    36..50     4/4     6/0      county updates
+    3     40    36..50     4/4     2/0      north accepts 4
+    4     40    32..46     4/4     2/0      county updates
+    5     38    32..46     4/4     0/0      north accepts 2
+    6     38    30..44     4/4     0/0      county updates
+    6     38    30..44     4/4     0/0      end
+      nothing is pending
+    messages: 11 sent, 0 repeated, 0 lost
+    changes: 10 recorded, 10 accepted, 0 pending
+
+    """
+  expect_output(two_shelters + steps, timeline)
+}
+
+test "a recount at a shelter that's down waits in its register" with scenarios {
+  steps = """
+    reader county 8
+    crash north
+    recount north 28
+    recount north 28
+    tick 2
+    restart north
+    tick
+    """
+  timeline = """
+    tick  true  county ±8  shares  pending  event
+    0     48    40..54     4/4     0/0      start
+    0     48    40..54     4/4     0/0      north crashes
+    0     48    40..54     4/4     2/0      recount at north finds 28 free (2 fewer)
+    0     48    40..54     4/4     2/0      recount at north finds 28 free (no change)
+    2     48    40..54     4/4     2/0      north restarts
+    3     46    40..54     4/4     0/0      north accepts 2
+    3     46    40..54     4/4     0/0      end
+      nothing is pending
+    messages: 1 sent, 0 repeated, 0 lost
+    changes: 2 recorded, 2 accepted, 0 pending
+
+    """
+  expect_output(two_shelters + steps, timeline)
+}
+
+test "a recount counts the changes that are pending, and waits behind them" with scenarios {
+  steps = """
+    reader county 8
+    cut north
+    arrive north 10
+    recount north 23
+    recount north 0
+    arrive north 1
+    """
+  timeline = """
+    tick  true  county ±8  shares  pending  event
+    0     48    40..54     4/4     0/0      start
+    0     48    40..54     4/4     0/0      north is cut off from every reader
+    0     44    40..54     4/4     6/0      10 arrivals at north; north accepts 4
+    0     44    40..54     4/4     9/0      recount at north finds 23 free (3 more)
+    0     44    40..54     4/4     32/0     recount at north finds 0 free (23 fewer)
+    0     44    40..54     4/4     32/0     1 arrival at north (1 refused: it's full)
+    0     44    40..54     4/4     32/0     end
+      pending at north: 6 arrivals, 3 departures, 23 arrivals
+    messages: 0 sent, 0 repeated, 0 lost
+    changes: 36 recorded, 4 accepted, 32 pending
+
+    """
+  expect_output(two_shelters + steps, timeline)
+}
+
+test "a recount needs a shelter, and a figure within its beds" with scenarios {
+  setup = two_shelters + "reader county 8\n"
+  with_tool(() => {
+    expect run_command("run -", input: setup + "arrive south 1\nrecount south 21")
+      == refused("line 5: south has more free beds than beds")
+    expect run_command("run -", input: setup + "recount north")
+      == refused("line 4: expected recount SHELTER FREE, but found \"recount north\"")
+    expect run_command("run -", input: setup + "recount county 3")
+      == refused("line 4: expected a shelter, but found \"county\"")
   })
 }
 

@@ -13,6 +13,7 @@ pub data Route { from: Size, to: Size } where from != to
 // Shelters and readers are given by their positions in the Setup.
 pub type Step =
   | record(shelter: Size, change: Change, count: Beds)
+  | recount(shelter: Size, free: Beds)
   | shift(reader: Size, beds: Beds, route: Route)
   | lend(reader: Size, is_on: Bool)
   | cut(shelter: Size, reader: Size?)  // With no reader, all of the shelter's links.

@@ -37,17 +37,20 @@ fn add_line(edit scenario: Scenario, edit names: Names, words: [Str]) {
       if scenario.setup.shelters.is_empty() or not scenario.steps.is_empty() { fail out_of_order }
       add_reader(edit scenario.setup, edit names, name, parse_beds(tolerance))
     }
-    else => scenario.steps.push(parse_step(names, words))
+    else => scenario.steps.push(parse_step(scenario.setup, names, words))
   }
 }
 
 fn add_shelter(edit setup: Setup, edit names: Names, name: Str, free: Beds, capacity: Beds) {
   add_name(edit names, name, :shelter(setup.shelters.size))
+  check_free_beds(name, free, capacity)
+  setup.shelters.push(ShelterSetup { name, register: Register.new(free, capacity) })
+}
+
+fn check_free_beds(name: Str, free: Beds, capacity: Beds) {
   if free > capacity {
     fail ScriptError { message: "{name} has more free beds than beds" }
   }
-
-  setup.shelters.push(ShelterSetup { name, register: Register.new(free, capacity) })
 }
 
 fn add_reader(edit setup: Setup, edit names: Names, name: Str, tolerance: Beds) {
@@ -69,11 +72,17 @@ fn add_name(edit names: Names, name: Str, node: Node) {
   names[name] = node
 }
 
-fn parse_step(names: Names, words: [Str]) -> Step {
+fn parse_step(setup: Setup, names: Names, words: [Str]) -> Step {
   match words {
     ["arrive", shelter, count] => :record(find_shelter(names, shelter), :arrival, parse_beds(count))
     ["leave", shelter, count] =>
       :record(find_shelter(names, shelter), :departure, parse_beds(count))
+    ["recount", name, figure] => {
+      shelter = find_shelter(names, name)
+      free = parse_beds(figure)
+      check_free_beds(name, free, setup.shelters[shelter].register.capacity)
+      :recount(shelter, free)
+    }
     ["shift", reader, beds, "from", from, "to", to] =>
       :shift(find_reader(names, reader), parse_beds(beds), parse_route(names, from, to))
     ["lend", reader, "on"] => :lend(find_reader(names, reader), true)
@@ -100,6 +109,7 @@ fn usage(command: Str) -> Text {
     "shelter" => "shelter NAME FREE of BEDS"
     "reader" => "reader NAME TOLERANCE"
     "arrive" | "leave" => "{command} SHELTER PEOPLE"
+    "recount" => "recount SHELTER FREE"
     "shift" => "shift READER BEDS from SHELTER to SHELTER"
     "lend" => "lend READER on|off"
     "cut" | "mend" => "{command} SHELTER [READER]"

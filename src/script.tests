@@ -13,6 +13,8 @@ test "every command is read" {
 
     arrive north 3  # A family.
     leave south 1
+    recount north 9
+    recount south 0
     shift county 1 from south to north
     lend county on
     lend county off
@@ -36,6 +38,8 @@ test "every command is read" {
   expect scenario.steps == [
     :record(0, :arrival, 3),
     :record(1, :departure, 1),
+    :recount(0, 9),
+    :recount(1, 0),
     :shift(0, 1, Route { from: 1, to: 0 }),
     :lend(0, true),
     :lend(0, false),
@@ -63,22 +67,27 @@ test mistake_in {
 }
 
 test mistake_in_step {
-  "shelter east 1 of 1"  => "list the shelters, then the readers, and then the steps"
-  "tick\nreader state 4" => "line 5: list the shelters, then the readers, and then the steps"
-  "reader state 1"       => "a tolerance needs a bed for each shelter, so at least 2"
-  "reader north 4"       => "the name north is taken"
-  "reader a\u{1b}b 4"    => "a name can't have control characters"
-  "arrive county 1"      => "expected a shelter, but found \"county\""
-  "cut north south"      => "expected a reader, but found \"south\""
-  "crash east"           => "expected a shelter or a reader, but found \"east\""
-  "arrive north -1"      => "expected a number from 0 to 1,000,000, but found \"-1\""
-  "leave north 1000001"  => "expected a number from 0 to 1,000,000, but found \"1000001\""
-  "loss 101"             => "expected a number from 0 to 100, but found \"101\""
-  "delay 0"              => "expected a number from 1 to 100, but found \"0\""
-  "tick soon"            => "expected a number of ticks, but found \"soon\""
-  "arrive north"         => "expected arrive SHELTER PEOPLE, but found \"arrive north\""
-  "lend north on"        => "expected a reader, but found \"north\""
-  "lend county yes"      => "expected lend READER on|off, but found \"lend county yes\""
-  "lend county"          => "expected lend READER on|off, but found \"lend county\""
-  "dance"                => "expected a command, but found \"dance\""
+  "shelter east 1 of 1"   => "list the shelters, then the readers, and then the steps"
+  "tick\nreader state 4"  => "line 5: list the shelters, then the readers, and then the steps"
+  "reader state 1"        => "a tolerance needs a bed for each shelter, so at least 2"
+  "reader north 4"        => "the name north is taken"
+  "reader a\u{1b}b 4"     => "a name can't have control characters"
+  "arrive county 1"       => "expected a shelter, but found \"county\""
+  "cut north south"       => "expected a reader, but found \"south\""
+  "crash east"            => "expected a shelter or a reader, but found \"east\""
+  "arrive north -1"       => "expected a number from 0 to 1,000,000, but found \"-1\""
+  "leave north 1000001"   => "expected a number from 0 to 1,000,000, but found \"1000001\""
+  "loss 101"              => "expected a number from 0 to 100, but found \"101\""
+  "delay 0"               => "expected a number from 1 to 100, but found \"0\""
+  "tick soon"             => "expected a number of ticks, but found \"soon\""
+  "arrive north"          => "expected arrive SHELTER PEOPLE, but found \"arrive north\""
+  "recount south 5"       => "south has more free beds than beds"
+  "recount county x"      => "expected a shelter, but found \"county\""
+  "recount north -1"      => "expected a number from 0 to 1,000,000, but found \"-1\""
+  "recount north 1000001" => "expected a number from 0 to 1,000,000, but found \"1000001\""
+  "recount north 1 2"     => "expected recount SHELTER FREE, but found \"recount north 1 2\""
+  "lend north on"         => "expected a reader, but found \"north\""
+  "lend county yes"       => "expected lend READER on|off, but found \"lend county yes\""
+  "lend county"           => "expected lend READER on|off, but found \"lend county\""
+  "dance"                 => "expected a command, but found \"dance\""
 }

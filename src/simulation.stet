@@ -18,7 +18,7 @@ pub type Simulation { setup: Setup, region: Region, timeline: Timeline, last_see
   claim every r, reader in @region.readers { reader.tolerance == @setup.readers[r].tolerance }
   // Region's own claims wouldn't stop a step from swapping in a fresh region, or an earlier one.
   claim every method { @region.follows(old @region) }
-  claim every method except [apply, record, shift, set_lending] {
+  claim every method except [apply, record, recount, enter, shift, set_lending] {
     @region.has_requests_of(old @region)
   }
 
@@ -38,6 +38,7 @@ pub fn Simulation.apply(edit self, step: Step) {
   conditions = @region.network.conditions
   match step {
     :record(shelter, change, count) => @record(shelter, change, count)
+    :recount(shelter, free) => @recount(shelter, free)
     :shift(reader, beds, route) => @shift(reader, beds, route.from, route.to)
     :lend(reader, is_on) => @set_lending(reader, is_on)
     :cut(shelter, reader) => @set_cut(shelter, reader, true)
@@ -65,8 +66,39 @@ pub fn Simulation.finish(edit self) {
   for line in display.totals(@region) { Console.print(line) }
 }
 
-// A shelter accepts what it can at once, without waiting for a tick.
 fn Simulation.record(edit self, shelter: Size, change: Change, count: Beds) {
+  require shelter < @region.shelters.size
+
+  claim steps.records(old @region, @region, shelter, change, count)
+  claim not @region.shelters[shelter].is_up or @region.shelters[shelter].can_accept_no_more()
+
+  recorded = @enter(shelter, change, count)
+  var event = "{display.counted(change, count)} at {@setup.shelters[shelter].name}"
+  if recorded < count {
+    reason = if change is :arrival { "full" } else { "empty" }
+    event.add(" ({count - recorded} refused: it's {reason})")
+  }
+
+  @print_row(event)
+}
+
+// The difference is entered as the people who slipped in or out. So it waits for room in the shares
+// like any other change, or else the true count could leave a range that's on display.
+fn Simulation.recount(edit self, shelter: Size, free: Beds) {
+  require shelter < @region.shelters.size
+  require free <= @region.shelters[shelter].register.capacity
+
+  claim steps.recounts(old @region, @region, shelter, free)
+
+  difference = free - @region.shelters[shelter].register.free
+  _ = @enter(shelter, if difference < 0 { :arrival } else { :departure }, difference.abs())
+  name = @setup.shelters[shelter].name
+  @print_row("recount at {name} finds {free} free ({display.fewer_or_more(difference)})")
+}
+
+// Writes changes in a shelter's register, and returns how many there was room for. The shelter
+// accepts what it can at once, without waiting for a tick.
+fn Simulation.enter(edit self, shelter: Size, change: Change, count: Beds) -> Int {
   require shelter < @region.shelters.size
 
   claim steps.records(old @region, @region, shelter, change, count)
@@ -82,14 +114,7 @@ fn Simulation.record(edit self, shelter: Size, change: Change, count: Beds) {
   }
 
   @region.save(:shelter(shelter))
-
-  var event = "{display.counted(change, count)} at {@setup.shelters[shelter].name}"
-  if recorded < count {
-    reason = if change is :arrival { "full" } else { "empty" }
-    event.add(" ({count - recorded} refused: it's {reason})")
-  }
-
-  @print_row(event)
+  recorded
 }
 
 fn Simulation.shift(edit self, reader: Size, beds: Beds, from: Size, to: Size) {

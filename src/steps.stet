@@ -12,6 +12,7 @@ pub spec fn is_step(before: Region, after: Region, step: Step) -> Bool {
   conditions = before.network.conditions
   match step {
     :record(shelter, change, count) => records(before, after, shelter, change, count)
+    :recount(shelter, free) => recounts(before, after, shelter, free)
     :shift(reader, beds, route) => shifts(before, after, reader, beds, route.from, route.to)
     :lend(reader, is_on) => sets_lending(before, after, reader, is_on)
     :cut(shelter, reader) => sets_cut(before, after, shelter, reader, true)
@@ -41,6 +42,16 @@ pub spec fn records(
   changes = after.shelters[shelter].register.changes
   changes.size == was.changes.size + min(count, was.room_for(change))
     and (every at in was.changes.size..changes.size { changes[at] == change })
+    and changes_only(:shelter(shelter), before, after)
+    and after.has_outages_of(before)
+}
+
+// The register takes the figure, by one change for each bed of difference.
+pub spec fn recounts(before: Region, after: Region, shelter: Size, free: Beds) -> Bool {
+  was = before.shelters[shelter].register
+  now = after.shelters[shelter].register
+  now.free == free
+    and now.changes.size == was.changes.size + (free - was.free).abs()
     and changes_only(:shelter(shelter), before, after)
     and after.has_outages_of(before)
 }
