@@ -48,6 +48,9 @@ With it, each idle shelter lends half of its share, and that takes 27 ticks. The
 ## How it works
 - **A shelter** (src/shelter.stet) accepts a change only if its unacknowledged changes will still
   fit in its share of every reader's tolerance. It pushes a report once half of a share is in use.
+- **A recount** sets the desk's register to the figure that staff counted, by an arrival for each bed
+  fewer or a departure for each bed more. Those are accepted like any others, so `true` moves in the
+  same row as far as the shares allow, and the rest is pending (see the question in NOTES.md).
 - **A reader** (src/reader.stet) saves a report before it acknowledges it. Its range is the counts
   that it has saved, give or take the share that each shelter may be holding.
 - **To shift a share,** the reader recalls it. The shelter waits until it's out of use, saves that
@@ -125,14 +128,18 @@ These are about the command's steps and ticks (src/steps.stet, src/schedule.stet
 src/settling.stet), from any state.
 - Once it has been read, a step acts on just the nodes, links or setting that it names, with the
   numbers that it gives. A crash saves nothing. Each reader keeps the tolerance that it was given.
+- After a recount, the desk's register has just that many free beds, and later arrivals and
+  departures find the shelter full or empty by that figure. It adds one change for each bed of
+  difference, so the same recount twice in a row adds none the second time. The shelter saves if it's
+  running, and if that leaves nothing pending, its count is that figure at once.
 - Whatever else is down or cut off, two running nodes whose link loses and delays nothing hear each
   other's pushes, answers, recalls and grants in the tick in which they're due.
 - Say that a shelter is owed share by just one giver and has none to give up itself, and that the
   giver has no change pending or unacknowledged. If both have such links to the reader, and neither
   lends or borrows meanwhile, then after four ticks in a row it holds all of its own share, whatever
   state the other shelters and their loans are in.
-- After each tick, and after people come or go there, a running shelter has a change pending only if
-  it has used all that some reader allows it.
+- After each tick, and after people come or go there or it has a recount, a running shelter has a
+  change pending only if it has used all that some reader allows it.
 - A running shelter pushes in every tick that finds at least half of a share in use, and in every
   tenth tick. A group that comes between two ticks can use all of a share first, but never more.
 - `settle` takes at most 15 ticks, plus two for each change in the longest pending list, plus ten if

@@ -89,6 +89,11 @@ fn Simulation.recount(edit self, shelter: Size, free: Beds) {
   require free <= @region.shelters[shelter].register.capacity
 
   claim steps.recounts(old @region, @region, shelter, free)
+  claim Region.save(node: :shelter(shelter)) called
+
+  // A running shelter's count is the figure at once, unless it has used all that a reader allows.
+  claim not @region.shelters[shelter].is_up or @region.shelters[shelter].can_accept_no_more()
+  claim if @region.shelters[shelter].pending().is_empty() { @region.shelters[shelter].free == free }
 
   difference = free - @region.shelters[shelter].register.free
   _ = @enter(shelter, if difference < 0 { :arrival } else { :departure }, difference.abs())

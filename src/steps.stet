@@ -51,9 +51,28 @@ pub spec fn recounts(before: Region, after: Region, shelter: Size, free: Beds) -
   was = before.shelters[shelter].register
   now = after.shelters[shelter].register
   now.free == free
+    and now.capacity == was.capacity
     and now.changes.size == was.changes.size + (free - was.free).abs()
     and changes_only(:shelter(shelter), before, after)
     and after.has_outages_of(before)
+}
+
+// Later arrivals and departures find the shelter full or empty by its recount.
+pub proof fn recount_decides_room(before: Region, after: Region, shelter: Size, free: Beds) {
+  require shelter < before.shelters.size == after.shelters.size
+  require recounts(before, after, shelter, free)
+
+  spec register = after.shelters[shelter].register
+  claim register.room_for(:arrival) == free
+  claim register.room_for(:departure) == before.shelters[shelter].register.capacity - free
+}
+
+// The same recount twice in a row corrects the count only once.
+pub proof fn second_recount_adds_nothing(states: [Region], shelter: Size, free: Beds) {
+  require states.size == 3, every state in states { shelter < state.shelters.size }
+  require recounts(states[0], states[1], shelter, free)
+  require recounts(states[1], states[2], shelter, free), states[2].follows(states[1])
+  claim states[2].shelters[shelter].register == states[1].shelters[shelter].register
 }
 
 spec fn shifts(
