@@ -1,4 +1,5 @@
 // These tests run the real main on a simulated machine.
+import random
 import server/scenarios { CommandResult, run_command, write_file }
 
 const storm_script: [u8] = embed "../examples/storm.txt"
@@ -1211,10 +1212,15 @@ fn expect_rules_hold(output: Str, tolerances: [Int]) {
     }
   }
 
-  // In the end, the true count has moved by every arrival and departure that wasn't refused.
+  // In the end, the true count has moved by every recount's difference, and by every arrival and
+  // departure that wasn't refused.
   var free = number(rows[0].words().list()[1])
   for row in rows {
     event = row.words().list()[3 + 2 * tolerances.size..]
+    if event is ["recount", "at", _, "finds", _, "free", beds, way, ..] and beds != "(no" {
+      free += number(beds.trim_prefix("(")) * (if way.starts_with("fewer") { -1 } else { 1 })
+    }
+
     [count, kind, "at", ..] = event else continue
     turned_away = row.cut('(').1.map(note => number(note.cut(' ').0)) else 0
     free += (number(count) - turned_away) * (if kind.starts_with("arrival") { -1 } else { 1 })
@@ -1239,6 +1245,59 @@ test "every row of a random run keeps the rules" (
     expect output.contains("network: {loss}% lost, {repeats}% repeated, delay up to {delay}\n")
     expect_rules_hold(output, [4, 13])
     expect_rules_hold(run_command(arguments + " --lend").stdout, [4, 13])
+  })
+}
+
+const troubles: List<Text> = [
+  "crash a",
+  "restart a",
+  "cut a",
+  "mend a",
+  "crash r",
+  "restart r",
+  "loss 40",
+  "delay 3",
+  "lend r on",
+  "shift r 1 from b to a",
+  "tick",
+  "tick 4",
+]
+
+test "recounts keep the rules among arrivals and outages, and a repeat changes nothing" (seed: Int)
+    with scenarios {
+  var rng = random.new(seed), free = 10, events = List<Text>()
+  var once = "shelter a 10 of 20\nshelter b 5 of 5\nreader r 8\nreader q 13\n", twice = copy once
+  for _ in 0..15 {
+    (came, left, figure) = (rng.below(8), rng.below(8), rng.below(21))
+    free = min(max(free - came, 0) + left, 20)
+    events.push(match (figure - free).sign() {
+      -1 => "finds {figure} free ({free - figure} fewer)"
+      0 => "finds {figure} free (no change)"
+      else => "finds {figure} free ({figure - free} more)"
+    })
+
+    free = figure
+    steps = "{troubles[rng.below(troubles.size)]}\narrive a {came}\nleave a {left}\n"
+      + "{troubles[rng.below(troubles.size)]}\nrecount a {figure}\n"
+    once.add(steps)
+    twice.add(steps + "recount a {figure}\n")
+  }
+
+  with_tool(() => {
+    output = run_command("run -", input: once + "settle").stdout
+    expect_rules_hold(output, [8, 13])
+    expect number(cells_of_row(output, "end")[1]) == free + 5
+    found = output.lines().filter_map(line => line.cut(';').0.cut_text("recount at a ").1)
+    expect found.join("\n") == events.join("\n")
+
+    // Each repeat gets a row with the same figures and no news, and the other rows stay the same.
+    var expected = ""
+    for line in output.lines() {
+      expected.add("{line}\n")
+      if line.cut_text(" free (") is (start, some(_)) { expected.add("{start} free (no change)\n") }
+    }
+
+    expect run_command("run -", input: twice + "settle").stdout == expected
   })
 }
 
