@@ -22,6 +22,19 @@ expect_last_line 'changes: 1000000 recorded, 1 accepted, 999999 pending' "$PROGR
 echo settle >> crowd.txt
 expect_last_line 'changes: 1000000 recorded, 1000000 accepted, 0 pending' "$PROGRAM" run - < crowd.txt
 
+# The largest recounts, each way. The first fills the largest share, and the second waits behind it.
+cat > recounts.txt <<'END'
+shelter arena 1000000 of 1000000
+reader county 1000000
+recount arena 0
+recount arena 0
+recount arena 1000000
+END
+expect_last_line 'changes: 2000000 recorded, 1000000 accepted, 1000000 pending' \
+  "$PROGRAM" run recounts.txt
+echo settle >> recounts.txt
+expect_last_line 'changes: 2000000 recorded, 2000000 accepted, 0 pending' "$PROGRAM" run recounts.txt
+
 all_accepted='changes: \([1-9][0-9]*\) recorded, \1 accepted, 0 pending'
 expect_last_line "$all_accepted" "$PROGRAM" random --ticks 100000 --delay 100 --repeats 100
 expect_last_line "$all_accepted" "$PROGRAM" random --ticks 1000 --shelters 1000 \
@@ -38,7 +51,7 @@ awk 'BEGIN {
   for (n = 1; n <= 200000; n++) {
     shelter = "s" 5 * n
     reader = "r" n
-    print "arrive", shelter, 1; print "leave", shelter, 1
+    print "arrive", shelter, 1; print "leave", shelter, 1; print "recount", shelter, 10
     print "shift", reader, 1, "from", shelter, "to", "s" (5 * n - 1)
     print "cut", shelter; print "cut", shelter, reader
     print "mend", shelter; print "mend", shelter, reader
@@ -48,7 +61,7 @@ awk 'BEGIN {
 }' | cat shelters.txt - > names.txt
 code=0
 timeout 60 "$PROGRAM" run names.txt 2> mistake || code=$?
-[ "$code" = 2 ] && grep -q 'line 3000002: .*"dance"' mistake \
+[ "$code" = 2 ] && grep -q 'line 3200002: .*"dance"' mistake \
   || { echo "names.txt: exit code $code: $(cat mistake)"; exit 1; }
 
 # A shelter that's cut off owes the most that it can, a bed at a time. That doesn't slow the ticks,
