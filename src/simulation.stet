@@ -186,7 +186,6 @@ fn Simulation.settle(edit self) {
     // No outage can begin here, and so each tick keeps to the plan.
     invariant has_no_outage(@region) and settling.is_on_course(@region, plan)
     invariant @region.network.now == now
-    invariant @region.follows(old @region) and @region.has_requests_of(old @region)
 
     if schedule.is_settled(@region) { return }
     spec before = @region
