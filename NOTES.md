@@ -3,11 +3,11 @@
 ## Open questions
 - **Should a recount move `true` at once, even when it doesn't fit in the shelter's shares?** The
   ticket says that the figure "becomes north's count at once", and that readers learn of it by
-  today's reports. But with 30 free beds and a share of 4, `recount north 10` would then put the true
-  count outside a range on display, against rules 1 and 4. At a shelter that's down, it would be a
-  save, against rule 6. For now those rules win. The desk's register always takes the figure at once.
-  `true` moves in the same row as far as the shares allow, and the rest of the difference is pending,
-  behind any changes that were already waiting.
+  today's reports. But with 30 free beds and a share of 4, `recount north 10` would then put the
+  true count outside a range on display, against rules 1 and 4. At a shelter that's down, it would
+  be a save, against rule 6. For now those rules win. The desk's register always takes the figure at
+  once. `true` moves in the same row as far as the shares allow, and the rest of the difference is
+  pending, behind any changes that were already waiting.
 
 ## Rules that must always hold
 1. The true count of free beds, by the changes accepted so far, is within every range on display.

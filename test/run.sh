@@ -33,7 +33,8 @@ END
 expect_last_line 'changes: 2000000 recorded, 1000000 accepted, 1000000 pending' \
   "$PROGRAM" run recounts.txt
 echo settle >> recounts.txt
-expect_last_line 'changes: 2000000 recorded, 2000000 accepted, 0 pending' "$PROGRAM" run recounts.txt
+expect_last_line 'changes: 2000000 recorded, 2000000 accepted, 0 pending' \
+  "$PROGRAM" run recounts.txt
 
 all_accepted='changes: \([1-9][0-9]*\) recorded, \1 accepted, 0 pending'
 expect_last_line "$all_accepted" "$PROGRAM" random --ticks 100000 --delay 100 --repeats 100
