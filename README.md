@@ -94,31 +94,38 @@ is reported before anything runs, with exit code 2.
 ## What's proved
 These hold for any number of nodes, and any order of changes, shifts, loans, saves, crashes and
 messages. Most of their claims are in src/region.stet and src/reader.stet.
-- The true count is within every reader's range, and those are the numbers in a row's cells. Its
-  other cells are made from each share that's held and the length of each pending list.
+- The true count is within every reader's range. That count leaves out pending changes, so the beds
+  that are free by the desks' registers may be outside it.
+- A row's cells hold that count, those ranges, each share that's held and the length of each pending
+  list.
 - A range reaches no further than the tolerance from its reader's count. It's never below zero, or
   above the region's beds.
 - The shares on the shelters' disks never add up to more than the tolerance, and no shelter has more
-  unacknowledged changes than its share. Share that's given up stays given up, and a reader never
-  hears of that before it's saved. Once a shelter has saved a recall, no new change uses that share.
+  unacknowledged changes than its share. Share that it has given up comes back only by a new grant,
+  and a reader never hears that it's given up before that's saved. Once a shelter has saved a recall,
+  no new change uses that share.
 - Only a full shelter refuses an arrival, and only an empty one refuses a departure, even during
   a crash.
 - No recorded change is discarded, repeated or reordered, and what's accepted stays accepted.
 - The shelters' own shares always add up to the tolerance. Lending never changes them. Only a `shift`
-  step does, by just what was asked, and it ends just the loans that its giver has made. It's refused
-  only if the reader is down or it asks for all of the giver's own share or more, and then it changes
-  nothing.
-- No shelter ever has more than half of its own share lent out.
-- When a reader saves, it's left with loans only from idle shelters to busy ones, and none if lending
-  is off. With lending on, it ends no such loan. It lends no shelter more than it needs, or less while
-  an idle one has share to spare.
-- A shelter is granted just the share that was given up for it, in the save that learns of that. A
-  debt is paid only out of what its own giver gave up, and only once that giver's older ones are.
-  Whatever a shelter gives up beyond its debts goes back to it.
-- A shift whose giver has lent nothing and is owed nothing becomes the newest debt, from that giver
-  to that receiver. In a chain, only what the giver is owed once its loans have ended changes hands,
-  and only to the receiver that it names.
-- A reader that restarts has terms to send to every shelter that has missed a recall or a grant.
+  step does, by just what was asked.
+- A `shift` step is refused only if the reader is down or it would leave the giver none of its own
+  share, and then it changes nothing. Otherwise it ends the loans that its giver has made, and no
+  others.
+- No shelter ever has more than half of its own share lent out. A loan stops counting when the reader
+  ends it, though its share may not be back yet.
+- After each tick, a running reader has loans only from idle shelters to busy ones, by the reports
+  that it has just saved, and none if lending is off.
+- With lending on, the rule for loans ends none from an idle shelter to a busy one. Its new loans give
+  each busy shelter just what it needs, as far as the idle ones can spare it. That a reader follows
+  this rule in every tick is only tested.
+- A shelter is granted just the share that was given up for it, in the save in which the reader learns
+  of that. Share that a giver gives up pays only its own debts, oldest first, and any that's left over
+  goes back to it.
+- If a shift's giver has lent nothing and is owed nothing, the shift becomes the newest debt, from
+  that giver to its receiver. In a chain, a giver passes on only what it's owed once its loans have
+  ended, and only to the shift's receiver.
+- A reader that restarts has a message to send to every shelter that has missed a recall or a grant.
 - A crash or a restart leaves every disk, and every other node, as it was. That includes a reader's
   debts and loans, their order, and whether it's lending.
 - From its crash until its restart, a shelter or reader sends nothing, hears nothing and saves
@@ -129,15 +136,19 @@ src/settling.stet), from any state.
 - Once it has been read, a step acts on just the nodes, links or setting that it names, with the
   numbers that it gives. A crash saves nothing. Each reader keeps the tolerance that it was given.
 - After a recount, the desk's register has just that many free beds, and later arrivals and
-  departures find the shelter full or empty by that figure. It adds one change for each bed of
-  difference, so the same recount twice in a row adds none the second time. The shelter saves if it's
-  running, and if that leaves nothing pending, its count is that figure at once.
+  departures find the shelter full or empty by that figure.
+- A recount adds one change for each bed of difference, so the same recount twice in a row adds none
+  the second time. A running shelter then saves. If that leaves nothing pending, its part of `true` is
+  the figure at once. Otherwise the rest waits its turn, like any other change.
 - Whatever else is down or cut off, two running nodes whose link loses and delays nothing hear each
   other's pushes, answers, recalls and grants in the tick in which they're due.
-- Say that a shelter is owed share by just one giver and has none to give up itself, and that the
-  giver has no change pending or unacknowledged. If both have such links to the reader, and neither
-  lends or borrows meanwhile, then after four ticks in a row it holds all of its own share, whatever
-  state the other shelters and their loans are in.
+- A shift's receiver holds all of its own share after four ticks in a row, whatever state the other
+  shelters are in. That's proved when all of the following hold. Other shifts are only proved to be
+  complete after `settle`.
+  - The giver, the receiver and the reader are running, and their links lose and delay nothing.
+  - The giver has no change pending or unacknowledged.
+  - The receiver is owed share by that giver alone, and has none to give up itself.
+  - Neither shelter lends or borrows meanwhile.
 - After each tick, and after people come or go there or it has a recount, a running shelter has a
   change pending only if it has used all that some reader allows it.
 - A running shelter pushes in every tick that finds at least half of a share in use, and in every
@@ -154,6 +165,7 @@ overflow are checked at run time.
 ## What's only tested
 - Changes and shifts get through while losses and crashes go on.
 - Which debts a giver in a chain passes on first, and that they keep their turn to be paid.
+- In every tick, a reader makes and keeps just the loans that the rule for loans calls for.
 - The order in which loans end, busy shelters are served and idle ones lend, and which debts a loan or
   its end adds or passes on.
 - A late report never changes the pending count that a reader goes by.
