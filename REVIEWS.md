@@ -49,3 +49,53 @@ Commas separate a script's lines.
    1000000`, many small shelters and a tolerance of 2 for each, and then `lend county on, arrive arena
    1000000, tick 2, lend county off, tick`. That takes 0.06 s with 10,000 shelters, 5 s with 100,000
    and 20 s with 200,000. With 500,000 it was stopped after 70 s.
+
+## 2027-01-08, at 2dd8a1e (a second look at the same code)
+**No bug found.**
+
+### What was tried
+The review above had its exact model only for a perfect network, and looked mostly at recounts. This
+one looked at bad networks, at what the earlier tickets promised, and at lending during an outage.
+- 4,000 generated scripts, with up to 20 shelters and 5 readers, most with losses, repeats or delays
+  of up to 100 ticks. A checker rebuilt the true count, shares, pending lists and loans from the
+  printed events alone, and they matched every row and list. No share fell below 1, nobody lent more
+  than half, and the last `settle` kept its deadline. Splitting up a `tick`, or adding `show`, changed
+  no row. 1,000 of them also caught up without `settle`, with 30% to 80% of messages lost.
+- Three tickets promise that other runs print what they did before. Builds from before the recount,
+  before lending and before overlapping shifts were mended each printed the same, on at least 4,000
+  scripts that the promise covers. `settle` with lending on was left out, since its ticket changes it.
+- The given cases of all four tickets that had any, and examples.jsonl.
+- 3,000 shifts between two working shelters, amid the others' shifts, cuts and crashes. Each took four
+  ticks.
+- 500 `random` runs, which played the same steps with `--lend` as without. The rates of loss and
+  repeats, and the spread of delays, were as set.
+- Odd numbers (`+3`, `003`, `1,000`), names in Persian and emoji, no-break spaces and escape codes. A
+  folder, a missing file or UTF-16 as the script, closed input, and output to a full disk.
+- A year of ticks, one a minute, at 50 shelters with nightly recounts (4 s). Also `random` for
+  1,000,000 ticks (2 s), 50,000 chained shifts (2 s), 1,000 readers and ten billion beds.
+
+### For the owner to decide
+These are besides the five above, which are still open. Commas separate a script's lines.
+
+1. **Lending can double a wait during an outage.** In examples/busload.txt, give hall1 `150 of 150`,
+   and replace `settle` with `tick 6, cut arena, arrive hall1 150, tick 1000`. hall1 and its link
+   work, but its last arrival is accepted at tick 305. Without lending it's tick 155, and with lending
+   and no cut it's tick 49. The arena holds all that can be lent, including half of hall1's own share,
+   and can't safely be made to give it up. That follows the ticket, but README.md shows only the gain.
+2. **One reader's outage stops the shelters for every reader.** In
+   `shelter north 30 of 40, reader county 4, reader state 10, crash state, arrive north 30, tick 1000`,
+   north accepts 10 and no more. County, whose link works, shows 16..24 free beds at a full shelter
+   until state is back. NOTES.md chooses this, though a reader that's down displays no range.
+3. **A lender can be left waiting on a shelter that had no part in its loan.** In
+   `shelter a 30 of 40, shelter b 40 of 40, shelter c 30 of 40, reader county 24, lend county on,
+   cut c, shift county 4 from c to b, arrive b 40, tick 1000`, tick 8 says `county returns 4 from b to
+   a`. Both are working and idle, yet the shares are still 4/12/8 at tick 1000. By the rule for chains,
+   b keeps a's share and passes on what c owes it. Without lending, a keeps its 8.
+4. **Lending at only one of two equally strict readers does nothing for a queue.** Add `reader state
+   24` to examples/busload.txt. County makes its loans, and the arena's share shows as 13, but the bus
+   still takes 149 ticks. README.md doesn't say that both have to lend.
+5. **A tick can get a row in which no cell has changed.** `shelter a 30 of 40, shelter b 30 of 40,
+   reader county 8, cut a, shift county 2 from b to a, tick 3, shift county 2 from a to b, settle`
+   prints `a gives up 2 to county; a gains 2 from county` at tick 5, with the shares still 4/2. NOTES.md
+   gives a tick a row only if something changed. The row is true and useful, so it isn't counted as a
+   bug, but the note could say so.
