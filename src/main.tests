@@ -1056,6 +1056,171 @@ test "a recount counts the changes that are pending, and waits behind them" with
   expect_output(two_shelters + steps, timeline)
 }
 
+test "a mistyped recount goes no further once it's corrected" with scenarios {
+  input = """
+    shelter north 0 of 40
+    reader county 4
+    recount north 40
+    recount north 0
+    show
+    settle
+    """
+  timeline = """
+    tick  true  county ±4  shares  pending  event
+    0     0     0..4       4       0        start
+    0     4     0..4       4       36       recount at north finds 40 free (40 more); north accepts 4
+    0     4     0..4       4       4        recount at north finds 0 free (40 fewer); north accepts 72
+      pending at north: 4 arrivals
+    0     4     0..4       4       4        all outages end
+    2     4     0..8       4       4        county updates
+    3     0     0..8       4       0        north accepts 4
+    4     0     0..4       4       0        county updates
+    5     0     0..4       4       0        end
+      nothing is pending
+    messages: 8 sent, 0 repeated, 0 lost
+    changes: 80 recorded, 80 accepted, 0 pending
+
+    """
+  expect_output(input, timeline)
+}
+
+test "what's left of a corrected recount waits for share, and the rest uses none" with scenarios {
+  input = """
+    shelter north 0 of 40
+    reader county 4
+    recount north 40
+    recount north 8
+    show
+    settle
+    """
+  timeline = """
+    tick  true  county ±4  shares  pending  event
+    0     0     0..4       4       0        start
+    0     4     0..4       4       36       recount at north finds 40 free (40 more); north accepts 4
+    0     4     0..4       4       68       recount at north finds 8 free (32 fewer)
+      pending at north: 36 departures, 32 arrivals
+    0     4     0..4       4       68       all outages end
+    2     4     0..8       4       68       county updates
+    3     8     0..8       4       0        north accepts 68
+    4     8     4..12      4       0        county updates
+    5     8     4..12      4       0        end
+      nothing is pending
+    messages: 8 sent, 0 repeated, 0 lost
+    changes: 72 recorded, 72 accepted, 0 pending
+
+    """
+  expect_output(input, timeline)
+}
+
+test "a stretch may hold real arrivals, and is accepted while cut off" with scenarios {
+  input = """
+    shelter north 3 of 40
+    reader county 4
+    reader state 10
+    cut north
+    recount north 30
+    arrive north 1
+    tick 3
+    recount north 2
+    leave north 6
+    show
+    mend north
+    settle
+    """
+  timeline = """
+    tick  true  county ±4  shares  state ±10  shares  pending  event
+    0     3     0..7       4       0..13      10      0        start
+    0     3     0..7       4       0..13      10      0        north is cut off from every reader
+    0     7     0..7       4       0..13      10      23       recount at north finds 30 free (27 more); north accepts 4
+    0     7     0..7       4       0..13      10      24       1 arrival at north
+    3     7     0..7       4       0..13      10      5        recount at north finds 2 free (27 fewer); north accepts 46
+    3     7     0..7       4       0..13      10      11       6 departures at north
+      pending at north: 5 arrivals, 6 departures
+    3     7     0..7       4       0..13      10      11       north is reconnected to every reader
+    3     7     0..7       4       0..13      10      11       all outages end
+    5     7     3..11      4       0..13      10      11       county updates
+    6     3     3..11      4       0..13      10      7        north accepts 4
+    7     3     0..7       4       0..13      10      7        county updates
+    8     5     0..7       4       0..13      10      3        north accepts 4
+    9     5     1..9       4       0..13      10      3        county updates
+    10    8     1..9       4       0..13      10      0        north accepts 3
+    11    8     4..12      4       0..18      10      0        county updates; state updates
+    12    8     4..12      4       0..18      10      0        end
+      nothing is pending
+    messages: 27 sent, 0 repeated, 3 lost
+    changes: 61 recorded, 61 accepted, 0 pending
+
+    """
+  expect_output(input, timeline)
+}
+
+test "a stretch waits for a restart, and ends at the latest recount" with scenarios {
+  input = """
+    shelter north 30 of 40
+    reader county 4
+    crash north
+    recount north 3
+    recount north 30
+    arrive north 4
+    leave north 4
+    tick 2
+    show
+    restart north
+    tick
+    """
+  timeline = """
+    tick  true  county ±4  shares  pending  event
+    0     30    26..34     4       0        start
+    0     30    26..34     4       0        north crashes
+    0     30    26..34     4       27       recount at north finds 3 free (27 fewer)
+    0     30    26..34     4       54       recount at north finds 30 free (27 more)
+    0     30    26..34     4       58       4 arrivals at north
+    0     30    26..34     4       62       4 departures at north
+      pending at north: 27 arrivals, 27 departures, 4 arrivals, 4 departures
+    2     30    26..34     4       62       north restarts
+    3     26    26..34     4       4        north accepts 58
+    3     26    26..34     4       4        end
+      pending at north: 4 departures
+    messages: 1 sent, 0 repeated, 0 lost
+    changes: 62 recorded, 58 accepted, 4 pending
+
+    """
+  expect_output(input, timeline)
+}
+
+test "a recount with no change lets a stretch through" with scenarios {
+  input = """
+    shelter north 30 of 40
+    reader county 4
+    cut north
+    arrive north 10
+    leave north 6
+    arrive north 3
+    leave north 3
+    show
+    recount north 26
+    recount north 26
+    """
+  timeline = """
+    tick  true  county ±4  shares  pending  event
+    0     30    26..34     4       0        start
+    0     30    26..34     4       0        north is cut off from every reader
+    0     26    26..34     4       6        10 arrivals at north; north accepts 4
+    0     26    26..34     4       12       6 departures at north
+    0     26    26..34     4       15       3 arrivals at north
+    0     26    26..34     4       18       3 departures at north
+      pending at north: 6 arrivals, 6 departures, 3 arrivals, 3 departures
+    0     26    26..34     4       0        recount at north finds 26 free (no change); north accepts 18
+    0     26    26..34     4       0        recount at north finds 26 free (no change)
+    0     26    26..34     4       0        end
+      nothing is pending
+    messages: 0 sent, 0 repeated, 0 lost
+    changes: 22 recorded, 22 accepted, 0 pending
+
+    """
+  expect_output(input, timeline)
+}
+
 test "a recount needs a shelter, and a figure within its beds" with scenarios {
   setup = two_shelters + "reader county 8\n"
   with_tool(() => {
