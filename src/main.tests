@@ -1466,6 +1466,29 @@ test "recounts keep the rules among arrivals and outages, and a repeat changes n
   })
 }
 
+test "no row takes the true count away from the latest recount" (seed: Int) with scenarios {
+  var rng = random.new(seed), input = "shelter a 10 of 20\nshelter b 0 of 5\nreader r 6\n"
+  for _ in 0..15 {
+    input.add("arrive a {rng.below(8)}\nleave a {rng.below(8)}\nrecount a {rng.below(21)}\n")
+    for _ in 0..rng.below(5) { input.add("{troubles[rng.below(troubles.size)]}\n") }
+  }
+
+  with_tool(() => {
+    output = run_command("run -", input: input + "settle").stdout
+    var count = 10, figure: Int? = none  // There's no figure once people have come or gone.
+    for row in output.lines().filter(line => line[0].is_digit()) {
+      cells = row.words().list()
+      if cells[5..] is ["recount", "at", _, "finds", found, ..] { figure = number(found) }
+      if cells[5..] is [_, _, "at", ..] { figure = none }
+      next = number(cells[1])
+      if figure is some(free) { expect min(count, free) <= next <= max(count, free) }
+      count = next
+    }
+
+    expect figure == count
+  })
+}
+
 test "the default random run has each kind of trouble, and its seed repeats it" with scenarios {
   with_tool(() => {
     output = run_command("random").stdout

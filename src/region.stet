@@ -23,9 +23,12 @@ pub type Region {
     @shelters.size == old @shelters.size
       and every s, shelter in @shelters { undoes_nothing((old @shelters)[s], shelter) }
   }
-  // No change is discarded, reordered or made up. `record` has a claim of its own.
-  claim every method except [record] {
+  // No change is discarded, reordered or made up. `record` and `recount` have claims of their own.
+  claim every method except [record, recount] {
     every s, shelter in @shelters { shelter.register == (old @shelters)[s].register }
+  }
+  claim every method {
+    every s, shelter in @shelters { only_nears_figure((old @shelters)[s], shelter) }
   }
   claim every method {
     @readers.size == old @readers.size
@@ -137,6 +140,14 @@ pub spec fn changes_only(node: Node, before: Region, after: Region) -> Bool {
 spec fn have_same_own_shares(before: Reader, after: Reader) -> Bool {
   before.accounts.size == after.accounts.size
     and every s, account in after.accounts { account.own_share == before.accounts[s].own_share }
+}
+
+// Until it gets past its latest recount, a shelter's part of the true count moves only toward that
+// figure, and never beyond it.
+spec fn only_nears_figure(before: Shelter, after: Shelter) -> Bool {
+  figure = after.register.figure
+  after.accepted > after.register.recounted
+    or min(before.free, figure) <= after.free <= max(before.free, figure)
 }
 
 // What's accepted stays accepted, and share that's given up stays given up.
@@ -255,7 +266,20 @@ pub fn Region.record(edit self, shelter: Size, change: Change) -> Bool {
     after.register.changes == if result and s == shelter { before + [change] } else { before }
   }
 
+  // No recount is forgotten, and this isn't taken for one.
+  claim every s, after in @shelters {
+    before = (old @shelters)[s].register
+    after.register.figure == before.figure and after.register.recounted == before.recounted
+  }
+
   @shelters[shelter].record(change)
+}
+
+pub fn Region.recount(edit self, shelter: Size, free: Beds) {
+  claim @shelters[shelter].register.is_recount_of((old @shelters)[shelter].register, free)
+  claim changes_only(:shelter(shelter), old self, self)
+
+  @shelters[shelter].recount(free)
 }
 
 pub fn Region.shift(edit self, reader: Size, beds: Beds, from: Size, to: Size) -> Shift {

@@ -84,6 +84,8 @@ pub fn Shelter.record(edit self, change: Change) -> Bool {
   @register.record(change)
 }
 
+pub fn Shelter.recount(edit self, free: Beds) { @register.recount(free) }
+
 pub fn Shelter.hear(edit self, reader: Size, terms: Terms) {
   if @is_up { @heard[reader] = @heard[reader].merged(terms) }
 }

@@ -18,7 +18,7 @@ pub type Simulation { setup: Setup, region: Region, timeline: Timeline, last_see
   claim every r, reader in @region.readers { reader.tolerance == @setup.readers[r].tolerance }
   // Region's own claims wouldn't stop a step from swapping in a fresh region, or an earlier one.
   claim every method { @region.follows(old @region) }
-  claim every method except [apply, record, recount, enter, shift, set_lending] {
+  claim every method except [apply, record, recount, shift, set_lending] {
     @region.has_requests_of(old @region)
   }
 
@@ -72,7 +72,17 @@ fn Simulation.record(edit self, shelter: Size, change: Change, count: Beds) {
   claim steps.records(old @region, @region, shelter, change, count)
   claim not @region.shelters[shelter].is_up or @region.shelters[shelter].can_accept_no_more()
 
-  recorded = @enter(shelter, change, count)
+  spec before = @region.shelters[shelter].register
+  var recorded = 0
+  while recorded < count and @region.record(shelter, change) {
+    invariant @region.shelters[shelter].register.room_for(change)
+      == before.room_for(change) - recorded
+
+    recorded += 1
+  }
+
+  // The shelter accepts what it can at once, without waiting for a tick.
+  @region.save(:shelter(shelter))
   var event = "{display.counted(change, count)} at {@setup.shelters[shelter].name}"
   if recorded < count {
     reason = if change is :arrival { "full" } else { "empty" }
@@ -82,8 +92,6 @@ fn Simulation.record(edit self, shelter: Size, change: Change, count: Beds) {
   @print_row(event)
 }
 
-// The difference is entered as the people who slipped in or out. So it waits for room in the shares
-// like any other change, or else the true count could leave a range that's on display.
 fn Simulation.recount(edit self, shelter: Size, free: Beds) {
   require shelter < @region.shelters.size
   require free <= @region.shelters[shelter].register.capacity
@@ -96,30 +104,10 @@ fn Simulation.recount(edit self, shelter: Size, free: Beds) {
   claim if @region.shelters[shelter].pending().is_empty() { @region.shelters[shelter].free == free }
 
   difference = free - @region.shelters[shelter].register.free
-  _ = @enter(shelter, if difference < 0 { :arrival } else { :departure }, difference.abs())
+  @region.recount(shelter, free)
+  @region.save(:shelter(shelter))
   name = @setup.shelters[shelter].name
   @print_row("recount at {name} finds {free} free ({display.fewer_or_more(difference)})")
-}
-
-// Writes changes in a shelter's register, and returns how many there was room for. The shelter
-// accepts what it can at once, without waiting for a tick.
-fn Simulation.enter(edit self, shelter: Size, change: Change, count: Beds) -> Int {
-  require shelter < @region.shelters.size
-
-  claim steps.records(old @region, @region, shelter, change, count)
-  claim not @region.shelters[shelter].is_up or @region.shelters[shelter].can_accept_no_more()
-
-  spec before = @region.shelters[shelter].register
-  var recorded = 0
-  while recorded < count and @region.record(shelter, change) {
-    invariant @region.shelters[shelter].register.room_for(change)
-      == before.room_for(change) - recorded
-
-    recorded += 1
-  }
-
-  @region.save(:shelter(shelter))
-  recorded
 }
 
 fn Simulation.shift(edit self, reader: Size, beds: Beds, from: Size, to: Size) {

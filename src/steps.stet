@@ -46,13 +46,9 @@ pub spec fn records(
     and after.has_outages_of(before)
 }
 
-// The register takes the figure, by one change for each bed of difference.
+// The shelter's register takes the figure, as its latest recount.
 pub spec fn recounts(before: Region, after: Region, shelter: Size, free: Beds) -> Bool {
-  was = before.shelters[shelter].register
-  now = after.shelters[shelter].register
-  now.free == free
-    and now.capacity == was.capacity
-    and now.changes.size == was.changes.size + (free - was.free).abs()
+  after.shelters[shelter].register.is_recount_of(before.shelters[shelter].register, free)
     and changes_only(:shelter(shelter), before, after)
     and after.has_outages_of(before)
 }
