@@ -1,14 +1,5 @@
 # Notes
 
-## Open questions
-- **Should a recount move `true` at once, even when it doesn't fit in the shelter's shares?** The
-  ticket says that the figure "becomes north's count at once", and that readers learn of it by
-  today's reports. But with 30 free beds and a share of 4, `recount north 10` would then put the
-  true count outside a range on display, against rules 1 and 4. At a shelter that's down, it would
-  be a save, against rule 6. For now those rules win. The desk's register always takes the figure at
-  once. `true` moves in the same row as far as the shares allow, and the rest of the difference is
-  pending, behind any changes that were already waiting.
-
 ## Rules that must always hold
 1. The true count of free beds, by the changes accepted so far, is within every range on display.
 2. No range reaches further from its reader's count than that reader's tolerance.
@@ -36,20 +27,24 @@
 15. After a recount, the desk's register has just that many free beds, and later arrivals and
     departures find the shelter full or empty by that figure.
 16. The same recount twice in a row corrects the count only once.
+17. From a recount until all the changes up to it are accepted, that shelter's part of the true count
+    never moves away from the latest figure.
 
 ## Other rules
 - Every shelter keeps a share of at least 1. So a tolerance is at least the number of shelters, and
   a shift that would take the last bed of a shelter's own share is refused, whatever it has lent or
   borrowed.
-- An unacknowledged arrival and departure don't cancel out: each uses one bed of the share. The
-  reader may hold a report from between the two, whose acknowledgment was lost.
+- An unacknowledged arrival and departure don't cancel out: each uses one bed of the share, unless
+  it's in a stretch. The reader may hold a report from between the two, whose acknowledgment was lost.
 - The desk's register outlives a crash. People who come or go while a shelter's node is down are
   written there, and are pending until the node is back.
 - A running shelter saves at each `arrive`, `leave` or `recount`, even one that changes nothing, as
   well as in each tick.
 - A recount's difference is from the desk's register, pending changes included. It's written there
   as an arrival for each bed fewer, or a departure for each bed more, and the pending lists show it
-  as those. It cancels no change that's waiting.
+  as those. It removes no change that's waiting.
+- A recount at a shelter that's down is written in the register too. Any stretch waits for the first
+  save after the restart.
 - Crashing a node that's down, or restarting one that's running, gets a row and changes nothing.
 - A change is one bed. So a group can be accepted in part, with the rest pending.
 - An arrival at a full shelter, or a departure from an empty one, is refused on the spot and is

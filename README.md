@@ -49,8 +49,13 @@ With it, each idle shelter lends half of its share, and that takes 27 ticks. The
 - **A shelter** (src/shelter.stet) accepts a change only if its unacknowledged changes will still
   fit in its share of every reader's tolerance. It pushes a report once half of a share is in use.
 - **A recount** sets the desk's register to the figure that staff counted, by an arrival for each bed
-  fewer or a departure for each bed more. Those are accepted like any others, so `true` moves in the
-  same row as far as the shares allow, and the rest is pending (see the question in NOTES.md).
+  fewer or a departure for each bed more. Those wait their turn, so `true` moves in the same row as
+  far as the shares allow, and the rest is pending.
+- **A stretch** starts at the front of a pending list, has as many arrivals as departures, and has
+  nothing recorded after that shelter's latest recount, even one with no change. In every save, a
+  shelter accepts the longest stretch all together, first and again after each other change. It moves
+  no count, so it uses no share, brings no push nearer and holds up no recall. The usual reports carry
+  it. So a mistyped recount goes no further once it's corrected.
 - **A reader** (src/reader.stet) saves a report before it acknowledges it. Its range is the counts
   that it has saved, give or take the share that each shelter may be holding.
 - **To shift a share,** the reader recalls it. The shelter waits until it's out of use, saves that
@@ -101,9 +106,12 @@ messages. Most of their claims are in src/region.stet and src/reader.stet.
 - A range reaches no further than the tolerance from its reader's count. It's never below zero, or
   above the region's beds.
 - The shares on the shelters' disks never add up to more than the tolerance, and no shelter has more
-  unacknowledged changes than its share. Share that it has given up comes back only by a new grant,
-  and a reader never hears that it's given up before that's saved. Once a shelter has saved a recall,
-  no new change uses that share.
+  share in use than it holds. Share that it has given up comes back only by a new grant, and a reader
+  never hears that it's given up before that's saved. Once a shelter has saved a recall, no new change
+  uses that share.
+- From a recount until all the changes up to it are accepted, that shelter's part of `true` never
+  moves away from the latest figure, or past it. Those changes use a bed of share for each bed that
+  the count moves, so a stretch uses none. Each later change uses one.
 - Only a full shelter refuses an arrival, and only an empty one refuses a departure, even during
   a crash.
 - No recorded change is discarded, repeated or reordered, and what's accepted stays accepted.
@@ -139,7 +147,7 @@ src/settling.stet), from any state.
   departures find the shelter full or empty by that figure.
 - A recount adds one change for each bed of difference, so the same recount twice in a row adds none
   the second time. A running shelter then saves. If that leaves nothing pending, its part of `true` is
-  the figure at once. Otherwise the rest waits its turn, like any other change.
+  the figure at once. Otherwise the rest waits its turn.
 - Whatever else is down or cut off, two running nodes whose link loses and delays nothing hear each
   other's pushes, answers, recalls and grants in the tick in which they're due.
 - A shift's receiver holds all of its own share after four ticks in a row, whatever state the other
@@ -150,12 +158,12 @@ src/settling.stet), from any state.
   - The receiver is owed share by that giver alone, and has none to give up itself.
   - Neither shelter lends or borrows meanwhile.
 - After each tick, and after people come or go there or it has a recount, a running shelter has a
-  change pending only if it has used all that some reader allows it.
+  change pending only if it has used all that some reader allows it, and no stretch is left.
 - A running shelter pushes in every tick that finds at least half of a share in use, and in every
   tenth tick. A group that comes between two ticks can use all of a share first, but never more.
 - `settle` takes at most 15 ticks, plus two for each change in the longest pending list, plus ten if
-  any reader has lending on. By then every change is accepted, no loan is left, each shelter holds
-  just its own share, and every reader's count is the true one.
+  any reader has lending on. By then every change is accepted and acknowledged, no loan is left, each
+  shelter holds just its own share, and every reader's count is the true one.
 
 The proofs are about the simulated world. There, a save is atomic, disks and the desks' registers
 survive a crash, and messages are never corrupted. Catching up is only proved once every node is

@@ -6,7 +6,8 @@ import ./register { Beds }
 pub data Report {
   recorded: Size,  // How many changes are in the shelter's register.
   accepted: Size,  // How many of them it has accepted.
-  free: Beds,      // Its free beds after those changes.
+  used: Size,      // How many of those have used share, which is all but the ones in stretches.
+  free: Beds,      // Its free beds after the accepted changes.
   granted: Size,   // All the share that it has ever received.
   released: Size,  // All the share that it has ever given up.
 }
@@ -16,6 +17,7 @@ pub fn Report.pending(self) -> Int { @recorded - @accepted }
 // From a reader to a shelter.
 pub data Terms {
   acknowledged: Size,  // How many of the shelter's changes the reader has saved.
+  cleared: Size,       // How many of those had used share.
   granted: Size,       // All the share that the reader has ever given it.
   recalled: Size,      // All the share that the reader has ever asked for back.
   reclaimed: Size,     // How much of that it knows was given up.
@@ -26,10 +28,11 @@ pub fn Terms.allowance(self) -> Int { @granted - @recalled }
 
 // Combines two of a shelter's reports, whichever was sent first.
 pub fn Report.merged(self, other: Report) -> Report {
-  latest = if other.accepted > @accepted { other } else { self }
+  latest = if other.used > @used { other } else { self }
   Report {
     ..latest,
     recorded: max(@recorded, other.recorded),
+    accepted: max(@accepted, other.accepted),
     granted: max(@granted, other.granted),
     released: max(@released, other.released),
   }
@@ -38,17 +41,19 @@ pub fn Report.merged(self, other: Report) -> Report {
 pub fn Terms.merged(self, other: Terms) -> Terms {
   Terms {
     acknowledged: max(@acknowledged, other.acknowledged),
+    cleared: max(@cleared, other.cleared),
     granted: max(@granted, other.granted),
     recalled: max(@recalled, other.recalled),
     reclaimed: max(@reclaimed, other.reclaimed),
   }
 }
 
-// Whether a shelter that now reports `later` could have sent this. Each change in between has moved
-// its count by at most one bed.
+// Whether a shelter that now reports `later` could have sent this. Its count has since moved by at
+// most a bed for each change that used share.
 pub spec fn Report.precedes(self, later: Report) -> Bool {
-  between = later.accepted - @accepted
+  between = later.used - @used
   -between <= later.free - @free <= between
+    and between <= later.accepted - @accepted
     and @accepted <= @recorded <= later.recorded
     and @granted <= later.granted
     and @released <= later.released
@@ -57,6 +62,7 @@ pub spec fn Report.precedes(self, later: Report) -> Bool {
 pub spec fn Report.is_as_new_as(self, other: Report) -> Bool {
   @recorded >= other.recorded
     and @accepted >= other.accepted
+    and @used >= other.used
     and @granted >= other.granted
     and @released >= other.released
 }
@@ -64,7 +70,13 @@ pub spec fn Report.is_as_new_as(self, other: Report) -> Bool {
 // Whether a reader that now offers `later` could have sent this.
 pub spec fn Terms.precedes(self, later: Terms) -> Bool {
   @acknowledged <= later.acknowledged
+    and @cleared <= later.cleared
     and @granted <= later.granted
     and @recalled <= later.recalled
     and @reclaimed <= later.reclaimed
+}
+
+// Whether a shelter that now reports this has share in use only for unacknowledged changes.
+pub spec fn Terms.clear_all_acknowledged(self, report: Report) -> Bool {
+  report.used - @cleared <= report.accepted - @acknowledged
 }

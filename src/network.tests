@@ -1,7 +1,14 @@
 const link = Link { shelter: 0, reader: 0 }
 
 fn numbered(number: Size) -> Message {
-  :report(Report { recorded: number, accepted: number, free: 0, granted: 1, released: 0 })
+  :report(Report {
+    recorded: number,
+    accepted: number,
+    used: number,
+    free: 0,
+    granted: 1,
+    released: 0,
+  })
 }
 
 // Sends 100 numbered messages, and returns the numbers in the order that they arrive.

@@ -28,7 +28,7 @@ pub type Region {
     every s, shelter in @shelters { shelter.register == (old @shelters)[s].register }
   }
   claim every method {
-    every s, shelter in @shelters { only_nears_figure((old @shelters)[s], shelter) }
+    every s, shelter in @shelters { shelter.only_nears_figure((old @shelters)[s]) }
   }
   claim every method {
     @readers.size == old @readers.size
@@ -142,14 +142,6 @@ spec fn have_same_own_shares(before: Reader, after: Reader) -> Bool {
     and every s, account in after.accounts { account.own_share == before.accounts[s].own_share }
 }
 
-// Until it gets past its latest recount, a shelter's part of the true count moves only toward that
-// figure, and never beyond it.
-spec fn only_nears_figure(before: Shelter, after: Shelter) -> Bool {
-  figure = after.register.figure
-  after.accepted > after.register.recounted
-    or min(before.free, figure) <= after.free <= max(before.free, figure)
-}
-
 // What's accepted stays accepted, and share that's given up stays given up.
 spec fn undoes_nothing(before: Shelter, after: Shelter) -> Bool {
   before.accepted <= after.accepted
@@ -190,6 +182,8 @@ spec fn are_consistent(shelter: Shelter, s: Size, reader: Reader, r: Size) -> Bo
     and account.report.precedes(shelter.report(r))
     and reader.heard[s].precedes(shelter.report(r))
     and shelter.heard[r].precedes(account.terms())
+    and shelter.heard[r].clear_all_acknowledged(shelter.report(r))
+    and shelter.shares[r].terms.clear_all_acknowledged(shelter.report(r))
 }
 
 // A packet says nothing that its sender hasn't saved.
@@ -198,6 +192,7 @@ spec fn is_genuine(packet: Packet, shelters: [Shelter], readers: [Reader]) -> Bo
   shelter < shelters.size and reader < readers.size and match packet.message {
     :report(report) => report.precedes(shelters[shelter].report(reader))
     :terms(terms) => terms.precedes(readers[reader].accounts[shelter].terms())
+      and terms.clear_all_acknowledged(shelters[shelter].report(reader))
   }
 }
 
@@ -251,7 +246,7 @@ pub proof fn shares_fit_tolerance(region: Region, reader: Size) {
   claim region.shelters.sum(shelter => shelter.shares[reader].held()) <= tolerance
   claim every shelter in region.shelters {
     share = shelter.shares[reader]
-    0 <= share.unacknowledged(shelter.accepted) <= share.held()
+    0 <= share.in_use(shelter.used) <= share.held()
   }
 }
 

@@ -19,9 +19,21 @@ pub type Register {
   // the opening count stands for it.
   pub readonly figure: Beds,
   pub readonly recounted: Size = 0,
+
+  // For each number of free beds on the way there, from the fewest up, how many changes lead to the
+  // last time that it was reached. This saves searching a long pending list after every change.
+  fewest_free: Beds,
+  last_reached: Deque<Size> = Deque.of([0]),
 }
   claim @free == @opening_free + net_effect(@changes)
   claim @recounted <= @changes.size and @figure == @free_after(@recounted)
+  claim every at in 0..@last_reached.size {
+    @last_reached[at] <= @recounted and @free_after(@last_reached[at]) == @fewest_free + at
+  }
+  claim every count in 0..=@recounted {
+    at = @free_after(count) - @fewest_free
+    0 <= at < @last_reached.size and count <= @last_reached[at]
+  }
   // The shelter was never overfull, and nobody left it while it was empty.
   claim every count in 0..=@changes.size {
     0 <= @opening_free + net_effect(@changes[..count]) <= @capacity
@@ -43,7 +55,7 @@ pub spec fn Register.room_for(self, change: Change) -> Int {
 pub fn Register.new(free: Beds, capacity: Beds) -> Register {
   require free <= capacity
 
-  Register { capacity, opening_free: free, changes: [], free, figure: free }
+  Register { capacity, opening_free: free, changes: [], free, figure: free, fewest_free: free }
 }
 
 // Returns false for a change that can't have happened: an arrival at a full shelter, or a departure
@@ -69,8 +81,23 @@ pub fn Register.recount(edit self, free: Beds) {
 
   @changes.grow_by((free - @free).abs(), if free < @free { :arrival } else { :departure })
   @free = free
-  @figure = free
-  @recounted = @changes.size
+  while @recounted < @changes.size { @recount_next_change() }
+}
+
+fn Register.recount_next_change(edit self) {
+  claim @recounted == old @recounted + 1
+
+  @figure += @changes[@recounted].effect
+  @recounted += 1
+  if @figure < @fewest_free {
+    @fewest_free = @figure
+    @last_reached.push_front(@recounted)
+    prove every at in 1..@last_reached.size { @last_reached[at] == (old @last_reached)[at - 1] }
+  } else if @figure == @fewest_free + @last_reached.size {
+    @last_reached.push_back(@recounted)
+  } else {
+    @last_reached[@figure - @fewest_free] = @recounted
+  }
 }
 
 // The register has taken the figure, by one change for each bed of difference.
@@ -80,6 +107,34 @@ pub spec fn Register.is_recount_of(self, before: Register, free: Beds) -> Bool {
     and @opening_free == before.opening_free
     and before.changes.is_prefix_of(@changes)
     and @recounted == @changes.size == before.changes.size + (free - before.free).abs()
+    and if @recounted == before.recounted { self == before }
+}
+
+// A stretch has as many arrivals as departures, and nothing recorded after the latest recount.
+pub spec fn Register.is_stretch(self, start: Int, end: Int) -> Bool {
+  0 <= start < end <= @recounted and @free_after(end) == @free_after(start)
+}
+
+// Where the longest stretch from `start` ends, or `start` if there's none. `free` is the free beds
+// at `start`.
+pub fn Register.stretch_end(self, start: Size, free: Beds) -> Size {
+  proved require start <= @changes.size and free == @free_after(start)
+  claim result == start or @is_stretch(start, result)
+  claim every end in result + 1..=@recounted { not @is_stretch(start, end) }
+
+  if start < @recounted { @last_reached[free - @fewest_free] } else { start }
+}
+
+// Where no stretch starts, the count stays on the side that its next change takes it to, right up
+// to the latest recount. It moves a bed at a time, so it couldn't cross back without ending one.
+pub proof fn never_turns_back(register: Register, start: Int, end: Int) {
+  require 0 <= start < end <= register.recounted
+  require every other in start + 1..=end { not register.is_stretch(start, other) }
+
+  spec moved = register.free_after(end) - register.free_after(start)
+  claim if register.changes[start] is :arrival { moved < 0 } else { moved > 0 }
+
+  if end > start + 1 { never_turns_back(register, start, end - 1) }
 }
 
 test "a full shelter takes nobody, and nobody leaves an empty one" {

@@ -1,7 +1,7 @@
 // The rules that a shelter's node follows. What it hears waits in memory, and has no effect until
 // `save` writes it to disk. It accepts changes and reports only by what's on disk.
 import ./messages { Report, Terms }
-import ./register { Beds, Change, Register, net_effect }
+import ./register { Beds, Change, Register, net_effect, never_turns_back }
 
 // A shelter's part of one reader's tolerance.
 pub data Share { terms: Terms, released: Size = 0 }
@@ -10,25 +10,26 @@ pub data Share { terms: Terms, released: Size = 0 }
 // recalled is still in use.
 pub fn Share.held(self) -> Int { @terms.granted - @released }
 
-pub fn Share.unacknowledged(self, accepted: Size) -> Int { accepted - @terms.acknowledged }
+// A change that uses share keeps one bed of it, until it's acknowledged.
+pub fn Share.in_use(self, used: Size) -> Int { used - @terms.cleared }
 
-// The count of accepted changes at which the allowance is used up.
-pub fn Share.ceiling(self) -> Int { @terms.acknowledged + @terms.allowance() }
+// What the shelter's `used` will be when the allowance is used up.
+pub fn Share.ceiling(self) -> Int { @terms.cleared + @terms.allowance() }
 
-pub spec fn Share.covers(self, accepted: Size) -> Bool {
-  @unacknowledged(accepted) <= @held() and @released <= @terms.recalled
+pub spec fn Share.covers(self, used: Size) -> Bool {
+  @in_use(used) <= @held() and @released <= @terms.recalled
 }
 
 // Whether no more of the allowance is left than is in use, or the reader may not know of all that
 // was given up.
-pub spec fn Share.calls_for_push(self, accepted: Int) -> Bool {
-  in_use = accepted - @terms.acknowledged
+pub spec fn Share.calls_for_push(self, used: Int) -> Bool {
+  in_use = used - @terms.cleared
   @terms.granted - @terms.recalled - in_use <= in_use or @released > @terms.reclaimed
 }
 
 // Takes up newer terms, and gives up as much of what they recall as isn't in use.
-fn Share.renewed(self, terms: Terms, accepted: Size) -> Share {
-  unused = terms.granted - (accepted - terms.acknowledged)
+fn Share.renewed(self, terms: Terms, used: Size) -> Share {
+  unused = terms.granted - (used - terms.cleared)
   Share { terms, released: max(@released, min(terms.recalled, unused)) }
 }
 
@@ -37,6 +38,7 @@ pub type Shelter {
 
   // On disk. The register's first `accepted` changes are accepted, and the rest are pending.
   pub readonly accepted: Size,
+  pub readonly used: Size,  // How many of them have used share.
   pub readonly free: Beds,
   pub readonly shares: List<Share>,  // By reader.
 
@@ -47,20 +49,23 @@ pub type Shelter {
   claim @accepted <= @register.changes.size and @heard.size == @shares.size
   claim @free == @register.opening_free + net_effect(@register.changes[..@accepted])
   claim @free <= @register.capacity
-  claim every share in @shares { share.covers(@accepted) }
+  claim every share in @shares { share.covers(@used) }
   claim every reader, share in @shares { share.terms.precedes(@heard[reader]) }
   // While it's down, it knows only what's on its disk.
   claim @is_up or every reader, share in @shares { @heard[reader] == share.terms }
 
 pub spec fn Shelter.has_disk_of(self, other: Shelter) -> Bool {
-  @accepted == other.accepted and @free == other.free and @shares == other.shares
+  @accepted == other.accepted
+    and @used == other.used
+    and @free == other.free
+    and @shares == other.shares
 }
 
 // `terms` has each reader's opening terms.
 pub fn Shelter.new(take register: Register, terms: [Terms]) -> Shelter {
   free = register.opening_free
   shares = terms.map(opening => Share { terms: opening })
-  Shelter { register, accepted: 0, free, shares, heard: terms, is_up: true }
+  Shelter { register, accepted: 0, used: 0, free, shares, heard: terms, is_up: true }
 }
 
 pub fn Shelter.pending(self) -> [Change] {
@@ -91,44 +96,79 @@ pub fn Shelter.hear(edit self, reader: Size, terms: Terms) {
 }
 
 // One atomic write, which takes up the terms that were heard, gives up recalled share, and accepts
-// the pending changes that every reader has room for.
+// the pending changes that every reader has room for. A stretch needs no room.
 pub fn Shelter.save(edit self) {
   claim @register == old @register and @accepted >= old @accepted
   claim if @is_up { @is_saved_from(old self) }
+  claim @only_nears_figure(old self)
 
   // No new change uses share that has been recalled.
-  claim @accepted == old @accepted or every share in @shares {
-    @accepted - share.terms.acknowledged <= share.terms.granted - share.terms.recalled
+  claim @used == old @used or every share in @shares {
+    @used - share.terms.cleared <= share.terms.granted - share.terms.recalled
   }
+
+  // It uses just the share that the changes it accepts were going to need.
+  claim @used + @share_needed() == old @used + (old self).share_needed()
 
   if not @is_up { return }
   for reader in 0..@shares.size {
-    @shares[reader] = @shares[reader].renewed(@heard[reader], @accepted)
+    @shares[reader] = @shares[reader].renewed(@heard[reader], @used)
   }
 
-  while @accepted < @register.changes.size and @shares.all(share => @accepted < share.ceiling()) {
+  @accepted = @register.stretch_end(@accepted, @free)
+  while @accepted < @register.changes.size and @shares.all(share => @used < share.ceiling()) {
+    invariant @has_no_stretch()
+    invariant @used + @share_needed() == old @used + (old self).share_needed()
+    invariant 0 <= @used - old @used <= @accepted - old @accepted
+    invariant @only_nears_figure(old self)
+
+    proof if @accepted < @register.recounted {
+      never_turns_back(@register, @accepted, @register.recounted)
+    }
+
     @free += @register.changes[@accepted].effect
-    @accepted += 1
+    @used += 1
+    @accepted = @register.stretch_end(@accepted + 1, @free)
   }
+}
+
+// Until it gets past its latest recount, a shelter's part of the true count moves only toward that
+// figure, and never beyond it.
+pub spec fn Shelter.only_nears_figure(self, before: Shelter) -> Bool {
+  figure = @register.figure
+  @accepted > @register.recounted or min(before.free, figure) <= @free <= max(before.free, figure)
+}
+
+// The pending changes need a bed of share for each bed between the count and the latest recount's
+// figure, however they get there, and one for each change after that recount.
+spec fn Shelter.share_needed(self) -> Int {
+  to_figure = if @accepted < @register.recounted { (@register.figure - @free).abs() } else { 0 }
+  to_figure + @register.changes.size - max(@accepted, @register.recounted)
 }
 
 // A running shelter's save puts nothing off. It takes up all that it has heard, gives up all the
 // recalled share that isn't in use, and accepts all that it can.
 pub spec fn Shelter.is_saved_from(self, before: Shelter) -> Bool {
   @heard == before.heard
+    and 0 <= @used - before.used <= @accepted - before.accepted
     and (every reader, share in @shares {
-      Terms { acknowledged, granted, recalled, .. } = share.terms
-      in_use = before.accepted - acknowledged
+      Terms { cleared, granted, recalled, .. } = share.terms
+      in_use = before.used - cleared
       share.terms == @heard[reader] and share.released >= min(recalled, granted - in_use)
     })
     and @can_accept_no_more()
 }
 
-// Nothing is pending, or else some reader's allowance is used up.
+// Nothing is pending, or else no stretch comes next and some reader's allowance is used up.
 pub spec fn Shelter.can_accept_no_more(self) -> Bool {
-  @accepted == @register.changes.size or any share in @shares {
-    @accepted - share.terms.acknowledged >= share.terms.granted - share.terms.recalled
-  }
+  @accepted == @register.changes.size
+    or (@has_no_stretch() and any share in @shares {
+      @used - share.terms.cleared >= share.terms.granted - share.terms.recalled
+    })
+}
+
+spec fn Shelter.has_no_stretch(self) -> Bool {
+  every end in @accepted + 1..=@register.recounted { not @register.is_stretch(@accepted, end) }
 }
 
 pub fn Shelter.report(self, reader: Size) -> Report {
@@ -136,6 +176,7 @@ pub fn Shelter.report(self, reader: Size) -> Report {
   Report {
     recorded: @register.changes.size,
     accepted: @accepted,
+    used: @used,
     free: @free,
     granted: share.terms.granted,
     released: share.released,
@@ -145,11 +186,10 @@ pub fn Shelter.report(self, reader: Size) -> Report {
 // A shelter pushes once half of an allowance is in use, so that the acknowledgment can be on its
 // way while it uses the rest. It also pushes until the reader knows of all that it has given up.
 pub fn Shelter.must_push(self, reader: Size) -> Bool {
-  claim result == @shares[reader].calls_for_push(@accepted)
+  claim result == @shares[reader].calls_for_push(@used)
 
   share = @shares[reader]
-  2 * share.unacknowledged(@accepted) >= share.terms.allowance()
-    or share.released > share.terms.reclaimed
+  2 * share.in_use(@used) >= share.terms.allowance() or share.released > share.terms.reclaimed
 }
 
 pub fn Shelter.crash(edit self) {

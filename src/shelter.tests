@@ -1,5 +1,5 @@
 fn terms(granted: Size, acknowledged: Size = 0, recalled: Size = 0) -> Terms {
-  Terms { acknowledged, granted, recalled, reclaimed: 0 }
+  Terms { acknowledged, cleared: acknowledged, granted, recalled, reclaimed: 0 }
 }
 
 // A shelter with 10 of its 20 beds free, and one reader for each share.
@@ -20,7 +20,8 @@ fn Shelter.agree(edit self, reader: Size, heard: Terms) {
 test "changes beyond the share wait in order until the earlier ones are acknowledged" {
   var shelter = with_shares([2])
   shelter.enter([:arrival, :arrival, :departure, :arrival])
-  expect shelter.report(0) == Report { recorded: 4, accepted: 2, free: 8, granted: 2, released: 0 }
+  expect shelter.report(0)
+    == Report { recorded: 4, accepted: 2, used: 2, free: 8, granted: 2, released: 0 }
   expect shelter.pending() == [:departure, :arrival]
 
   shelter.agree(0, terms(2, acknowledged: 1))
