@@ -176,6 +176,7 @@ overflow are checked at run time.
 - In every tick, a reader makes and keeps just the loans that the rule for loans calls for.
 - The order in which loans end, busy shelters are served and idle ones lend, and which debts a loan or
   its end adds or passes on.
+- An acknowledgment frees just the share that its changes used, even with stretches among them.
 - A late report never changes the pending count that a reader goes by.
 - A shift still takes four ticks if other shelters' shifts and outages begin in the middle of it.
 - Running nodes send no more messages than they should, in `settle` or at any other time.

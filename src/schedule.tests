@@ -25,7 +25,7 @@ fn act(edit region: Region, edit model: Model, edit rng: random.Rng) {
   reader = rng.below(2)
   link = Link { shelter, reader }
   node: Node = if rng.chance(0.5) { :shelter(shelter) } else { :reader(reader) }
-  match rng.below(24) {
+  match rng.below(25) {
     0 => region.crash(node)
     1..=3 => region.restart(node)
     4 => region.set_cut(link, rng.chance(0.3))
@@ -48,7 +48,13 @@ fn act(edit region: Region, edit model: Model, edit rng: random.Rng) {
     7..=10 => region.send_report(link)
     11..=14 => region.send_terms(link)
     15..=17 => region.deliver()
-    else => region.save(node)
+    18..=23 => region.save(node)
+    else => if rng.chance(0.3) {
+      (figure, free) = (rng.below(11), free_after(model.changes[shelter]))
+      region.recount(shelter, figure)
+      for _ in figure..free { model.changes[shelter].push(:arrival) }
+      for _ in free..figure { model.changes[shelter].push(:departure) }
+    }
   }
 }
 
@@ -143,6 +149,21 @@ test "a change well within its share waits for the heartbeat" {
 
   for _ in 0..2 { tick(edit region) }
   expect region.readers[0].count() == 4
+}
+
+test "a stretch waits for the heartbeat, and isn't settled until it's acknowledged" {
+  var region = Region.new([Register.new(5, 10)], [2], 1)
+  region.recount(0, 10)
+  region.recount(0, 5)
+  for _ in 0..9 { tick(edit region) }
+  expect region.shelters[0].accepted == 10 and region.network.traffic.sent == 0
+
+  for _ in 0..3 {
+    expect not is_settled(region)
+    tick(edit region)
+  }
+
+  expect is_settled(region)
 }
 
 test "a shelter pushes early enough that a steady trickle never waits" {

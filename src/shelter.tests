@@ -1,3 +1,5 @@
+import random
+
 fn terms(granted: Size, acknowledged: Size = 0, recalled: Size = 0) -> Terms {
   Terms { acknowledged, cleared: acknowledged, granted, recalled, reclaimed: 0 }
 }
@@ -91,4 +93,83 @@ test "changes wait while the node is down" {
   shelter.restart()
   shelter.save()
   expect shelter.free == 9 and shelter.pending().is_empty()
+}
+
+test "a stretch brings no push nearer, and holds up no recall" {
+  var shelter = with_shares([4])
+  shelter.recount(0)
+  shelter.recount(10)
+  shelter.save()
+  expect shelter.accepted == 20 and not shelter.must_push(0)
+
+  shelter.agree(0, terms(4, recalled: 3))
+  expect shelter.report(0).released == 3
+}
+
+// The model searches for each stretch, and remembers which changes used share.
+data Model {
+  pending: List<Change> = [],
+  used_share: List<Bool> = [],  // By accepted change.
+  recounted: Int = 0,
+  acknowledged: Size = 0,
+}
+
+fn Model.in_use(self) -> Int { @used_share[@acknowledged..].count(has_used => has_used) }
+
+fn Model.accept(edit self, count: Size, uses_share: Bool) {
+  @pending.remove_range(0, count)
+  @used_share.grow_by(count, uses_share)
+}
+
+fn Model.longest_stretch(self) -> Size {
+  var longest = 0
+  for size in 1..=@recounted - @used_share.size {
+    if 2 * @pending[..size].count(change => change is :arrival) == size { longest = size }
+  }
+
+  longest
+}
+
+fn Model.save(edit self, share: Size) {
+  @accept(@longest_stretch(), uses_share: false)
+  while @pending.size > 0 and @in_use() < share {
+    @accept(1, uses_share: true)
+    @accept(@longest_stretch(), uses_share: false)
+  }
+}
+
+test "a shelter accepts and pushes as a model does that searches for each stretch" (seed: Int) {
+  var rng = random.new(seed), model = Model {}
+  share = rng.between(1, 6)
+  var shelter = with_shares([share]), reports: List<Report> = [shelter.report(0)]
+  for _ in 0..80 {
+    match rng.below(6) {
+      0 => {
+        (figure, free) = (rng.below(21), shelter.register.free)
+        for _ in figure..free { model.pending.push(:arrival) }
+        for _ in free..figure { model.pending.push(:departure) }
+        model.recounted = model.used_share.size + model.pending.size
+        shelter.recount(figure)
+      }
+      1 | 2 => {
+        change: Change = if rng.chance(0.5) { :arrival } else { :departure }
+        for _ in 0..rng.below(4) {
+          if shelter.record(change) { model.pending.push(change) }
+        }
+      }
+      3 => {
+        // The reader may answer a report from before some of the stretches.
+        report = reports[max(reports.size - 1 - rng.below(3), 0)]
+        shelter.hear(0, Terms { ..terms(share, report.accepted), cleared: report.used })
+        model.acknowledged = max(model.acknowledged, report.accepted)
+      }
+      else => {
+        shelter.save()
+        model.save(share)
+        reports.push(shelter.report(0))
+        expect shelter.pending() == model.pending
+        expect shelter.must_push(0) == (2 * model.in_use() >= share)
+      }
+    }
+  }
 }

@@ -36,6 +36,15 @@ echo settle >> recounts.txt
 expect_last_line 'changes: 2000000 recorded, 2000000 accepted, 0 pending' \
   "$PROGRAM" run recounts.txt
 
+# Finding a stretch doesn't slow a save or a recount, however long the pending list is.
+awk 'BEGIN {
+  print "shelter arena 0 of 1000000\nreader county 1"
+  for (n = 1; n <= 100000; n++) print "recount arena 1000000\nrecount arena 999999"
+  print "settle\nrecount arena 0\nrecount arena 999999"
+}' > stretches.txt
+expect_last_line 'changes: 3199997 recorded, 3199996 accepted, 1 pending' \
+  timeout 60 "$PROGRAM" run stretches.txt
+
 all_accepted='changes: \([1-9][0-9]*\) recorded, \1 accepted, 0 pending'
 expect_last_line "$all_accepted" "$PROGRAM" random --ticks 100000 --delay 100 --repeats 100
 expect_last_line "$all_accepted" "$PROGRAM" random --ticks 1000 --shelters 1000 \
