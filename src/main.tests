@@ -482,6 +482,35 @@ test "a receiver that's cut off doesn't hold up its giver's next shift" with sce
   expect_output(four_shelters + steps, timeline)
 }
 
+test "settle finishes a ring of shifts, though it changes nobody's own share" with scenarios {
+  input = """
+    shelter a 5 of 9
+    shelter b 5 of 9
+    shelter c 5 of 9
+    reader r 12
+    shift r 2 from b to c
+    shift r 2 from a to b
+    shift r 2 from c to a
+    settle
+    """
+  timeline = """
+    tick  true  r ±12   shares    pending  event
+    0     15    3..27   4/4/4     0/0/0    start
+    0     15    3..27   4/4/4     0/0/0    r shifts 2 from b to c
+    0     15    3..27   4/4/4     0/0/0    r shifts 2 from a to b
+    0     15    3..27   4/4/4     0/0/0    r shifts 2 from c to a
+    0     15    3..27   4/4/4     0/0/0    all outages end
+    2     15    3..27   2/2/4     0/0/0    a gives up 2 to r; b gives up 2 to r
+    4     15    3..27   4/4/4     0/0/0    a gains 2 from r; b gains 2 from r
+    4     15    3..27   4/4/4     0/0/0    end
+      nothing is pending
+    messages: 12 sent, 0 repeated, 0 lost
+    changes: 0 recorded, 0 accepted, 0 pending
+
+    """
+  expect_output(input, timeline)
+}
+
 test "every shelter's pending list is shown, and a single accepted change gets a row"
     with scenarios {
   timeline = """
