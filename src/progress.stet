@@ -85,8 +85,8 @@ pub spec fn is_settled(region: Region) -> Bool {
   }
 }
 
-// In a settled region nobody is waiting, no loan is left, each shelter holds just its own share,
-// and every reader's count is true.
+// In a settled region nobody is waiting, no loan or debt is left, each shelter holds just its own
+// share, and every reader's count is true.
 pub proof fn settled_is_caught_up(region: Region, reader: Size) {
   require is_settled(region), reader < region.readers.size
 
@@ -96,6 +96,7 @@ pub proof fn settled_is_caught_up(region: Region, reader: Size) {
   }
 
   claim region.readers[reader].loans.open.is_empty()
+  claim region.readers[reader].ledger.debts.is_empty()
   claim region.readers[reader].count() == region.true_count()
 
   prove every s, shelter in region.shelters {
