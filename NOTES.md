@@ -1,5 +1,12 @@
 # Notes
 
+## Open questions
+- **Should `settle` finish a ring of shifts, though that changes what a run without a recount
+  prints?** Shifts of 2 from b to c, a to b and c to a leave a and b owing each other 2. The ticket
+  says that nothing is owed after `settle`, and also that such a run prints what it did before. Both
+  can't hold for a `settle` in the same tick as the ring, which took no ticks. For now the first wins,
+  as rule 5 asks too. That `settle` takes four ticks, and prints their rows.
+
 ## Rules that must always hold
 1. The true count of free beds, by the changes accepted so far, is within every range on display.
 2. No range reaches further from its reader's count than that reader's tolerance.

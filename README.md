@@ -94,7 +94,7 @@ is reported before anything runs, with exit code 2.
 | `delay 4` | Messages take from 1 to 4 ticks. It starts at 1 |
 | `tick`, `tick 5` | In each tick the nodes save, then send, and then hear |
 | `show` | Print the pending lists, and then the loans |
-| `settle` | End all outages, make the network perfect, and tick until everyone has caught up and no loan is left |
+| `settle` | End all outages, make the network perfect, and tick until everyone has caught up, no loan is left and no share is owed |
 
 ## What's proved
 These hold for any number of nodes, and any order of changes, shifts, loans, saves, crashes and
@@ -162,8 +162,8 @@ src/settling.stet), from any state.
 - A running shelter pushes in every tick that finds at least half of a share in use, and in every
   tenth tick. A group that comes between two ticks can use all of a share first, but never more.
 - `settle` takes at most 15 ticks, plus two for each change in the longest pending list, plus ten if
-  any reader has lending on. By then every change is accepted and acknowledged, no loan is left, each
-  shelter holds just its own share, and every reader's count is the true one.
+  any reader has lending on. By then every change is accepted and acknowledged, no loan is left,
+  no share is owed, each shelter holds just its own share, and every reader's count is the true one.
 
 The proofs are about the simulated world. There, a save is atomic, disks and the desks' registers
 survive a crash, and messages are never corrupted. Catching up is only proved once every node is

@@ -80,9 +80,11 @@ pub spec fn Ends.is_settled(self) -> Bool {
 }
 
 pub spec fn is_settled(region: Region) -> Bool {
-  (every reader in region.readers { reader.loans.open.is_empty() }) and every link: Link {
-    if region.has_link(link) { ends_of(region, link).is_settled() }
-  }
+  (every reader in region.readers { reader.loans.open.is_empty() })
+    and (every reader in region.readers { reader.ledger.debts.is_empty() })
+    and every link: Link {
+      if region.has_link(link) { ends_of(region, link).is_settled() }
+    }
 }
 
 // In a settled region nobody is waiting, no loan or debt is left, each shelter holds just its own

@@ -194,6 +194,9 @@ pub fn is_settled(region: Region) -> Bool {
   claim result == progress.is_settled(region)
 
   if region.readers.any(reader => not reader.loans.open.is_empty()) { return false }
+
+  // Debts that form a ring don't show in any share until they're recalled.
+  if region.readers.any(reader => not reader.ledger.debts.is_empty()) { return false }
   links(region).all(link => {
     shelter = region.shelters[link.shelter]
     share = shelter.shares[link.reader]

@@ -247,4 +247,10 @@ pub proof fn is_settled_by_deadline(region: Region, plan: Plan) {
 
     every_loan_counts(node.loans)
   }
+
+  prove every reader, node in region.readers { node.ledger.debts.is_empty() } by {
+    if node.ledger.debts.first() is some(debt) {
+      prove ends_of(region, Link { shelter: debt.from, reader }).debt == 0
+    }
+  }
 }
