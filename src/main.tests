@@ -116,6 +116,7 @@ test "a reader that's down doesn't repeat a recall that was lost" with scenarios
     1     50    down       4/4     0/0      south is reconnected to every reader
     6     50    down       4/4     0/0      end
       nothing is pending
+      awaited by county: 3 from south to north
     messages: 1 sent, 0 repeated, 1 lost
     changes: 0 recorded, 0 accepted, 0 pending
 
@@ -205,6 +206,7 @@ test "no change is accepted on the word of a reader that's down" with scenarios 
     2     46    down       4/4     0/6      county crashes
     2     46    down       4/4     0/6      south is reconnected to every reader
       pending at south: 6 arrivals
+      awaited by county: 1 from south to north
     7     46    38..54     4/4     0/6      all outages end
     9     43    38..54     4/3     0/3      south gives up 1 to county; south accepts 3
     10    43    35..51     4/3     0/3      county updates
@@ -235,6 +237,7 @@ test "what a reader sent before its crash arrives, and the shelter goes on answe
     2     50    down       4/1     0/0      south gives up 3 to county
     13    50    down       4/1     0/0      end
       nothing is pending
+      awaited by county: 3 from south to north
     messages: 14 sent, 0 repeated, 0 lost
     changes: 0 recorded, 0 accepted, 0 pending
 
@@ -266,6 +269,7 @@ test "one reader's crash doesn't silence another" with scenarios {
     5     50    down       4/4     30..65     15/5    0/0      north gains 5 from state
     7     50    down       4/4     30..65     15/5    0/0      end
       nothing is pending
+      awaited by county: 2 from south to north
     messages: 9 sent, 0 repeated, 2 lost
     changes: 0 recorded, 0 accepted, 0 pending
 
@@ -293,6 +297,7 @@ test "nothing is sent while every node is down" with scenarios {
     1     50    down       4/4     0/0      south crashes
     31    50    down       4/4     0/0      end
       nothing is pending
+      awaited by county: 3 from south to north
     messages: 1 sent, 0 repeated, 1 lost
     changes: 0 recorded, 0 accepted, 0 pending
 
@@ -390,6 +395,7 @@ test "a reader's crash doesn't forget who is owed what" with scenarios {
     7     100   84..116     4/4/1/7      0/0/0/0      west gains 3 from county
     9     100   84..116     4/4/1/7      0/0/0/0      end
       nothing is pending
+      awaited by county: 3 from north to south
     messages: 18 sent, 0 repeated, 7 lost
     changes: 0 recorded, 0 accepted, 0 pending
 
@@ -663,6 +669,9 @@ test "a small queue borrows nothing, and the longest is served first" with scena
       lent by county: 2 from north to east
       lent by county: 1 from west to east
       lent by county: 1 from west to south
+      awaited by county: 2 from north to east
+      awaited by county: 1 from west to south
+      awaited by county: 1 from west to east
     messages: 28 sent, 0 repeated, 0 lost
     changes: 50 recorded, 25 accepted, 25 pending
 
@@ -698,6 +707,7 @@ test "a lender that gets busy has its loan ended, and lends again later" with sc
       pending at north: 34 arrivals
       pending at south: 3 arrivals
       lent by county: 2 from east to north
+      awaited by county: 2 from north to south
     7     110   108..132    8/2/2     34/1/0    south accepts 2
     8     110   106..130    8/2/2     34/1/0    county updates
     9     109   106..130    8/2/2     34/0/0    south accepts 1
@@ -753,6 +763,8 @@ test "loans outlive a reader's crash, and end in the tick after lending stops" w
       pending at north: 46 arrivals
       lent by county: 2 from south to north
       lent by county: 2 from east to north
+      awaited by county: 2 from south to north
+      awaited by county: 2 from east to north
     3     122   down        4/2/2     42/0/0    north accepts 4; south gives up 2 to county; east gives up 2 to county
     4     122   114..138    4/2/2     42/0/0    county restarts
     6     122   110..134    4/2/2     42/0/0    county updates
@@ -799,10 +811,14 @@ test "a shift goes by its giver's own share, and first ends that giver's loans" 
     4     122   110..134    4/2/2     42/0/0    county shifts 3 from south to east; county returns 2 from north to south
       pending at north: 42 arrivals
       lent by county: 2 from east to north
+      awaited by county: 2 from north to east
+      awaited by county: 1 from south to east
     5     114   110..134    8/2/2     34/0/0    north gains 4 from county; north accepts 8; county lends 1 from east to north
       pending at north: 34 arrivals
       lent by county: 2 from east to north
       lent by county: 1 from east to north
+      awaited by county: 1 from north to east
+      awaited by county: 1 from south to east
     5     114   110..134    8/2/2     34/0/0    all outages end
     6     114   102..126    8/1/2     34/0/0    south gives up 1 to county; county updates
     7     107   102..126    7/1/2     27/0/0    north gives up 1 to county; north accepts 7
@@ -853,6 +869,8 @@ test "each reader lends by the reports that it has" with scenarios {
       pending at east: 17 arrivals
       lent by county: 1 from north to south
       lent by state: 2 from north to south
+      awaited by county: 1 from north to south
+      awaited by state: 2 from north to south
     2     124   115..133   3/3/3   112..136   4/4/4     0/17/17   all outages end
     3     118   115..133   2/3/3   112..136   2/4/4     0/14/14   north gives up 1 to county; north gives up 2 to state; south accepts 3; east accepts 3
     4     118   109..127   2/3/3   106..130   2/4/4     0/14/14   county updates; state updates
@@ -877,6 +895,134 @@ test "each reader lends by the reports that it has" with scenarios {
 
     """
   expect_output(three_shelters + steps, timeline)
+}
+
+test "a loan that has ended is awaited until its share is given up" with scenarios {
+  input = """
+    shelter a 30 of 40
+    shelter b 30 of 40
+    shelter c 100 of 100
+    reader county 24
+    lend county on
+    arrive c 100
+    tick 2
+    show
+    tick 4
+    cut c
+    lend county off
+    tick 100
+    """
+  timeline = """
+    tick  true  county ±24  shares    pending    event
+    0     160   136..176    8/8/8     0/0/0      start
+    0     160   136..176    8/8/8     0/0/0      county starts lending
+    0     152   136..176    8/8/8     0/0/92     100 arrivals at c; c accepts 8
+    2     152   128..176    8/8/8     0/0/92     county updates; county lends 4 from a to c; county lends 4 from b to c
+      pending at c: 92 arrivals
+      lent by county: 4 from a to c
+      lent by county: 4 from b to c
+      awaited by county: 4 from a to c
+      awaited by county: 4 from b to c
+    3     144   128..176    4/4/8     0/0/84     a gives up 4 to county; b gives up 4 to county; c accepts 8
+    4     144   120..168    4/4/8     0/0/84     county updates
+    5     128   120..168    4/4/16    0/0/68     c gains 8 from county; c accepts 16
+    6     128   104..152    4/4/16    0/0/68     county updates
+    6     128   104..152    4/4/16    0/0/68     c is cut off from every reader
+    6     128   104..152    4/4/16    0/0/68     county stops lending
+    7     112   104..152    4/4/16    0/0/52     c accepts 16; county returns 4 from c to a; county returns 4 from c to b
+    106   112   104..152    4/4/16    0/0/52     end
+      pending at c: 52 arrivals
+      awaited by county: 4 from c to a
+      awaited by county: 4 from c to b
+    messages: 263 sent, 0 repeated, 200 lost
+    changes: 100 recorded, 48 accepted, 52 pending
+
+    """
+  expect_output(input, timeline)
+}
+
+test "awaited share is listed as a chain leaves it, and an undone recall isn't" with scenarios {
+  input = """
+    shelter a 30 of 40
+    shelter b 40 of 40
+    shelter c 30 of 40
+    reader county 24
+    lend county on
+    cut c
+    shift county 4 from c to b
+    arrive b 40
+    tick 20
+    show
+    settle
+    """
+  timeline = """
+    tick  true  county ±24  shares    pending   event
+    0     100   76..116     8/8/8     0/0/0     start
+    0     100   76..116     8/8/8     0/0/0     county starts lending
+    0     100   76..116     8/8/8     0/0/0     c is cut off from every reader
+    0     100   76..116     8/8/8     0/0/0     county shifts 4 from c to b
+    0     92    76..116     8/8/8     0/32/0    40 arrivals at b; b accepts 8
+    2     92    68..116     8/8/8     0/32/0    county updates; county lends 4 from a to b; county lends 2 from c to b
+    3     84    68..116     4/8/8     0/24/0    a gives up 4 to county; b accepts 8
+    4     84    60..108     4/8/8     0/24/0    county updates
+    5     72    60..108     4/12/8    0/12/0    b gains 4 from county; b accepts 12
+    6     72    48..96      4/12/8    0/12/0    county updates
+    7     60    48..96      4/12/8    0/0/0     b accepts 12
+    8     60    48..84      4/12/8    0/0/0     county updates; county returns 4 from b to a; county returns 2 from b to c
+      nothing is pending
+      awaited by county: 4 from c to a
+    20    60    48..84      4/12/8    0/0/0     all outages end
+    22    60    48..84      4/12/2    0/0/0     c gives up 6 to county
+    24    60    48..84      8/12/4    0/0/0     a gains 4 from county; c gains 2 from county
+    24    60    48..84      8/12/4    0/0/0     end
+      nothing is pending
+    messages: 59 sent, 0 repeated, 22 lost
+    changes: 40 recorded, 40 accepted, 0 pending
+
+    """
+  expect_output(input, timeline)
+}
+
+test "awaited share is totaled and sorted, and is listed for a reader that's down" with scenarios {
+  input = """
+    shelter a 30 of 40
+    shelter b 30 of 40
+    shelter c 30 of 40
+    reader county 24
+    reader state 30
+    cut c
+    shift state 5 from c to a
+    shift county 1 from c to b
+    shift county 2 from c to a
+    shift county 3 from c to b
+    crash state
+    show
+    settle
+    """
+  timeline = """
+    tick  true  county ±24  shares    state ±30  shares    pending   event
+    0     90    66..114     8/8/8     60..120    10/10/10  0/0/0     start
+    0     90    66..114     8/8/8     60..120    10/10/10  0/0/0     c is cut off from every reader
+    0     90    66..114     8/8/8     60..120    10/10/10  0/0/0     state shifts 5 from c to a
+    0     90    66..114     8/8/8     60..120    10/10/10  0/0/0     county shifts 1 from c to b
+    0     90    66..114     8/8/8     60..120    10/10/10  0/0/0     county shifts 2 from c to a
+    0     90    66..114     8/8/8     60..120    10/10/10  0/0/0     county shifts 3 from c to b
+    0     90    66..114     8/8/8     down       10/10/10  0/0/0     state crashes
+      nothing is pending
+      awaited by county: 2 from c to a
+      awaited by county: 4 from c to b
+      awaited by state: 5 from c to a
+    0     90    66..114     8/8/8     60..120    10/10/10  0/0/0     all outages end
+    2     90    66..114     8/8/2     60..120    10/10/5   0/0/0     c gives up 6 to county; c gives up 5 to state
+    3     90    66..112     8/8/2     60..115    10/10/5   0/0/0     county updates; state updates
+    4     90    66..112     10/12/2   60..115    15/10/5   0/0/0     a gains 2 from county; a gains 5 from state; b gains 4 from county
+    4     90    66..112     10/12/2   60..115    15/10/5   0/0/0     end
+      nothing is pending
+    messages: 15 sent, 0 repeated, 0 lost
+    changes: 0 recorded, 0 accepted, 0 pending
+
+    """
+  expect_output(input, timeline)
 }
 
 test "a lend step needs a reader, and on or off" with scenarios {
