@@ -1664,6 +1664,50 @@ test "no row takes the true count away from the latest recount" (seed: Int) with
   })
 }
 
+// Follows a move such as "4 from s2 to s0", or undoes it if `sign` is -1.
+fn move_share(edit shares: List<Int>, move: Str, sign: Int) {
+  [beds, "from", from, "to", to] = move.words().list() else panic("that isn't a move")
+  shares[number(from[1..])] -= sign * number(beds)
+  shares[number(to[1..])] += sign * number(beds)
+}
+
+test "the lists explain every share that's out of place, and settle empties them" (seed: Int)
+    with scenarios {
+  var rng = random.new(seed), is_cut = List.filled(4, false)
+  var input = List.filled_by(4, at => "shelter s{at} 500 of 500\n").join("") + "reader r 32\n"
+  for _ in 0..30 {
+    at = rng.below(4)
+    input.add(match rng.below(7) {
+      0 | 1 => "shift r {rng.below(6)} from s{at} to s{(at + rng.between(1, 3)) % 4}\n"
+      2 => "lend r {if rng.chance(0.8) { "on" } else { "off" }}\n"
+      3 => "arrive s{at} {rng.below(60)}\n"
+      4 => {
+        is_cut[at] = not is_cut[at]
+        "{if is_cut[at] { "cut" } else { "mend" }} s{at}\n"
+      }
+      else => "tick {rng.below(5)}\n"
+    })
+  }
+
+  with_tool(() => {
+    // By the end, only what waits on a cut link is unfinished.
+    output = run_command("run -", input: input + "tick 1100").stdout
+    var shares = List.filled(4, 8)
+    for line in output.lines().filter(line => not line.contains("refused")) {
+      if line.cut(';').0.cut_text("r shifts ").1 is some(move) { move_share(edit shares, move, 1) }
+      if line.strip_prefix("  lent by r: ") is some(move) { move_share(edit shares, move, 1) }
+      if line.strip_prefix("  awaited by r: ") is some(move) { move_share(edit shares, move, -1) }
+    }
+
+    // A shelter that's cut off may have missed a grant, or given up share without being heard.
+    for at, held in cells_of_row(output, "end")[3].split('/').map(share => number(share)) {
+      expect held == shares[at] or (is_cut[at] and held < shares[at])
+    }
+
+    expect not run_command("run -", input: input + "settle").stdout.contains("awaited")
+  })
+}
+
 test "the default random run has each kind of trouble, and its seed repeats it" with scenarios {
   with_tool(() => {
     output = run_command("random").stdout
