@@ -36,6 +36,7 @@
 16. The same recount twice in a row corrects the count only once.
 17. From a recount until all the changes up to it are accepted, that shelter's part of the true count
     never moves away from the latest figure.
+18. All share that one shelter still owes another is listed, and after `settle` there is none.
 
 ## Other rules
 - Every shelter keeps a share of at least 1. So a tolerance is at least the number of shelters, and

@@ -74,6 +74,10 @@ With it, each idle shelter lends half of its share, and that takes 27 ticks. The
   script order, each up to half of its own share. A loan is a shift, and its end is a shift back.
 - **A shelter's own share** comes from the opening division and `shift` steps alone. A `shift` step
   goes by that, and first ends the loans that its giver has made.
+- **Share that's still owed** for a shift, a loan or a loan's end is listed until the reader has saved
+  that it was given up, as in `awaited by county: 4 from c to a`. There's one total for each reader,
+  giver and receiver, sorted by those in script order, even if the reader is down. Share recalled for
+  a shift that has been undone is owed to nobody, and gets no line.
 - **Messages** (src/messages.stet) hold running totals, so they can be lost, repeated or reordered.
 
 ## Scripts
@@ -93,7 +97,7 @@ is reported before anything runs, with exit code 2.
 | `loss 30`, `repeats 10` | The percentage of messages to lose, or to send twice. Both start at 0 |
 | `delay 4` | Messages take from 1 to 4 ticks. It starts at 1 |
 | `tick`, `tick 5` | In each tick the nodes save, then send, and then hear |
-| `show` | Print the pending lists, and then the loans |
+| `show` | Print the pending lists, the loans and then the share that's awaited, as the end of a run does |
 | `settle` | End all outages, make the network perfect, and tick until everyone has caught up, no loan is left and no share is owed |
 
 ## What's proved
@@ -133,6 +137,8 @@ messages. Most of their claims are in src/region.stet and src/reader.stet.
 - If a shift's giver has lent nothing and is owed nothing, the shift becomes the newest debt, from
   that giver to its receiver. In a chain, a giver passes on only what it's owed once its loans have
   ended, and only to the shift's receiver.
+- A reader's totals of awaited share have all that each shelter owes each other one, and nothing else.
+  They're in order, with one for each giver and receiver. Printing them is only tested.
 - A reader that restarts has a message to send to every shelter that has missed a recall or a grant.
 - A crash or a restart leaves every disk, and every other node, as it was. That includes a reader's
   debts and loans, their order, and whether it's lending.
@@ -185,4 +191,4 @@ overflow are checked at run time.
 - Scripts and options are read correctly, a run starts with the beds that they give, and their steps
   are played in order.
 - The rest of what's printed: the header, when there's a row, how its cells are laid out, its event,
-  the pending lists, the loans and the totals.
+  the pending lists, the loans, the awaited share and the totals.

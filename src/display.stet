@@ -1,4 +1,4 @@
-// Shows a region as text: the rows of its timeline, its pending lists, its loans and its totals.
+// Shows a region as text: the rows of its timeline, what's pending, lent or owed, and its totals.
 import unicode
 import ./region { Region }
 import ./register { Change }
@@ -116,6 +116,19 @@ pub fn open_loans(setup: Setup, region: Region) -> List<Text> {
     for loan in reader.loans.open {
       lent = setup.describe_move(loan.beds, loan.lender, loan.borrower)
       lines.push("  lent by {setup.readers[at].name}: {lent}")
+    }
+  }
+
+  lines
+}
+
+// A line for all that one shelter still owes another, by reader, giver and receiver.
+pub fn awaited_shares(setup: Setup, region: Region) -> List<Text> {
+  var lines = List<Text>()
+  for at, reader in region.readers {
+    for debt in reader.ledger.totals() {
+      owed = setup.describe_move(debt.beds, debt.from, debt.to)
+      lines.push("  awaited by {setup.readers[at].name}: {owed}")
     }
   }
 

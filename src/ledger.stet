@@ -4,6 +4,8 @@
 // Share that one shelter has yet to give up for another.
 pub data Debt { from: Size, to: Size, beds: Size }
 
+fn Debt.route(self) -> (Size, Size) { (@from, @to) }
+
 pub type Ledger {
   pub readonly debts: List<Debt>,  // Oldest first.
 
@@ -36,6 +38,37 @@ pub spec fn Ledger.balance(self, shelter: Size) -> Int { @owed_to[shelter] - @ow
 
 pub fn Ledger.new(shelters: Size) -> Ledger {
   Ledger { debts: [], owed_by: List.filled(shelters, 0), owed_to: List.filled(shelters, 0) }
+}
+
+// All that each shelter owes each other one, as a single debt, by giver and then by receiver.
+pub fn Ledger.totals(self) -> List<Debt> {
+  claim every from: Size, to: Size {
+    total_between(result, from, to) == total_between(@debts, from, to)
+  }
+
+  claim every total in result { total.beds > 0 }
+  claim every at in 1..result.size {
+    (result[at - 1].from, result[at - 1].to) < (result[at].from, result[at].to)
+  }
+
+  var totals = List<Debt>()
+  debts = @debts.sorted_by(debt => debt.route())
+  for at, debt in debts {
+    invariant every from: Size, to: Size {
+      total_between(totals, from, to) == total_between(debts[..at], from, to)
+    }
+
+    invariant totals.is_empty()
+      or (at > 0 and totals[totals.size - 1].route() == debts[at - 1].route())
+
+    if edit totals.last() is some(total) and total.route() == debt.route() {
+      total.beds += debt.beds
+    } else {
+      totals.push(debt)
+    }
+  }
+
+  totals
 }
 
 // The giver first passes on share that it's still owed, and owes only the rest itself.

@@ -196,4 +196,5 @@ fn Simulation.print_row(edit self, event: Str?) {
 fn Simulation.print_lists(self) {
   for line in display.pending_lists(@setup, @region) { Console.print(line) }
   for line in display.open_loans(@setup, @region) { Console.print(line) }
+  for line in display.awaited_shares(@setup, @region) { Console.print(line) }
 }

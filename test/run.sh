@@ -79,19 +79,22 @@ timeout 60 "$PROGRAM" run names.txt 2> mistake || code=$?
 awk 'BEGIN {
   print "shelter a 5 of 10\nshelter b 5 of 10\nshelter c 5 of 10\nreader county 1000000\ncut a"
   for (n = 1; n <= 333333; n++) print "shift county 1 from a to b"
-  print "tick 1000000\nshift county 666665 from b to c\nsettle"
+  print "tick 1000000\nshow\nshift county 666665 from b to c\nsettle"
 }' > shifts.txt
-timeout 60 "$PROGRAM" run shifts.txt | tail -n 4 > last
+timeout 60 "$PROGRAM" run shifts.txt > timeline
+expect_last_line '  awaited by county: 333333 from a to b' grep awaited timeline
+tail -n 4 timeline > last
 grep -q ' 1/1/999998 .* end$' last || { echo "shifts.txt: $(cat last)"; exit 1; }
 
-# The most loans that a tolerance allows are all made, and all returned.
+# The most loans that a tolerance allows are all made, awaited and returned.
 awk 'BEGIN {
   print "shelter arena 1000000 of 1000000"
   for (n = 1; n < 500000; n++) print "shelter s" n " 5 of 10"
-  print "reader county 1000000\nlend county on\narrive arena 1000000\nsettle"
+  print "reader county 1000000\nlend county on\narrive arena 1000000\ntick 2\nshow\nsettle"
 }' > loans.txt
 timeout 60 "$PROGRAM" run loans.txt > timeline
 expect_last_line 'changes: 1000000 recorded, 1000000 accepted, 0 pending' cat timeline
+expect_last_line 499999 grep -c 'awaited by county: 1 from' timeline
 for verb in lends returns; do
   count=$(tr ';' '\n' < timeline | grep -c "county $verb 1 from")
   [ "$count" = 499999 ] || { echo "loans.txt: county $verb $count times"; exit 1; }
