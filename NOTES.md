@@ -74,8 +74,8 @@
 - A shelter pushes before its share is exceeded, and only in a tick. So the rest of a group that's
   larger than a share is pending until that push is acknowledged, even with no outage.
 - Every tenth tick, each running shelter reports to every reader, however little has changed.
-- A tick gets a row only if a range, a share or a pending list changed in it, or a loan began or
-  ended.
+- A tick gets a row only if a range, a share or a pending list changed in it, a shelter gave up and
+  gained the same share, or a loan began or ended.
 - A `lend` step gets a row even if it changes nothing. `lend … off` ends no loan until the next tick.
 - A reader lends by each shelter's newest report, and takes one that has never reported to be idle.
   A change in its pending count doesn't make a shelter push.

@@ -80,6 +80,13 @@ With it, each idle shelter lends half of its share, and that takes 27 ticks. The
   a shift that has been undone is owed to nobody, and gets no line.
 - **Messages** (src/messages.stet) hold running totals, so they can be lost, repeated or reordered.
 
+## Limits
+- A shelter goes by its smallest share, so every reader that holds it back has to lend.
+- A borrower that's cut off keeps its loans, which can double a lender's wait. In a chain, a lender may
+  wait on a third shelter.
+- One reader that's down ends up stalling every shelter.
+- Ending 100,000 loans at once takes seconds.
+
 ## Scripts
 A script lists its shelters, then its readers, and then its steps. `#` starts a comment. A mistake
 is reported before anything runs, with exit code 2.
