@@ -155,7 +155,6 @@ pub fn end_outages(edit region: Region) {
   claim saves_nothing(start, region) and region.network.now == start.network.now
 
   for at, node in nodes(region) {
-    invariant saves_nothing(start, region) and region.network.now == start.network.now
     invariant are_running(region, at)
 
     region.restart(node)
@@ -163,7 +162,6 @@ pub fn end_outages(edit region: Region) {
 
   all = links(region)
   for at, link in all {
-    invariant saves_nothing(start, region) and region.network.now == start.network.now
     invariant are_running(region, region.shelters.size + region.readers.size)
     invariant every done in all[..at] { not region.network.is_cut(done) }
 
