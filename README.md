@@ -46,8 +46,9 @@ With it, each idle shelter lends half of its share, and that takes 27 ticks. The
     34    105   81..129     2/2/2/2/2/2/2/2/2/2/2/2              0/0/0/0/0/0/0/0/0/0/0/0    hall1 gains 1 from county; hall2 gains 1 from county; …
 
 ## How it works
-- **A shelter** (src/shelter.stet) accepts a change only if its unacknowledged changes will still
-  fit in its share of every reader's tolerance. It pushes a report once half of a share is in use.
+- **A shelter** (src/shelter.stet) accepts a change only if its unacknowledged changes, apart from
+  stretches, will still fit in its share of every reader's tolerance. It pushes a report once half of
+  a share is in use.
 - **A recount** sets the desk's register to the figure that staff counted, by an arrival for each bed
   fewer or a departure for each bed more. Those wait their turn, so `true` moves in the same row as
   far as the shares allow, and the rest is pending.
