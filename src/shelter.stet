@@ -99,8 +99,11 @@ pub fn Shelter.hear(edit self, reader: Size, terms: Terms) {
 // the pending changes that every reader has room for. A stretch needs no room.
 pub fn Shelter.save(edit self) {
   claim @register == old @register and @accepted >= old @accepted
-  claim if @is_up { @is_saved_from(old self) }
+  claim if @is_up { @is_saved_from(old self) } else { identical(self, old self) }
   claim @only_nears_figure(old self)
+
+  // Every report that it has already sent still bounds its count.
+  claim every reader in 0..@shares.size { (old self).report(reader).precedes(@report(reader)) }
 
   // No new change uses share that has been recalled.
   claim @used == old @used or every share in @shares {
