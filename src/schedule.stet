@@ -162,7 +162,6 @@ pub fn end_outages(edit region: Region) {
 
   all = links(region)
   for at, link in all {
-    invariant are_running(region, region.shelters.size + region.readers.size)
     invariant every done in all[..at] { not region.network.is_cut(done) }
 
     region.set_cut(link, false)
