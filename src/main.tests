@@ -1,23 +1,16 @@
 // These tests run the real main on a simulated machine.
 import random
 import server/scenarios { CommandResult, run_command, write_file }
+import ./end_to_end/openings {
+  four_shelters, three_shelters, two_shelters, two_shelters_one_nearly_empty, two_tiny_shelters,
+}
+import ./end_to_end/playing { output_of, play, refused, run }
 
 const storm_script: [u8] = embed "../examples/storm.txt"
 const storm_output: [u8] = embed "../examples/storm.out"
 const busload_script: [u8] = embed "../examples/busload.txt"
-const nodes = "shelter a 2 of 3\nshelter b 3 of 3\nreader r 2\n"
-const three_shelters = "shelter north 50 of 60\nshelter south 40 of 50\nshelter east 40 of 50\n"
-const two_shelters = "shelter north 30 of 40\nshelter south 18 of 20\n"
-const four_shelters = """
-  shelter north 30 of 40
-  shelter south 20 of 30
-  shelter east 20 of 30
-  shelter west 30 of 40
-  reader county 16
 
-  """
-
-fn with_tool(scene: fn()) { scenarios.run(main, autostart: false, scene) }
+pub fn with_tool(scene: fn()) { scenarios.run(main, autostart: false, scene) }
 
 test "the example prints what it's said to" with scenarios {
   with_tool(() => {
@@ -29,16 +22,14 @@ test "the example prints what it's said to" with scenarios {
 test "the busload is accepted in 27 ticks with lending, and in 149 without" with scenarios {
   (step, ticks) = each(("lend county on", 27), ("", 149))
   input = busload_script.utf8_lossy().replace("lend county on", step)
-  with_tool(() => {
-    output = run_command("run -", input: input).stdout
-    last = output.lines().last_where(line => line.contains(" accepts ")) else panic("no such row")
-    expect last.starts_with("{ticks} ") and output.ends_with("150 accepted, 0 pending\n")
-  })
+  output = play(input)
+  last = output.lines().last_where(line => line.contains(" accepts ")) else panic("no such row")
+  expect last.starts_with("{ticks} ") and output.ends_with("150 accepted, 0 pending\n")
 }
 
 test "each refusal is shown, and what's still pending is listed at the end" with scenarios {
   steps = "crash a\narrive a 3\nleave b 1\nshift r 1 from a to b\ncrash r\nshift r 1 from a to b"
-  expected = """
+  timeline = """
     tick  true  r ±2  shares  pending  event
     0     5     3..6  1/1     0/0      start
     0     5     3..6  1/1     0/0      a crashes
@@ -53,9 +44,7 @@ test "each refusal is shown, and what's still pending is listed at the end" with
     changes: 2 recorded, 0 accepted, 2 pending
 
     """
-  with_tool(() => {
-    expect run_command("run -", input: nodes + steps) == CommandResult { stdout: expected }
-  })
+  expect play(two_tiny_shelters + steps) == timeline
 }
 
 table Outage | begin: Str | end: Str {
@@ -67,12 +56,10 @@ table Outage | begin: Str | end: Str {
 
 test "a change waits for as long as an outage lasts, and is then accepted" with scenarios {
   outage = each(Outage.all)
-  during = nodes + "reader q 2\n{outage.begin}\narrive a 2\ntick 50\n"
-  with_tool(() => {
-    expect run_command("run -", input: during).stdout.ends_with("1 accepted, 1 pending\n")
-    after = during + "{outage.end}\ntick 10"
-    expect run_command("run -", input: after).stdout.ends_with("2 accepted, 0 pending\n")
-  })
+  during = two_tiny_shelters + "reader q 2\n{outage.begin}\narrive a 2\ntick 50\n"
+  expect play(during).ends_with("1 accepted, 1 pending\n")
+  after = during + "{outage.end}\ntick 10"
+  expect play(after).ends_with("2 accepted, 0 pending\n")
 }
 
 test "settling finishes a backlog and a shift, at whichever tick it begins" with scenarios {
@@ -80,22 +67,10 @@ test "settling finishes a backlog and a shift, at whichever tick it begins" with
   input = "shelter a 30 of 30\nshelter b 5 of 5\nreader r 8\nreader q 40\n"
     + "{each("cut a", "crash b", "delay 100")}\narrive a {crowd}\nshift r 3 from a to b\n"
     + "tick {each(0..10)}\nsettle"
-  with_tool(() => {
-    output = run_command("run -", input: input).stdout
-    end = output.lines().last_where(line => line[0].is_digit()) else panic("no last row")
-    cells = end.words().list()
-    expect cells[1] == "{35 - crowd}" and cells[3] == "1/7" and cells[6] == "0/0"
-  })
-}
-
-fn expect_output(input: Str, output: Str) {
-  with_tool(() => expect run_command("run -", input: input) == CommandResult { stdout: output })
-}
-
-// Plays some steps with two shelters and a reader, and checks all that's printed.
-fn expect_timeline(steps: Str, timeline: Str) {
-  input = "shelter north 30 of 40\nshelter south 20 of 30\nreader county 8\n" + steps
-  expect_output(input, timeline)
+  output = play(input)
+  end = output.lines().last_where(line => line[0].is_digit()) else panic("no last row")
+  cells = end.words().list()
+  expect cells[1] == "{35 - crowd}" and cells[3] == "1/7" and cells[6] == "0/0"
 }
 
 test "a reader that's down doesn't repeat a recall that was lost" with scenarios {
@@ -121,7 +96,7 @@ test "a reader that's down doesn't repeat a recall that was lost" with scenarios
     changes: 0 recorded, 0 accepted, 0 pending
 
     """
-  expect_timeline(steps, timeline)
+  expect play(two_shelters + steps) == timeline
 }
 
 test "a restarted reader takes up its shift at the next tick" with scenarios {
@@ -151,7 +126,7 @@ test "a restarted reader takes up its shift at the next tick" with scenarios {
     changes: 0 recorded, 0 accepted, 0 pending
 
     """
-  expect_timeline(steps, timeline)
+  expect play(two_shelters + steps) == timeline
 }
 
 test "a restarted reader repeats a grant that was lost, at the next tick" with scenarios {
@@ -180,7 +155,7 @@ test "a restarted reader repeats a grant that was lost, at the next tick" with s
     changes: 0 recorded, 0 accepted, 0 pending
 
     """
-  expect_timeline(steps, timeline)
+  expect play(two_shelters + steps) == timeline
 }
 
 test "no change is accepted on the word of a reader that's down" with scenarios {
@@ -218,7 +193,7 @@ test "no change is accepted on the word of a reader that's down" with scenarios 
     changes: 10 recorded, 10 accepted, 0 pending
 
     """
-  expect_timeline(steps, timeline)
+  expect play(two_shelters + steps) == timeline
 }
 
 test "what a reader sent before its crash arrives, and the shelter goes on answering it"
@@ -242,7 +217,7 @@ test "what a reader sent before its crash arrives, and the shelter goes on answe
     changes: 0 recorded, 0 accepted, 0 pending
 
     """
-  expect_timeline(steps, timeline)
+  expect play(two_shelters + steps) == timeline
 }
 
 test "one reader's crash doesn't silence another" with scenarios {
@@ -274,7 +249,7 @@ test "one reader's crash doesn't silence another" with scenarios {
     changes: 0 recorded, 0 accepted, 0 pending
 
     """
-  expect_timeline(steps, timeline)
+  expect play(two_shelters + steps) == timeline
 }
 
 test "nothing is sent while every node is down" with scenarios {
@@ -302,7 +277,7 @@ test "nothing is sent while every node is down" with scenarios {
     changes: 0 recorded, 0 accepted, 0 pending
 
     """
-  expect_timeline(steps, timeline)
+  expect play(two_shelters + steps) == timeline
 }
 
 test "a shift whose giver is cut off takes nothing from another shift" with scenarios {
@@ -338,7 +313,7 @@ test "a shift whose giver is cut off takes nothing from another shift" with scen
     changes: 20 recorded, 20 accepted, 0 pending
 
     """
-  expect_output(four_shelters + steps, timeline)
+  expect play(four_shelters + steps) == timeline
 }
 
 test "a shift with both ends out of reach takes nothing from a later shift" with scenarios {
@@ -369,7 +344,7 @@ test "a shift with both ends out of reach takes nothing from a later shift" with
     changes: 0 recorded, 0 accepted, 0 pending
 
     """
-  expect_output(four_shelters + steps, timeline)
+  expect play(four_shelters + steps) == timeline
 }
 
 test "a reader's crash doesn't forget who is owed what" with scenarios {
@@ -400,7 +375,7 @@ test "a reader's crash doesn't forget who is owed what" with scenarios {
     changes: 0 recorded, 0 accepted, 0 pending
 
     """
-  expect_output(four_shelters + steps, timeline)
+  expect play(four_shelters + steps) == timeline
 }
 
 test "when a giver gives up only a part, its oldest shift is served first" with scenarios {
@@ -431,7 +406,7 @@ test "when a giver gives up only a part, its oldest shift is served first" with 
     changes: 3 recorded, 3 accepted, 0 pending
 
     """
-  expect_output(four_shelters + steps, timeline)
+  expect play(four_shelters + steps) == timeline
 }
 
 test "a shelter that's owed by two givers gains from the one in reach" with scenarios {
@@ -461,7 +436,7 @@ test "a shelter that's owed by two givers gains from the one in reach" with scen
     changes: 0 recorded, 0 accepted, 0 pending
 
     """
-  expect_output(four_shelters + steps, timeline)
+  expect play(four_shelters + steps) == timeline
 }
 
 test "a receiver that's cut off doesn't hold up its giver's next shift" with scenarios {
@@ -485,7 +460,7 @@ test "a receiver that's cut off doesn't hold up its giver's next shift" with sce
     changes: 0 recorded, 0 accepted, 0 pending
 
     """
-  expect_output(four_shelters + steps, timeline)
+  expect play(four_shelters + steps) == timeline
 }
 
 test "settle finishes a ring of shifts, though it changes nobody's own share" with scenarios {
@@ -514,11 +489,12 @@ test "settle finishes a ring of shifts, though it changes nobody's own share" wi
     changes: 0 recorded, 0 accepted, 0 pending
 
     """
-  expect_output(input, timeline)
+  expect play(input) == timeline
 }
 
 test "every shelter's pending list is shown, and a single accepted change gets a row"
     with scenarios {
+  steps = "arrive north 5\nleave south 5\nshow\ntick 5"
   timeline = """
     tick  true  county ±8  shares  pending  event
     0     50    42..58     4/4     0/0      start
@@ -533,10 +509,11 @@ test "every shelter's pending list is shown, and a single accepted change gets a
     changes: 10 recorded, 10 accepted, 0 pending
 
     """
-  expect_timeline("arrive north 5\nleave south 5\nshow\ntick 5", timeline)
+  expect play(two_shelters + steps) == timeline
 }
 
 test "each network setting leaves the others alone, and settle ends them all" with scenarios {
+  steps = "loss 30\nrepeats 10\ndelay 4\nloss 5\nrepeats 6\nsettle\nloss 1"
   timeline = """
     tick  true  county ±8  shares  pending  event
     0     50    42..58     4/4     0/0      start
@@ -553,35 +530,26 @@ test "each network setting leaves the others alone, and settle ends them all" wi
     changes: 0 recorded, 0 accepted, 0 pending
 
     """
-  expect_timeline("loss 30\nrepeats 10\ndelay 4\nloss 5\nrepeats 6\nsettle\nloss 1", timeline)
+  expect play(two_shelters + steps) == timeline
 }
 
 test "cutting one link leaves the shelter's other readers up to date" with scenarios {
   input = "shelter a 5 of 10\nreader p 2\nreader q 2\nreader r 2\ncut a q\narrive a 2\ntick 2"
-  with_tool(() => {
-    expect run_command("run -", input: input).stdout.contains("  p updates; r updates\n")
-  })
+  expect play(input).contains("  p updates; r updates\n")
 }
 
 test "the seed decides what a script's network loses" with scenarios {
-  input = nodes + "loss 50\narrive a 2\ntick 200"
-  with_tool(() => {
-    output = run_command("run -", input: input).stdout
-    expect run_command("run - --seed 1", input: input).stdout == output
-    other = run_command("run - --seed 2", input: input)
-    expect other.exit_code == 0 and other.stdout != output
-  })
-}
-
-fn refused(message: Str) -> CommandResult {
-  CommandResult { exit_code: 2, stderr: "beds: {message}\n" }
+  input = two_tiny_shelters + "loss 50\narrive a 2\ntick 200"
+  output = play(input)
+  expect output_of("run - --seed 1", input) == output
+  expect output_of("run - --seed 2", input) != output
 }
 
 test "a script that can't be read is refused before anything runs" with scenarios {
+  expect run("run x") == refused("\"x\": no such file or folder")
+  expect run("run -", two_tiny_shelters + "tick\ncut r")
+    == refused("line 5: expected a shelter, but found \"r\"")
   with_tool(() => {
-    expect run_command("run x") == refused("\"x\": no such file or folder")
-    expect run_command("run -", input: nodes + "tick\ncut r")
-      == refused("line 5: expected a shelter, but found \"r\"")
     write_file("binary", [u8(255)])
     expect run_command("run binary") == refused("the script isn't UTF-8")
   })
@@ -593,15 +561,12 @@ test "a shift from a shelter to itself is a mistake in the script" with scenario
     "arrive west 2\nshift county 4 from west to west",
     "crash county\nshift county 0 from north to north",
   )
-  with_tool(() => {
-    expect run_command("run -", input: four_shelters + steps)
-      == refused("line 7: a shift can't be from a shelter to itself")
-  })
+  expect run("run -", four_shelters + steps)
+    == refused("line 7: a shift can't be from a shelter to itself")
 }
 
 test "idle shelters lend to a busy one, and get their share back" with scenarios {
   steps = """
-    reader county 12
     lend county on
     arrive north 40
     tick 4
@@ -636,11 +601,14 @@ test "idle shelters lend to a busy one, and get their share back" with scenarios
     changes: 40 recorded, 40 accepted, 0 pending
 
     """
-  expect_output(three_shelters + steps, timeline)
+  expect play(three_shelters + steps) == timeline
 }
 
 test "a small queue borrows nothing, and the longest is served first" with scenarios {
-  steps = """
+  input = """
+    shelter north 50 of 60
+    shelter south 40 of 50
+    shelter east 40 of 50
     shelter west 40 of 50
     reader county 19
     lend county on
@@ -676,12 +644,11 @@ test "a small queue borrows nothing, and the longest is served first" with scena
     changes: 50 recorded, 25 accepted, 25 pending
 
     """
-  expect_output(three_shelters + steps, timeline)
+  expect play(input) == timeline
 }
 
 test "a lender that gets busy has its loan ended, and lends again later" with scenarios {
   steps = """
-    reader county 12
     lend county on
     arrive north 50
     tick 4
@@ -733,12 +700,11 @@ test "a lender that gets busy has its loan ended, and lends again later" with sc
     changes: 55 recorded, 55 accepted, 0 pending
 
     """
-  expect_output(three_shelters + steps, timeline)
+  expect play(three_shelters + steps) == timeline
 }
 
 test "loans outlive a reader's crash, and end in the tick after lending stops" with scenarios {
   steps = """
-    reader county 12
     lend county on
     arrive north 50
     tick 2
@@ -783,12 +749,11 @@ test "loans outlive a reader's crash, and end in the tick after lending stops" w
     changes: 50 recorded, 24 accepted, 26 pending
 
     """
-  expect_output(three_shelters + steps, timeline)
+  expect play(three_shelters + steps) == timeline
 }
 
 test "a shift goes by its giver's own share, and first ends that giver's loans" with scenarios {
   steps = """
-    reader county 12
     lend county on
     arrive north 50
     tick 4
@@ -840,11 +805,14 @@ test "a shift goes by its giver's own share, and first ends that giver's loans" 
     changes: 50 recorded, 50 accepted, 0 pending
 
     """
-  expect_output(three_shelters + steps, timeline)
+  expect play(three_shelters + steps) == timeline
 }
 
 test "each reader lends by the reports that it has" with scenarios {
-  steps = """
+  input = """
+    shelter north 50 of 60
+    shelter south 40 of 50
+    shelter east 40 of 50
     reader county 9
     reader state 12
     lend county on
@@ -894,7 +862,7 @@ test "each reader lends by the reports that it has" with scenarios {
     changes: 40 recorded, 40 accepted, 0 pending
 
     """
-  expect_output(three_shelters + steps, timeline)
+  expect play(input) == timeline
 }
 
 test "a loan that has ended is awaited until its share is given up" with scenarios {
@@ -938,7 +906,7 @@ test "a loan that has ended is awaited until its share is given up" with scenari
     changes: 100 recorded, 48 accepted, 52 pending
 
     """
-  expect_output(input, timeline)
+  expect play(input) == timeline
 }
 
 test "awaited share is listed as a chain leaves it, and an undone recall isn't" with scenarios {
@@ -980,7 +948,7 @@ test "awaited share is listed as a chain leaves it, and an undone recall isn't" 
     changes: 40 recorded, 40 accepted, 0 pending
 
     """
-  expect_output(input, timeline)
+  expect play(input) == timeline
 }
 
 test "awaited share is totaled and sorted, and is listed for a reader that's down" with scenarios {
@@ -1022,21 +990,18 @@ test "awaited share is totaled and sorted, and is listed for a reader that's dow
     changes: 0 recorded, 0 accepted, 0 pending
 
     """
-  expect_output(input, timeline)
+  expect play(input) == timeline
 }
 
 test "a lend step needs a reader, and on or off" with scenarios {
-  with_tool(() => {
-    expect run_command("run -", input: four_shelters + "arrive north 3\nlend county yes")
-      == refused("line 7: expected lend READER on|off, but found \"lend county yes\"")
-    expect run_command("run -", input: four_shelters + "lend north on")
-      == refused("line 6: expected a reader, but found \"north\"")
-  })
+  expect run("run -", four_shelters + "arrive north 3\nlend county yes")
+    == refused("line 7: expected lend READER on|off, but found \"lend county yes\"")
+  expect run("run -", four_shelters + "lend north on")
+    == refused("line 6: expected a reader, but found \"north\"")
 }
 
 test "a recount corrects the count in its own row, and only once" with scenarios {
   steps = """
-    reader county 8
     recount north 27
     recount north 27
     recount south 20
@@ -1055,12 +1020,11 @@ test "a recount corrects the count in its own row, and only once" with scenarios
     changes: 5 recorded, 5 accepted, 0 pending
 
     """
-  expect_output(two_shelters + steps, timeline)
+  expect play(two_shelters_one_nearly_empty + steps) == timeline
 }
 
 test "a recount goes by the register, after the people who came and went" with scenarios {
   steps = """
-    reader county 8
     reader state 20
     arrive north 2
     tick 3
@@ -1085,7 +1049,7 @@ test "a recount goes by the register, after the people who came and went" with s
     changes: 4 recorded, 4 accepted, 0 pending
 
     """
-  expect_output(two_shelters + steps, timeline)
+  expect play(two_shelters_one_nearly_empty + steps) == timeline
 }
 
 test "a shelter is full or empty by its recount" with scenarios {
@@ -1119,12 +1083,11 @@ test "a shelter is full or empty by its recount" with scenarios {
     changes: 8 recorded, 8 accepted, 0 pending
 
     """
-  expect_output(input, timeline)
+  expect play(input) == timeline
 }
 
 test "a shelter saves at a recount, even with no change" with scenarios {
   steps = """
-    reader county 8
     shift county 2 from south to north
     tick 3
     recount north 30
@@ -1147,12 +1110,11 @@ test "a shelter saves at a recount, even with no change" with scenarios {
     changes: 5 recorded, 5 accepted, 0 pending
 
     """
-  expect_output(two_shelters + steps, timeline)
+  expect play(two_shelters_one_nearly_empty + steps) == timeline
 }
 
 test "what doesn't fit of a recount is pending, and isn't entered twice" with scenarios {
   steps = """
-    reader county 8
     recount north 20
     recount north 20
     show
@@ -1175,12 +1137,11 @@ test "what doesn't fit of a recount is pending, and isn't entered twice" with sc
     changes: 10 recorded, 10 accepted, 0 pending
 
     """
-  expect_output(two_shelters + steps, timeline)
+  expect play(two_shelters_one_nearly_empty + steps) == timeline
 }
 
 test "a recount at a shelter that's down waits in its register" with scenarios {
   steps = """
-    reader county 8
     crash north
     recount north 28
     recount north 28
@@ -1202,12 +1163,11 @@ test "a recount at a shelter that's down waits in its register" with scenarios {
     changes: 2 recorded, 2 accepted, 0 pending
 
     """
-  expect_output(two_shelters + steps, timeline)
+  expect play(two_shelters_one_nearly_empty + steps) == timeline
 }
 
 test "a recount counts the changes that are pending, and waits behind them" with scenarios {
   steps = """
-    reader county 8
     cut north
     arrive north 10
     recount north 23
@@ -1228,7 +1188,7 @@ test "a recount counts the changes that are pending, and waits behind them" with
     changes: 36 recorded, 4 accepted, 32 pending
 
     """
-  expect_output(two_shelters + steps, timeline)
+  expect play(two_shelters_one_nearly_empty + steps) == timeline
 }
 
 test "a mistyped recount goes no further once it's corrected" with scenarios {
@@ -1256,7 +1216,7 @@ test "a mistyped recount goes no further once it's corrected" with scenarios {
     changes: 80 recorded, 80 accepted, 0 pending
 
     """
-  expect_output(input, timeline)
+  expect play(input) == timeline
 }
 
 test "what's left of a corrected recount waits for share, and the rest uses none" with scenarios {
@@ -1284,7 +1244,7 @@ test "what's left of a corrected recount waits for share, and the rest uses none
     changes: 72 recorded, 72 accepted, 0 pending
 
     """
-  expect_output(input, timeline)
+  expect play(input) == timeline
 }
 
 test "a stretch may hold real arrivals, and is accepted while cut off" with scenarios {
@@ -1326,7 +1286,7 @@ test "a stretch may hold real arrivals, and is accepted while cut off" with scen
     changes: 61 recorded, 61 accepted, 0 pending
 
     """
-  expect_output(input, timeline)
+  expect play(input) == timeline
 }
 
 test "a stretch waits for a restart, and ends at the latest recount" with scenarios {
@@ -1360,7 +1320,7 @@ test "a stretch waits for a restart, and ends at the latest recount" with scenar
     changes: 62 recorded, 58 accepted, 4 pending
 
     """
-  expect_output(input, timeline)
+  expect play(input) == timeline
 }
 
 test "a recount with no change lets a stretch through" with scenarios {
@@ -1393,19 +1353,17 @@ test "a recount with no change lets a stretch through" with scenarios {
     changes: 22 recorded, 22 accepted, 0 pending
 
     """
-  expect_output(input, timeline)
+  expect play(input) == timeline
 }
 
 test "a recount needs a shelter, and a figure within its beds" with scenarios {
-  setup = two_shelters + "reader county 8\n"
-  with_tool(() => {
-    expect run_command("run -", input: setup + "arrive south 1\nrecount south 21")
-      == refused("line 5: south has more free beds than beds")
-    expect run_command("run -", input: setup + "recount north")
-      == refused("line 4: expected recount SHELTER FREE, but found \"recount north\"")
-    expect run_command("run -", input: setup + "recount county 3")
-      == refused("line 4: expected a shelter, but found \"county\"")
-  })
+  setup = two_shelters_one_nearly_empty
+  expect run("run -", setup + "arrive south 1\nrecount south 21")
+    == refused("line 5: south has more free beds than beds")
+  expect run("run -", setup + "recount north")
+    == refused("line 4: expected recount SHELTER FREE, but found \"recount north\"")
+  expect run("run -", setup + "recount county 3")
+    == refused("line 4: expected a shelter, but found \"county\"")
 }
 
 fn number(text: Str) -> Int {
@@ -1436,13 +1394,11 @@ fn cells_of_row(output: Str, event: Str) -> List<Str> {
 
 test "settle keeps its deadline when the end of a loan has held a queue up" with scenarios {
   start = each(10..20)
-  with_tool(() => {
-    output = run_command("run -", input: held_up_queue(start)).stdout
-    expect cells_of_row(output, "all outages end")[6] == "19/4"
-    end = cells_of_row(output, "end")
-    expect number(end[0]) <= start + 25 + 2 * 19
-    expect end[3] == "1/6" and end[6] == "0/0" and not output.contains("lent by")
-  })
+  output = play(held_up_queue(start))
+  expect cells_of_row(output, "all outages end")[6] == "19/4"
+  end = cells_of_row(output, "end")
+  expect number(end[0]) <= start + 25 + 2 * 19
+  expect end[3] == "1/6" and end[6] == "0/0" and not output.contains("lent by")
 }
 
 test "a held-up queue that misses a tenth tick's report waits for the next" with scenarios {
@@ -1508,7 +1464,7 @@ test "a held-up queue that misses a tenth tick's report waits for the next" with
     changes: 25 recorded, 25 accepted, 0 pending
 
     """
-  expect_output(held_up_queue(10), timeline)
+  expect play(held_up_queue(10)) == timeline
 }
 
 test "a queue that's held up, but will settle in time, gets no extra reports" with scenarios {
@@ -1527,11 +1483,9 @@ test "a queue that's held up, but will settle in time, gets no extra reports" wi
     arrive south 5
 
     """
-  with_tool(() => {
-    settled = run_command("run -", input: input + "settle").stdout
-    left_alone = run_command("run -", input: input + "mend north\ntick 53").stdout
-    expect settled == left_alone.replace("north is reconnected to every reader", "all outages end")
-  })
+  settled = play(input + "settle")
+  left_alone = play(input + "mend north\ntick 53")
+  expect settled == left_alone.replace("north is reconnected to every reader", "all outages end")
 }
 
 // Checks the rules on a timeline's text alone.
@@ -1580,12 +1534,10 @@ test "every row of a random run keeps the rules" (
   shelters = 1 + Int(size) % 4
   arguments = "random --seed={seed} --ticks 80 --shelters {shelters} --tolerance 4 --tolerance 13"
     + " --loss {loss} --repeats {repeats} --delay {delay}"
-  with_tool(() => {
-    output = run_command(arguments).stdout
-    expect output.contains("network: {loss}% lost, {repeats}% repeated, delay up to {delay}\n")
-    expect_rules_hold(output, [4, 13])
-    expect_rules_hold(run_command(arguments + " --lend").stdout, [4, 13])
-  })
+  output = output_of(arguments)
+  expect output.contains("network: {loss}% lost, {repeats}% repeated, delay up to {delay}\n")
+  expect_rules_hold(output, [4, 13])
+  expect_rules_hold(output_of(arguments + " --lend"), [4, 13])
 }
 
 const troubles: List<Text> = [
@@ -1623,22 +1575,20 @@ test "recounts keep the rules among arrivals and outages, and a repeat changes n
     twice.add(steps + "recount a {figure}\n")
   }
 
-  with_tool(() => {
-    output = run_command("run -", input: once + "settle").stdout
-    expect_rules_hold(output, [8, 13])
-    expect number(cells_of_row(output, "end")[1]) == free + 5
-    found = output.lines().filter_map(line => line.cut(';').0.cut_text("recount at a ").1)
-    expect found.join("\n") == events.join("\n")
+  output = play(once + "settle")
+  expect_rules_hold(output, [8, 13])
+  expect number(cells_of_row(output, "end")[1]) == free + 5
+  found = output.lines().filter_map(line => line.cut(';').0.cut_text("recount at a ").1)
+  expect found.join("\n") == events.join("\n")
 
-    // Each repeat gets a row with the same figures and no news, and the other rows stay the same.
-    var expected = ""
-    for line in output.lines() {
-      expected.add("{line}\n")
-      if line.cut_text(" free (") is (start, some(_)) { expected.add("{start} free (no change)\n") }
-    }
+  // Each repeat gets a row with the same figures and no news, and the other rows stay the same.
+  var expected = ""
+  for line in output.lines() {
+    expected.add("{line}\n")
+    if line.cut_text(" free (") is (start, some(_)) { expected.add("{start} free (no change)\n") }
+  }
 
-    expect run_command("run -", input: twice + "settle").stdout == expected
-  })
+  expect play(twice + "settle") == expected
 }
 
 test "no row takes the true count away from the latest recount" (seed: Int) with scenarios {
@@ -1648,20 +1598,18 @@ test "no row takes the true count away from the latest recount" (seed: Int) with
     for _ in 0..rng.below(5) { input.add("{troubles[rng.below(troubles.size)]}\n") }
   }
 
-  with_tool(() => {
-    output = run_command("run -", input: input + "settle").stdout
-    var count = 10, figure: Int? = none  // There's no figure once people have come or gone.
-    for row in output.lines().filter(line => line[0].is_digit()) {
-      cells = row.words().list()
-      if cells[5..] is ["recount", "at", _, "finds", found, ..] { figure = number(found) }
-      if cells[5..] is [_, _, "at", ..] { figure = none }
-      next = number(cells[1])
-      if figure is some(free) { expect min(count, free) <= next <= max(count, free) }
-      count = next
-    }
+  output = play(input + "settle")
+  var count = 10, figure: Int? = none  // There's no figure once people have come or gone.
+  for row in output.lines().filter(line => line[0].is_digit()) {
+    cells = row.words().list()
+    if cells[5..] is ["recount", "at", _, "finds", found, ..] { figure = number(found) }
+    if cells[5..] is [_, _, "at", ..] { figure = none }
+    next = number(cells[1])
+    if figure is some(free) { expect min(count, free) <= next <= max(count, free) }
+    count = next
+  }
 
-    expect figure == count
-  })
+  expect figure == count
 }
 
 // Follows a move such as "4 from s2 to s0", or undoes it if `sign` is -1.
@@ -1689,36 +1637,32 @@ test "the lists explain every share that's out of place, and settle empties them
     })
   }
 
-  with_tool(() => {
-    // By the end, only what waits on a cut link is unfinished.
-    output = run_command("run -", input: input + "tick 1100").stdout
-    var shares = List.filled(4, 8)
-    for line in output.lines().filter(line => not line.contains("refused")) {
-      if line.cut(';').0.cut_text("r shifts ").1 is some(move) { move_share(edit shares, move, 1) }
-      if line.strip_prefix("  lent by r: ") is some(move) { move_share(edit shares, move, 1) }
-      if line.strip_prefix("  awaited by r: ") is some(move) { move_share(edit shares, move, -1) }
-    }
+  // By the end, only what waits on a cut link is unfinished.
+  output = play(input + "tick 1100")
+  var shares = List.filled(4, 8)
+  for line in output.lines().filter(line => not line.contains("refused")) {
+    if line.cut(';').0.cut_text("r shifts ").1 is some(move) { move_share(edit shares, move, 1) }
+    if line.strip_prefix("  lent by r: ") is some(move) { move_share(edit shares, move, 1) }
+    if line.strip_prefix("  awaited by r: ") is some(move) { move_share(edit shares, move, -1) }
+  }
 
-    // A shelter that's cut off may have missed a grant, or given up share without being heard.
-    for at, held in cells_of_row(output, "end")[3].split('/').map(share => number(share)) {
-      expect held == shares[at] or (is_cut[at] and held < shares[at])
-    }
+  // A shelter that's cut off may have missed a grant, or given up share without being heard.
+  for at, held in cells_of_row(output, "end")[3].split('/').map(share => number(share)) {
+    expect held == shares[at] or (is_cut[at] and held < shares[at])
+  }
 
-    expect not run_command("run -", input: input + "settle").stdout.contains("awaited")
-  })
+  expect not play(input + "settle").contains("awaited")
 }
 
 test "the default random run has each kind of trouble, and its seed repeats it" with scenarios {
-  with_tool(() => {
-    output = run_command("random").stdout
-    expect_rules_hold(output, [12, 30])
-    for words in ["crashes", "cut off", "gives up", "gains", "pending at"] {
-      expect output.contains(words)
-    }
+  output = output_of("random")
+  expect_rules_hold(output, [12, 30])
+  for words in ["crashes", "cut off", "gives up", "gains", "pending at"] {
+    expect output.contains(words)
+  }
 
-    expect run_command("random --seed 1").stdout == output
-    expect run_command("random --seed 2").stdout != output
-  })
+  expect output_of("random --seed 1") == output
+  expect output_of("random --seed 2") != output
 }
 
 // The tick and the step of each row that has one, in a random run with two readers.
@@ -1737,27 +1681,21 @@ fn steps_in(output: Str) -> List<Text> {
 }
 
 test "a random run with lending turns it on, and then plays the same steps" with scenarios {
-  with_tool(() => {
-    plain = steps_in(run_command("random --ticks 200").stdout)
-    output = run_command("random --ticks 200 --lend").stdout
-    starts: List<Text> = ["0 reader1 starts lending", "0 reader2 starts lending"]
-    expect plain[1].starts_with("0 network: ")
-    expect steps_in(output) == plain[..2] + starts + plain[2..]
-    expect output.contains("reader1 lends ") and output.contains("reader1 returns ")
-  })
+  plain = steps_in(output_of("random --ticks 200"))
+  output = output_of("random --ticks 200 --lend")
+  starts: List<Text> = ["0 reader1 starts lending", "0 reader2 starts lending"]
+  expect plain[1].starts_with("0 network: ")
+  expect steps_in(output) == plain[..2] + starts + plain[2..]
+  expect output.contains("reader1 lends ") and output.contains("reader1 returns ")
 }
 
 test "options that would leave a shelter with no share are refused" with scenarios {
   options = each("--shelters 0", "--shelters 13", "--tolerance 9 --tolerance 2")
-  with_tool(() => {
-    outcome = run_command("random {options}")
-    expect outcome.exit_code == 2 and outcome.stdout == ""
-  })
+  outcome = run("random {options}")
+  expect outcome.exit_code == 2 and outcome.stdout == ""
 }
 
 test "the help gives the numbers of shelters that are allowed" with scenarios {
-  with_tool(() => {
-    help = run_command("random --help").stdout
-    expect help.contains("how many shelters there are (1 to 1000000) (3 by default)")
-  })
+  help = output_of("random --help")
+  expect help.contains("how many shelters there are (1 to 1000000) (3 by default)")
 }
