@@ -5,6 +5,7 @@ import ./end_to_end/openings {
   four_shelters, three_shelters, two_shelters, two_shelters_one_nearly_empty, two_tiny_shelters,
 }
 import ./end_to_end/playing { output_of, play, refused, run }
+import ./end_to_end/rows { expect_rules_hold, number, row_with, rows_of }
 
 const storm_script: [u8] = embed "../examples/storm.txt"
 const storm_output: [u8] = embed "../examples/storm.out"
@@ -23,8 +24,8 @@ test "the busload is accepted in 27 ticks with lending, and in 149 without" with
   (step, ticks) = each(("lend county on", 27), ("", 149))
   input = busload_script.utf8_lossy().replace("lend county on", step)
   output = play(input)
-  last = output.lines().last_where(line => line.contains(" accepts ")) else panic("no such row")
-  expect last.starts_with("{ticks} ") and output.ends_with("150 accepted, 0 pending\n")
+  accepting = rows_of(output).filter(row => row.events.any(event => event.contains(" accepts ")))
+  expect accepting.last()?.tick == ticks and output.ends_with("150 accepted, 0 pending\n")
 }
 
 test "each refusal is shown, and what's still pending is listed at the end" with scenarios {
@@ -67,10 +68,8 @@ test "settling finishes a backlog and a shift, at whichever tick it begins" with
   input = "shelter a 30 of 30\nshelter b 5 of 5\nreader r 8\nreader q 40\n"
     + "{each("cut a", "crash b", "delay 100")}\narrive a {crowd}\nshift r 3 from a to b\n"
     + "tick {each(0..10)}\nsettle"
-  output = play(input)
-  end = output.lines().last_where(line => line[0].is_digit()) else panic("no last row")
-  cells = end.words().list()
-  expect cells[1] == "{35 - crowd}" and cells[3] == "1/7" and cells[6] == "0/0"
+  end = row_with(play(input), "end")
+  expect end.true_count == 35 - crowd and end.readers[0].shares == [1, 7] and end.pending == [0, 0]
 }
 
 test "a reader that's down doesn't repeat a recall that was lost" with scenarios {
@@ -1366,10 +1365,6 @@ test "a recount needs a shelter, and a figure within its beds" with scenarios {
     == refused("line 4: expected a shelter, but found \"county\"")
 }
 
-fn number(text: Str) -> Int {
-  text.to_int() else panic("the output should have a number here")
-}
-
 // North's queue moves a bed every other tick, and loses two ticks when south's loan is ended.
 fn held_up_queue(ticks_before: Int) -> Text {
   """
@@ -1387,18 +1382,14 @@ fn held_up_queue(ticks_before: Int) -> Text {
     """
 }
 
-fn cells_of_row(output: Str, event: Str) -> List<Str> {
-  row = output.lines().first_where(line => line.ends_with("  {event}")) else panic("no such row")
-  row.words().list()
-}
-
 test "settle keeps its deadline when the end of a loan has held a queue up" with scenarios {
   start = each(10..20)
   output = play(held_up_queue(start))
-  expect cells_of_row(output, "all outages end")[6] == "19/4"
-  end = cells_of_row(output, "end")
-  expect number(end[0]) <= start + 25 + 2 * 19
-  expect end[3] == "1/6" and end[6] == "0/0" and not output.contains("lent by")
+  expect row_with(output, "all outages end").pending == [19, 4]
+  end = row_with(output, "end")
+  expect end.tick <= start + 25 + 2 * 19
+  expect end.readers[0].shares == [1, 6] and end.pending == [0, 0]
+  expect not output.contains("lent by")
 }
 
 test "a held-up queue that misses a tenth tick's report waits for the next" with scenarios {
@@ -1467,7 +1458,7 @@ test "a held-up queue that misses a tenth tick's report waits for the next" with
   expect play(held_up_queue(10)) == timeline
 }
 
-test "a queue that's held up, but will settle in time, gets no extra reports" with scenarios {
+test "settle plays a held-up queue just as mending its link and ticking would" with scenarios {
   input = """
     shelter north 50 of 60
     shelter south 50 of 60
@@ -1486,42 +1477,6 @@ test "a queue that's held up, but will settle in time, gets no extra reports" wi
   settled = play(input + "settle")
   left_alone = play(input + "mend north\ntick 53")
   expect settled == left_alone.replace("north is reconnected to every reader", "all outages end")
-}
-
-// Checks the rules on a timeline's text alone.
-fn expect_rules_hold(output: Str, tolerances: [Int]) {
-  rows = output.lines().filter(line => line[0].is_digit())
-  expect rows.size >= 4
-  for row in rows {
-    cells = row.words().list()
-    for reader, tolerance in tolerances {
-      expect cells[3 + 2 * reader].split('/').map(share => number(share)).sum() <= tolerance
-      range = cells[2 + 2 * reader]
-      if range.cut_text("..") is (low, some(high)) {
-        expect number(low) <= number(cells[1]) <= number(high)
-        expect number(high) - number(low) <= 2 * tolerance
-      } else {
-        expect range == "down"
-      }
-    }
-  }
-
-  // In the end, the true count has moved by every recount's difference, and by every arrival and
-  // departure that wasn't refused.
-  var free = number(rows[0].words().list()[1])
-  for row in rows {
-    event = row.words().list()[3 + 2 * tolerances.size..]
-    if event is ["recount", "at", _, "finds", _, "free", beds, way, ..] and beds != "(no" {
-      free += number(beds.trim_prefix("(")) * (if way.starts_with("fewer") { -1 } else { 1 })
-    }
-
-    [count, kind, "at", ..] = event else continue
-    turned_away = row.cut('(').1.map(note => number(note.cut(' ').0)) else 0
-    free += (number(count) - turned_away) * (if kind.starts_with("arrival") { -1 } else { 1 })
-  }
-
-  expect number(rows[rows.size - 1].words().list()[1]) == free
-  expect output.ends_with(" 0 pending\n")
 }
 
 test "every row of a random run keeps the rules" (
@@ -1577,8 +1532,8 @@ test "recounts keep the rules among arrivals and outages, and a repeat changes n
 
   output = play(once + "settle")
   expect_rules_hold(output, [8, 13])
-  expect number(cells_of_row(output, "end")[1]) == free + 5
-  found = output.lines().filter_map(line => line.cut(';').0.cut_text("recount at a ").1)
+  expect row_with(output, "end").true_count == free + 5
+  found = rows_of(output).filter_map(row => row.events[0].strip_prefix("recount at a "))
   expect found.join("\n") == events.join("\n")
 
   // Each repeat gets a row with the same figures and no news, and the other rows stay the same.
@@ -1600,11 +1555,11 @@ test "no row takes the true count away from the latest recount" (seed: Int) with
 
   output = play(input + "settle")
   var count = 10, figure: Int? = none  // There's no figure once people have come or gone.
-  for row in output.lines().filter(line => line[0].is_digit()) {
-    cells = row.words().list()
-    if cells[5..] is ["recount", "at", _, "finds", found, ..] { figure = number(found) }
-    if cells[5..] is [_, _, "at", ..] { figure = none }
-    next = number(cells[1])
+  for row in rows_of(output) {
+    step = row.events[0].words().list()
+    if step is ["recount", "at", _, "finds", found, ..] { figure = number(found) }
+    if step is [_, _, "at", ..] { figure = none }
+    next = row.true_count
     if figure is some(free) { expect min(count, free) <= next <= max(count, free) }
     count = next
   }
@@ -1640,14 +1595,17 @@ test "the lists explain every share that's out of place, and settle empties them
   // By the end, only what waits on a cut link is unfinished.
   output = play(input + "tick 1100")
   var shares = List.filled(4, 8)
-  for line in output.lines().filter(line => not line.contains("refused")) {
-    if line.cut(';').0.cut_text("r shifts ").1 is some(move) { move_share(edit shares, move, 1) }
+  for row in rows_of(output).filter(row => not row.events[0].contains("refused")) {
+    if row.events[0].strip_prefix("r shifts ") is some(move) { move_share(edit shares, move, 1) }
+  }
+
+  for line in output.lines() {
     if line.strip_prefix("  lent by r: ") is some(move) { move_share(edit shares, move, 1) }
     if line.strip_prefix("  awaited by r: ") is some(move) { move_share(edit shares, move, -1) }
   }
 
   // A shelter that's cut off may have missed a grant, or given up share without being heard.
-  for at, held in cells_of_row(output, "end")[3].split('/').map(share => number(share)) {
+  for at, held in row_with(output, "end").readers[0].shares {
     expect held == shares[at] or (is_cut[at] and held < shares[at])
   }
 
@@ -1665,15 +1623,14 @@ test "the default random run has each kind of trouble, and its seed repeats it" 
   expect output_of("random --seed 2") != output
 }
 
-// The tick and the step of each row that has one, in a random run with two readers.
+// The tick and the step of each row that has one.
 fn steps_in(output: Str) -> List<Text> {
   news = [" accepts ", " gives up ", " gains ", " updates", " lends ", " returns "]
   var steps = List<Text>()
-  for row in output.lines().filter(line => line[0].is_digit()) {
-    cells = row.cut(';').0.words().list()
-    event = cells[7..].join(" ")
+  for row in rows_of(output) {
+    event = row.events[0]
     if event != "end" and not news.any(verb => event.contains(verb)) {
-      steps.push("{cells[0]} {event}")
+      steps.push("{row.tick} {event}")
     }
   }
 
