@@ -1,4 +1,4 @@
-// These tests run the real main on a simulated machine.
+// These tests run the real main on a simulated machine. end_to_end/ has more, by subject.
 import random
 import server/scenarios { CommandResult, run_command, write_file }
 import ./end_to_end/openings {
@@ -9,6 +9,7 @@ import ./end_to_end/rows { expect_rules_hold, number, row_with, rows_of }
 
 const storm_script: [u8] = embed "../examples/storm.txt"
 const storm_output: [u8] = embed "../examples/storm.out"
+
 const busload_script: [u8] = embed "../examples/busload.txt"
 
 pub fn with_tool(scene: fn()) { scenarios.run(main, autostart: false, scene) }
@@ -70,396 +71,6 @@ test "settling finishes a backlog and a shift, at whichever tick it begins" with
     + "tick {each(0..10)}\nsettle"
   end = row_with(play(input), "end")
   expect end.true_count == 35 - crowd and end.readers[0].shares == [1, 7] and end.pending == [0, 0]
-}
-
-test "a reader that's down doesn't repeat a recall that was lost" with scenarios {
-  steps = """
-    cut south
-    shift county 3 from south to north
-    tick
-    crash county
-    mend south
-    tick 5
-    """
-  timeline = """
-    tick  true  county ±8  shares  pending  event
-    0     50    42..58     4/4     0/0      start
-    0     50    42..58     4/4     0/0      south is cut off from every reader
-    0     50    42..58     4/4     0/0      county shifts 3 from south to north
-    1     50    down       4/4     0/0      county crashes
-    1     50    down       4/4     0/0      south is reconnected to every reader
-    6     50    down       4/4     0/0      end
-      nothing is pending
-      awaited by county: 3 from south to north
-    messages: 1 sent, 0 repeated, 1 lost
-    changes: 0 recorded, 0 accepted, 0 pending
-
-    """
-  expect play(two_shelters + steps) == timeline
-}
-
-test "a restarted reader takes up its shift at the next tick" with scenarios {
-  steps = """
-    cut south
-    shift county 3 from south to north
-    tick
-    crash county
-    mend south
-    tick 5
-    restart county
-    tick 5
-    """
-  timeline = """
-    tick  true  county ±8  shares  pending  event
-    0     50    42..58     4/4     0/0      start
-    0     50    42..58     4/4     0/0      south is cut off from every reader
-    0     50    42..58     4/4     0/0      county shifts 3 from south to north
-    1     50    down       4/4     0/0      county crashes
-    1     50    down       4/4     0/0      south is reconnected to every reader
-    6     50    42..58     4/4     0/0      county restarts
-    8     50    42..58     4/1     0/0      south gives up 3 to county
-    10    50    42..58     7/1     0/0      north gains 3 from county
-    11    50    42..58     7/1     0/0      end
-      nothing is pending
-    messages: 12 sent, 0 repeated, 1 lost
-    changes: 0 recorded, 0 accepted, 0 pending
-
-    """
-  expect play(two_shelters + steps) == timeline
-}
-
-test "a restarted reader repeats a grant that was lost, at the next tick" with scenarios {
-  steps = """
-    cut north
-    shift county 3 from south to north
-    tick 4
-    crash county
-    mend north
-    restart county
-    tick 5
-    """
-  timeline = """
-    tick  true  county ±8  shares  pending  event
-    0     50    42..58     4/4     0/0      start
-    0     50    42..58     4/4     0/0      north is cut off from every reader
-    0     50    42..58     4/4     0/0      county shifts 3 from south to north
-    2     50    42..58     4/1     0/0      south gives up 3 to county
-    4     50    down       4/1     0/0      county crashes
-    4     50    down       4/1     0/0      north is reconnected to every reader
-    4     50    42..58     4/1     0/0      county restarts
-    6     50    42..58     7/1     0/0      north gains 3 from county
-    9     50    42..58     7/1     0/0      end
-      nothing is pending
-    messages: 8 sent, 0 repeated, 1 lost
-    changes: 0 recorded, 0 accepted, 0 pending
-
-    """
-  expect play(two_shelters + steps) == timeline
-}
-
-test "no change is accepted on the word of a reader that's down" with scenarios {
-  steps = """
-    arrive south 10
-    tick
-    cut south
-    shift county 1 from south to north
-    tick
-    crash county
-    mend south
-    tick 5
-    show
-    settle
-    """
-  timeline = """
-    tick  true  county ±8  shares  pending  event
-    0     50    42..58     4/4     0/0      start
-    0     46    42..58     4/4     0/6      10 arrivals at south; south accepts 4
-    1     46    42..58     4/4     0/6      south is cut off from every reader
-    1     46    42..58     4/4     0/6      county shifts 1 from south to north
-    2     46    38..54     4/4     0/6      county updates
-    2     46    down       4/4     0/6      county crashes
-    2     46    down       4/4     0/6      south is reconnected to every reader
-      pending at south: 6 arrivals
-      awaited by county: 1 from south to north
-    7     46    38..54     4/4     0/6      all outages end
-    9     43    38..54     4/3     0/3      south gives up 1 to county; south accepts 3
-    10    43    35..51     4/3     0/3      county updates
-    11    40    35..51     5/3     0/0      north gains 1 from county; south accepts 3
-    12    40    32..48     5/3     0/0      county updates
-    13    40    32..48     5/3     0/0      end
-      nothing is pending
-    messages: 22 sent, 0 repeated, 2 lost
-    changes: 10 recorded, 10 accepted, 0 pending
-
-    """
-  expect play(two_shelters + steps) == timeline
-}
-
-test "what a reader sent before its crash arrives, and the shelter goes on answering it"
-    with scenarios {
-  steps = """
-    shift county 3 from south to north
-    tick
-    crash county
-    tick 12
-    """
-  timeline = """
-    tick  true  county ±8  shares  pending  event
-    0     50    42..58     4/4     0/0      start
-    0     50    42..58     4/4     0/0      county shifts 3 from south to north
-    1     50    down       4/4     0/0      county crashes
-    2     50    down       4/1     0/0      south gives up 3 to county
-    13    50    down       4/1     0/0      end
-      nothing is pending
-      awaited by county: 3 from south to north
-    messages: 14 sent, 0 repeated, 0 lost
-    changes: 0 recorded, 0 accepted, 0 pending
-
-    """
-  expect play(two_shelters + steps) == timeline
-}
-
-test "one reader's crash doesn't silence another" with scenarios {
-  steps = """
-    reader state 20
-    cut south
-    shift county 2 from south to north
-    shift state 5 from south to north
-    tick
-    crash county
-    mend south
-    tick 6
-    """
-  timeline = """
-    tick  true  county ±8  shares  state ±20  shares  pending  event
-    0     50    42..58     4/4     30..70     10/10   0/0      start
-    0     50    42..58     4/4     30..70     10/10   0/0      south is cut off from every reader
-    0     50    42..58     4/4     30..70     10/10   0/0      county shifts 2 from south to north
-    0     50    42..58     4/4     30..70     10/10   0/0      state shifts 5 from south to north
-    1     50    down       4/4     30..70     10/10   0/0      county crashes
-    1     50    down       4/4     30..70     10/10   0/0      south is reconnected to every reader
-    3     50    down       4/4     30..70     10/5    0/0      south gives up 5 to state
-    4     50    down       4/4     30..65     10/5    0/0      state updates
-    5     50    down       4/4     30..65     15/5    0/0      north gains 5 from state
-    7     50    down       4/4     30..65     15/5    0/0      end
-      nothing is pending
-      awaited by county: 2 from south to north
-    messages: 9 sent, 0 repeated, 2 lost
-    changes: 0 recorded, 0 accepted, 0 pending
-
-    """
-  expect play(two_shelters + steps) == timeline
-}
-
-test "nothing is sent while every node is down" with scenarios {
-  steps = """
-    cut south
-    shift county 3 from south to north
-    tick
-    crash county
-    crash north
-    crash south
-    tick 30
-    """
-  timeline = """
-    tick  true  county ±8  shares  pending  event
-    0     50    42..58     4/4     0/0      start
-    0     50    42..58     4/4     0/0      south is cut off from every reader
-    0     50    42..58     4/4     0/0      county shifts 3 from south to north
-    1     50    down       4/4     0/0      county crashes
-    1     50    down       4/4     0/0      north crashes
-    1     50    down       4/4     0/0      south crashes
-    31    50    down       4/4     0/0      end
-      nothing is pending
-      awaited by county: 3 from south to north
-    messages: 1 sent, 0 repeated, 1 lost
-    changes: 0 recorded, 0 accepted, 0 pending
-
-    """
-  expect play(two_shelters + steps) == timeline
-}
-
-test "a shift whose giver is cut off takes nothing from another shift" with scenarios {
-  steps = """
-    cut north
-    shift county 3 from north to south
-    shift county 3 from east to west
-    arrive west 20
-    tick 8
-    mend north
-    tick 6
-    """
-  timeline = """
-    tick  true  county ±16  shares       pending      event
-    0     100   84..116     4/4/4/4      0/0/0/0      start
-    0     100   84..116     4/4/4/4      0/0/0/0      north is cut off from every reader
-    0     100   84..116     4/4/4/4      0/0/0/0      county shifts 3 from north to south
-    0     100   84..116     4/4/4/4      0/0/0/0      county shifts 3 from east to west
-    0     96    84..116     4/4/4/4      0/0/0/16     20 arrivals at west; west accepts 4
-    2     96    80..112     4/4/1/4      0/0/0/16     east gives up 3 to county; county updates
-    3     92    80..112     4/4/1/4      0/0/0/12     west accepts 4
-    4     89    76..108     4/4/1/7      0/0/0/9      west gains 3 from county; west accepts 3; county updates
-    5     85    73..105     4/4/1/7      0/0/0/5      west accepts 4; county updates
-    6     82    69..101     4/4/1/7      0/0/0/2      west accepts 3; county updates
-    7     80    66..98      4/4/1/7      0/0/0/0      west accepts 2; county updates
-    8     80    64..96      4/4/1/7      0/0/0/0      county updates
-    8     80    64..96      4/4/1/7      0/0/0/0      north is reconnected to every reader
-    10    80    64..96      1/4/1/7      0/0/0/0      north gives up 3 to county
-    12    80    64..96      1/7/1/7      0/0/0/0      south gains 3 from county
-    14    80    64..96      1/7/1/7      0/0/0/0      end
-      nothing is pending
-    messages: 40 sent, 0 repeated, 8 lost
-    changes: 20 recorded, 20 accepted, 0 pending
-
-    """
-  expect play(four_shelters + steps) == timeline
-}
-
-test "a shift with both ends out of reach takes nothing from a later shift" with scenarios {
-  steps = """
-    crash north
-    cut south
-    shift county 3 from north to south
-    tick 2
-    shift county 3 from east to west
-    tick 6
-    settle
-    """
-  timeline = """
-    tick  true  county ±16  shares       pending      event
-    0     100   84..116     4/4/4/4      0/0/0/0      start
-    0     100   84..116     4/4/4/4      0/0/0/0      north crashes
-    0     100   84..116     4/4/4/4      0/0/0/0      south is cut off from every reader
-    0     100   84..116     4/4/4/4      0/0/0/0      county shifts 3 from north to south
-    2     100   84..116     4/4/4/4      0/0/0/0      county shifts 3 from east to west
-    4     100   84..116     4/4/1/4      0/0/0/0      east gives up 3 to county
-    6     100   84..116     4/4/1/7      0/0/0/0      west gains 3 from county
-    8     100   84..116     4/4/1/7      0/0/0/0      all outages end
-    10    100   84..116     1/4/1/7      0/0/0/0      north gives up 3 to county
-    12    100   84..116     1/7/1/7      0/0/0/0      south gains 3 from county
-    12    100   84..116     1/7/1/7      0/0/0/0      end
-      nothing is pending
-    messages: 27 sent, 0 repeated, 0 lost
-    changes: 0 recorded, 0 accepted, 0 pending
-
-    """
-  expect play(four_shelters + steps) == timeline
-}
-
-test "a reader's crash doesn't forget who is owed what" with scenarios {
-  steps = """
-    cut north
-    shift county 3 from north to south
-    shift county 3 from east to west
-    tick 2
-    crash county
-    tick 2
-    restart county
-    tick 5
-    """
-  timeline = """
-    tick  true  county ±16  shares       pending      event
-    0     100   84..116     4/4/4/4      0/0/0/0      start
-    0     100   84..116     4/4/4/4      0/0/0/0      north is cut off from every reader
-    0     100   84..116     4/4/4/4      0/0/0/0      county shifts 3 from north to south
-    0     100   84..116     4/4/4/4      0/0/0/0      county shifts 3 from east to west
-    2     100   84..116     4/4/1/4      0/0/0/0      east gives up 3 to county
-    2     100   down        4/4/1/4      0/0/0/0      county crashes
-    4     100   84..116     4/4/1/4      0/0/0/0      county restarts
-    7     100   84..116     4/4/1/7      0/0/0/0      west gains 3 from county
-    9     100   84..116     4/4/1/7      0/0/0/0      end
-      nothing is pending
-      awaited by county: 3 from north to south
-    messages: 18 sent, 0 repeated, 7 lost
-    changes: 0 recorded, 0 accepted, 0 pending
-
-    """
-  expect play(four_shelters + steps) == timeline
-}
-
-test "when a giver gives up only a part, its oldest shift is served first" with scenarios {
-  steps = """
-    arrive east 3
-    shift county 1 from east to west
-    shift county 2 from east to south
-    cut east
-    tick
-    mend east
-    tick 8
-    """
-  timeline = """
-    tick  true  county ±16  shares       pending      event
-    0     100   84..116     4/4/4/4      0/0/0/0      start
-    0     97    84..116     4/4/4/4      0/0/0/0      3 arrivals at east; east accepts 3
-    0     97    84..116     4/4/4/4      0/0/0/0      county shifts 1 from east to west
-    0     97    84..116     4/4/4/4      0/0/0/0      county shifts 2 from east to south
-    0     97    84..116     4/4/4/4      0/0/0/0      east is cut off from every reader
-    1     97    84..116     4/4/4/4      0/0/0/0      east is reconnected to every reader
-    3     97    81..113     4/4/3/4      0/0/0/0      east gives up 1 to county; county updates
-    4     97    81..113     4/4/1/4      0/0/0/0      east gives up 2 to county
-    5     97    81..113     4/4/1/5      0/0/0/0      west gains 1 from county
-    6     97    81..113     4/6/1/5      0/0/0/0      south gains 2 from county
-    9     97    81..113     4/6/1/5      0/0/0/0      end
-      nothing is pending
-    messages: 13 sent, 0 repeated, 2 lost
-    changes: 3 recorded, 3 accepted, 0 pending
-
-    """
-  expect play(four_shelters + steps) == timeline
-}
-
-test "a shelter that's owed by two givers gains from the one in reach" with scenarios {
-  steps = """
-    cut north
-    shift county 2 from north to south
-    shift county 1 from north to west
-    shift county 3 from east to west
-    tick 6
-    settle
-    """
-  timeline = """
-    tick  true  county ±16  shares       pending      event
-    0     100   84..116     4/4/4/4      0/0/0/0      start
-    0     100   84..116     4/4/4/4      0/0/0/0      north is cut off from every reader
-    0     100   84..116     4/4/4/4      0/0/0/0      county shifts 2 from north to south
-    0     100   84..116     4/4/4/4      0/0/0/0      county shifts 1 from north to west
-    0     100   84..116     4/4/4/4      0/0/0/0      county shifts 3 from east to west
-    2     100   84..116     4/4/1/4      0/0/0/0      east gives up 3 to county
-    4     100   84..116     4/4/1/7      0/0/0/0      west gains 3 from county
-    6     100   84..116     4/4/1/7      0/0/0/0      all outages end
-    8     100   84..116     1/4/1/7      0/0/0/0      north gives up 3 to county
-    10    100   84..116     1/6/1/8      0/0/0/0      south gains 2 from county; west gains 1 from county
-    10    100   84..116     1/6/1/8      0/0/0/0      end
-      nothing is pending
-    messages: 25 sent, 0 repeated, 6 lost
-    changes: 0 recorded, 0 accepted, 0 pending
-
-    """
-  expect play(four_shelters + steps) == timeline
-}
-
-test "a receiver that's cut off doesn't hold up its giver's next shift" with scenarios {
-  steps = """
-    cut south
-    shift county 2 from east to south
-    shift county 1 from east to west
-    tick 6
-    """
-  timeline = """
-    tick  true  county ±16  shares       pending      event
-    0     100   84..116     4/4/4/4      0/0/0/0      start
-    0     100   84..116     4/4/4/4      0/0/0/0      south is cut off from every reader
-    0     100   84..116     4/4/4/4      0/0/0/0      county shifts 2 from east to south
-    0     100   84..116     4/4/4/4      0/0/0/0      county shifts 1 from east to west
-    2     100   84..116     4/4/1/4      0/0/0/0      east gives up 3 to county
-    4     100   84..116     4/4/1/5      0/0/0/0      west gains 1 from county
-    6     100   84..116     4/4/1/5      0/0/0/0      end
-      nothing is pending
-    messages: 8 sent, 0 repeated, 1 lost
-    changes: 0 recorded, 0 accepted, 0 pending
-
-    """
-  expect play(four_shelters + steps) == timeline
 }
 
 test "settle finishes a ring of shifts, though it changes nobody's own share" with scenarios {
@@ -945,48 +556,6 @@ test "awaited share is listed as a chain leaves it, and an undone recall isn't" 
       nothing is pending
     messages: 59 sent, 0 repeated, 22 lost
     changes: 40 recorded, 40 accepted, 0 pending
-
-    """
-  expect play(input) == timeline
-}
-
-test "awaited share is totaled and sorted, and is listed for a reader that's down" with scenarios {
-  input = """
-    shelter a 30 of 40
-    shelter b 30 of 40
-    shelter c 30 of 40
-    reader county 24
-    reader state 30
-    cut c
-    shift state 5 from c to a
-    shift county 1 from c to b
-    shift county 2 from c to a
-    shift county 3 from c to b
-    crash state
-    show
-    settle
-    """
-  timeline = """
-    tick  true  county ±24  shares    state ±30  shares    pending   event
-    0     90    66..114     8/8/8     60..120    10/10/10  0/0/0     start
-    0     90    66..114     8/8/8     60..120    10/10/10  0/0/0     c is cut off from every reader
-    0     90    66..114     8/8/8     60..120    10/10/10  0/0/0     state shifts 5 from c to a
-    0     90    66..114     8/8/8     60..120    10/10/10  0/0/0     county shifts 1 from c to b
-    0     90    66..114     8/8/8     60..120    10/10/10  0/0/0     county shifts 2 from c to a
-    0     90    66..114     8/8/8     60..120    10/10/10  0/0/0     county shifts 3 from c to b
-    0     90    66..114     8/8/8     down       10/10/10  0/0/0     state crashes
-      nothing is pending
-      awaited by county: 2 from c to a
-      awaited by county: 4 from c to b
-      awaited by state: 5 from c to a
-    0     90    66..114     8/8/8     60..120    10/10/10  0/0/0     all outages end
-    2     90    66..114     8/8/2     60..120    10/10/5   0/0/0     c gives up 6 to county; c gives up 5 to state
-    3     90    66..112     8/8/2     60..115    10/10/5   0/0/0     county updates; state updates
-    4     90    66..112     10/12/2   60..115    15/10/5   0/0/0     a gains 2 from county; a gains 5 from state; b gains 4 from county
-    4     90    66..112     10/12/2   60..115    15/10/5   0/0/0     end
-      nothing is pending
-    messages: 15 sent, 0 repeated, 0 lost
-    changes: 0 recorded, 0 accepted, 0 pending
 
     """
   expect play(input) == timeline
