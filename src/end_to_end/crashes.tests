@@ -59,6 +59,39 @@ test "a restarted reader takes up its shift at the next tick" with scenarios {
   expect play(two_shelters + steps) == timeline
 }
 
+test "share that was given up during a reader's crash is awaited until it's saved" with scenarios {
+  steps = """
+    shift county 3 from south to north
+    tick
+    crash county
+    tick 3
+    restart county
+    tick
+    show
+    tick
+    show
+    tick 2
+    """
+  timeline = """
+    tick  true  county ±8  shares  pending  event
+    0     50    42..58     4/4     0/0      start
+    0     50    42..58     4/4     0/0      county shifts 3 from south to north
+    1     50    down       4/4     0/0      county crashes
+    2     50    down       4/1     0/0      south gives up 3 to county
+    4     50    42..58     4/1     0/0      county restarts
+      nothing is pending
+      awaited by county: 3 from south to north
+      nothing is pending
+    7     50    42..58     7/1     0/0      north gains 3 from county
+    8     50    42..58     7/1     0/0      end
+      nothing is pending
+    messages: 10 sent, 0 repeated, 0 lost
+    changes: 0 recorded, 0 accepted, 0 pending
+
+    """
+  expect play(two_shelters + steps) == timeline
+}
+
 test "a restarted reader repeats a grant that was lost, at the next tick" with scenarios {
   steps = """
     cut north

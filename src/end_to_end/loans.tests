@@ -1,7 +1,7 @@
 // Lending, and the lists of what's lent and awaited.
 import random
 import server/scenarios
-import ./openings { three_shelters }
+import ./openings { three_shelters, two_shelters }
 import ./playing { play }
 import ./rows { number, row_with, rows_of }
 
@@ -256,6 +256,37 @@ test "a shift goes by its giver's own share, and first ends that giver's loans" 
 
     """
   expect play(three_shelters + steps) == timeline
+}
+
+test "even a shift of 0 ends its giver's loans" with scenarios {
+  steps = """
+    lend county on
+    arrive north 30
+    tick 4
+    shift county 0 from south to north
+    show
+    tick
+    """
+  timeline = """
+    tick  true  county ±8  shares  pending  event
+    0     50    42..58     4/4     0/0      start
+    0     50    42..58     4/4     0/0      county starts lending
+    0     46    42..58     4/4     26/0     30 arrivals at north; north accepts 4
+    2     46    38..54     4/4     26/0     county updates; county lends 2 from south to north
+    3     42    38..54     4/2     22/0     north accepts 4; south gives up 2 to county
+    4     42    34..50     4/2     22/0     county updates
+    4     42    34..50     4/2     22/0     county shifts 0 from south to north; county returns 2 from north to south
+      pending at north: 22 arrivals
+      awaited by county: 2 from north to south
+    5     36    34..50     6/2     16/0     north gains 2 from county; north accepts 6; county lends 2 from south to north
+    5     36    34..50     6/2     16/0     end
+      pending at north: 16 arrivals
+      lent by county: 2 from south to north
+    messages: 15 sent, 0 repeated, 0 lost
+    changes: 30 recorded, 14 accepted, 16 pending
+
+    """
+  expect play(two_shelters + steps) == timeline
 }
 
 test "each reader lends by the reports that it has" with scenarios {

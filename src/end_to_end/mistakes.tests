@@ -14,6 +14,12 @@ test "a script that can't be read is refused before anything runs" with scenario
   })
 }
 
+test "a tolerance needs a bed for each shelter" with scenarios {
+  input = "shelter north 30 of 40\nshelter south 20 of 30\nreader county 1\narrive north 1\n"
+  expect run("run -", input)
+    == refused("line 3: a tolerance needs a bed for each shelter, so at least 2")
+}
+
 test "a shift from a shelter to itself is a mistake in the script" with scenarios {
   steps = each(
     "arrive west 2\nshift county 2 from west to west",

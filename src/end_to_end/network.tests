@@ -24,6 +24,34 @@ test "each network setting leaves the others alone, and settle ends them all" wi
   expect play(two_shelters + steps) == timeline
 }
 
+test "a repeat is counted, and can be lost too" with scenarios {
+  steps = """
+    loss 100
+    repeats 100
+    arrive north 6
+    tick 3
+    loss 0
+    tick 4
+    """
+  timeline = """
+    tick  true  county ±8  shares  pending  event
+    0     50    42..58     4/4     0/0      start
+    0     50    42..58     4/4     0/0      network: 100% lost, 0% repeated, delay up to 1
+    0     50    42..58     4/4     0/0      network: 100% lost, 100% repeated, delay up to 1
+    0     46    42..58     4/4     2/0      6 arrivals at north; north accepts 4
+    3     46    42..58     4/4     2/0      network: 0% lost, 100% repeated, delay up to 1
+    5     46    38..54     4/4     2/0      county updates
+    6     44    38..54     4/4     0/0      north accepts 2
+    7     44    36..52     4/4     0/0      county updates
+    7     44    36..52     4/4     0/0      end
+      nothing is pending
+    messages: 10 sent, 10 repeated, 6 lost
+    changes: 6 recorded, 6 accepted, 0 pending
+
+    """
+  expect play(two_shelters + steps) == timeline
+}
+
 test "cutting one link leaves the shelter's other readers up to date" with scenarios {
   input = "shelter a 5 of 10\nreader p 2\nreader q 2\nreader r 2\ncut a q\narrive a 2\ntick 2"
   expect play(input).contains("  p updates; r updates\n")

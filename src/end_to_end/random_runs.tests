@@ -1,7 +1,7 @@
 // The runs that `random` makes up, and its options.
 import server/scenarios
 import ../network { Delay, Percent }
-import ./playing { output_of, run }
+import ./playing { output_of, refused, run }
 import ./rows { expect_rules_hold, rows_of }
 
 test "every row of a random run keeps the rules" (
@@ -58,6 +58,11 @@ test "options that would leave a shelter with no share are refused" with scenari
   options = each("--shelters 0", "--shelters 13", "--tolerance 9 --tolerance 2")
   outcome = run("random {options}")
   expect outcome.exit_code == 2 and outcome.stdout == ""
+}
+
+test "the refusal of too many shelters names the option that makes room" with scenarios {
+  expect run("random --shelters 13")
+    == refused("give each reader a --tolerance of at least --shelters (see --help)")
 }
 
 test "the help gives the numbers of shelters that are allowed" with scenarios {

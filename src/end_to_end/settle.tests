@@ -21,6 +21,7 @@ test "settle finishes a ring of shifts, though it changes nobody's own share" wi
     shift r 2 from b to c
     shift r 2 from a to b
     shift r 2 from c to a
+    show
     settle
     """
   timeline = """
@@ -29,6 +30,9 @@ test "settle finishes a ring of shifts, though it changes nobody's own share" wi
     0     15    3..27   4/4/4     0/0/0    r shifts 2 from b to c
     0     15    3..27   4/4/4     0/0/0    r shifts 2 from a to b
     0     15    3..27   4/4/4     0/0/0    r shifts 2 from c to a
+      nothing is pending
+      awaited by r: 2 from a to b
+      awaited by r: 2 from b to a
     0     15    3..27   4/4/4     0/0/0    all outages end
     2     15    3..27   2/2/4     0/0/0    a gives up 2 to r; b gives up 2 to r
     4     15    3..27   4/4/4     0/0/0    a gains 2 from r; b gains 2 from r

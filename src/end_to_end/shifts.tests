@@ -186,6 +186,36 @@ test "a receiver that's cut off doesn't hold up its giver's next shift" with sce
   expect play(four_shelters + steps) == timeline
 }
 
+test "a shelter that gives up and gains the same share gets a row" with scenarios {
+  input = """
+    shelter a 30 of 40
+    shelter b 30 of 40
+    reader county 8
+    cut a
+    shift county 2 from b to a
+    tick 3
+    shift county 2 from a to b
+    settle
+    """
+  timeline = """
+    tick  true  county ±8  shares  pending  event
+    0     60    52..68     4/4     0/0      start
+    0     60    52..68     4/4     0/0      a is cut off from every reader
+    0     60    52..68     4/4     0/0      county shifts 2 from b to a
+    2     60    52..68     4/2     0/0      b gives up 2 to county
+    3     60    52..68     4/2     0/0      county shifts 2 from a to b
+    3     60    52..68     4/2     0/0      all outages end
+    5     60    52..68     4/2     0/0      a gives up 2 to county; a gains 2 from county
+    7     60    52..68     4/4     0/0      b gains 2 from county
+    7     60    52..68     4/4     0/0      end
+      nothing is pending
+    messages: 14 sent, 0 repeated, 1 lost
+    changes: 0 recorded, 0 accepted, 0 pending
+
+    """
+  expect play(input) == timeline
+}
+
 test "awaited share is totaled and sorted, and is listed for a reader that's down" with scenarios {
   input = """
     shelter a 30 of 40
