@@ -4,7 +4,7 @@ fn numbered(number: Size) -> Message {
   :report(Report {
     recorded: number,
     accepted: number,
-    used: number,
+    charged_changes: number,
     free: 0,
     granted: 1,
     released: 0,

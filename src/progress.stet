@@ -23,7 +23,7 @@ pub spec data Ends {
   // At the shelter.
   recorded: Int,
   accepted: Int,
-  used: Int,
+  charged_changes: Int,
   share: Share,
   heard_terms: Terms,
 
@@ -44,7 +44,7 @@ pub spec fn Ends.is_in_loan(self) -> Bool { @lent > 0 or @borrowed > 0 }
 pub spec fn Ends.has_reported(self) -> Bool {
   @heard_report.recorded >= @recorded
     and @heard_report.accepted >= @accepted
-    and @heard_report.used >= @used
+    and @heard_report.charged_changes >= @charged_changes
     and @heard_report.released >= @share.released
     and @owes_terms
 }
@@ -55,7 +55,7 @@ pub spec fn ends_of(region: Region, link: Link) -> Ends {
   Ends {
     recorded: shelter.register.changes.size,
     accepted: shelter.accepted,
-    used: shelter.used,
+    charged_changes: shelter.charged_changes,
     share: shelter.shares[link.reader],
     heard_terms: shelter.heard[link.reader],
     account: reader.accounts[link.shelter],
@@ -151,9 +151,9 @@ pub spec fn is_exchange(before: Ends, after: Ends, number: Int) -> Bool {
 
 spec fn shelter_saves(before: Ends, after: Ends) -> Bool {
   terms = before.heard_terms
-  in_use = before.used - terms.cleared
+  in_use = before.charged_changes - terms.cleared_changes
   after.recorded == before.recorded
-    and 0 <= after.used - before.used <= after.accepted - before.accepted
+    and 0 <= after.charged_changes - before.charged_changes <= after.accepted - before.accepted
     and after.share.terms == terms
     and after.share.released >= min(terms.recalled, terms.granted - in_use)
 }
@@ -177,7 +177,9 @@ spec fn reader_saves(before: Ends, after: Ends) -> Bool {
 
 spec fn report_arrives(before: Ends, after: Ends, number: Int) -> Bool {
   after.heard_report.is_as_new_as(before.heard_report)
-    and if after.share.calls_for_push(after.used) or is_heartbeat(number) { after.has_reported() }
+    and if after.share.calls_for_push(after.charged_changes) or is_heartbeat(number) {
+      after.has_reported()
+    }
 }
 
 spec fn terms_arrive(before: Ends, after: Ends) -> Bool {

@@ -20,7 +20,7 @@ pub data Account {
 pub fn Account.terms(self) -> Terms {
   Terms {
     acknowledged: @report.accepted,
-    cleared: @report.used,
+    cleared_changes: @report.charged_changes,
     granted: @granted,
     recalled: @recalled,
     reclaimed: @report.released,
@@ -108,7 +108,8 @@ pub fn Reader.new(tolerance: Beds, registers: [Register]) -> Reader {
   claim every shelter, account in result.accounts {
     free = registers[shelter].opening_free
     granted = account.granted
-    account.report == Report { recorded: 0, accepted: 0, used: 0, free, granted, released: 0 }
+    account.report
+        == Report { recorded: 0, accepted: 0, charged_changes: 0, free, granted, released: 0 }
       and result.heard[shelter] == account.report
       and account.capacity == registers[shelter].capacity
   }
@@ -121,7 +122,15 @@ pub fn Reader.new(tolerance: Beds, registers: [Register]) -> Reader {
 
     share = left.ceil_div(registers.size - shelter)
     free = register.opening_free
-    report = Report { recorded: 0, accepted: 0, used: 0, free, granted: share, released: 0 }
+    report = Report {
+      recorded: 0,
+      accepted: 0,
+      charged_changes: 0,
+      free,
+      granted: share,
+      released: 0,
+    }
+
     accounts.push(Account { capacity: register.capacity, report, own_share: share, granted: share })
     left -= share
   }

@@ -8,7 +8,7 @@ fn with_tolerance(tolerance: Beds) -> Reader {
 
 // From a shelter where nobody has come or gone.
 fn share_report(granted: Size, released: Size) -> Report {
-  Report { recorded: 0, accepted: 0, used: 0, free: 10, granted, released }
+  Report { recorded: 0, accepted: 0, charged_changes: 0, free: 10, granted, released }
 }
 
 fn Reader.allowances(self) -> List<Int> { @accounts.map(account => account.terms().allowance()) }
@@ -37,8 +37,24 @@ test "a range leaves out counts that the shelters couldn't have" {
 
 test "a late report doesn't undo a newer one" {
   var reader = with_tolerance(6)
-  reader.hear(0, Report { recorded: 2, accepted: 2, used: 2, free: 8, granted: 2, released: 0 })
-  reader.hear(0, Report { recorded: 1, accepted: 1, used: 1, free: 9, granted: 2, released: 0 })
+  reader.hear(0, Report {
+    recorded: 2,
+    accepted: 2,
+    charged_changes: 2,
+    free: 8,
+    granted: 2,
+    released: 0,
+  })
+
+  reader.hear(0, Report {
+    recorded: 1,
+    accepted: 1,
+    charged_changes: 1,
+    free: 9,
+    granted: 2,
+    released: 0,
+  })
+
   reader.save()
   expect reader.count() == 28
   expect reader.terms_to_send(0)?.acknowledged == 2
@@ -46,7 +62,7 @@ test "a late report doesn't undo a newer one" {
 }
 
 test "the newest report gives the pending count, in whatever order they arrive" {
-  first = Report { recorded: 5, accepted: 2, used: 2, free: 8, granted: 2, released: 0 }
+  first = Report { recorded: 5, accepted: 2, charged_changes: 2, free: 8, granted: 2, released: 0 }
   reports = [first, Report { ..first, recorded: 9 }, Report { ..first, recorded: 9, accepted: 4 }]
   (one, other) = (each(0..3), each(0..3))
   var reader = with_tolerance(6)
@@ -57,7 +73,15 @@ test "the newest report gives the pending count, in whatever order they arrive" 
 
 test "a report isn't acknowledged before it's saved, and a crash forgets it" {
   var reader = with_tolerance(6)
-  reader.hear(0, Report { recorded: 2, accepted: 2, used: 2, free: 8, granted: 2, released: 0 })
+  reader.hear(0, Report {
+    recorded: 2,
+    accepted: 2,
+    charged_changes: 2,
+    free: 8,
+    granted: 2,
+    released: 0,
+  })
+
   expect reader.terms_to_send(0)?.acknowledged == 0
   reader.crash()
   reader.restart()
@@ -250,7 +274,15 @@ test "loans, and the shifts that they make, match a plain model" (seed: Int) {
 test "a reader that's down keeps its loans and its setting" {
   var reader = with_tolerance(12)
   expect reader.set_lending(true)
-  reader.hear(0, Report { recorded: 9, accepted: 0, used: 0, free: 10, granted: 4, released: 0 })
+  reader.hear(0, Report {
+    recorded: 9,
+    accepted: 0,
+    charged_changes: 0,
+    free: 10,
+    granted: 4,
+    released: 0,
+  })
+
   reader.review_loans()
   reader.save()
   expect reader.set_lending(false)

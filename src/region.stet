@@ -246,7 +246,7 @@ pub proof fn shares_fit_tolerance(region: Region, reader: Size) {
   claim region.shelters.sum(shelter => shelter.shares[reader].held()) <= tolerance
   claim every shelter in region.shelters {
     share = shelter.shares[reader]
-    0 <= share.in_use(shelter.used) <= share.held()
+    0 <= share.in_use(shelter.charged_changes) <= share.held()
   }
 }
 

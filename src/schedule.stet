@@ -85,7 +85,8 @@ spec fn must_report(region: Region, link: Link, number: Int) -> Bool {
   if not region.has_link(link) { return false }
   shelter = region.shelters[link.shelter]
   shelter.is_up
-    and (shelter.shares[link.reader].calls_for_push(shelter.used) or progress.is_heartbeat(number))
+    and (shelter.shares[link.reader].calls_for_push(shelter.charged_changes)
+      or progress.is_heartbeat(number))
 }
 
 fn send_all(edit region: Region) {

@@ -74,30 +74,35 @@ spec fn is_draining(region: Region, tick: Int) -> Bool {
 spec fn is_link_draining(ends: Ends, ticks_left: Int) -> Bool {
   ticks_to_start = if ends.has_reported() { 1 } else { 3 }
   (if ends.is_lending { ends.heard_report.recorded == ends.recorded })
-    and (ends.used >= quota(ends, ticks_left - ticks_to_start) or keeps_pace(ends, ticks_left))
+    and (ends.charged_changes >= quota(ends, ticks_left - ticks_to_start)
+      or keeps_pace(ends, ticks_left))
 }
 
 // Stage 2. No recall is still to come. The shelter has met its quota, has heard terms that
 // leave room for the next tick's, and is about to hear terms for the one after that.
 spec fn keeps_pace(ends: Ends, ticks_left: Int) -> Bool {
-  ceiling = max(ends.used, ceiling_of(ends.heard_terms))
-  next_ceiling = if ends.owes_terms { max(ceiling, ends.heard_report.used + 1) } else { ceiling }
+  ceiling = max(ends.charged_changes, ceiling_of(ends.heard_terms))
+  next_ceiling = if ends.owes_terms {
+    max(ceiling, ends.heard_report.charged_changes + 1)
+  } else {
+    ceiling
+  }
 
   ends.has_steady_loans
     and ends.account.report.released + ends.debt <= ends.account.recalled
     and ends.heard_terms.recalled == ends.account.recalled
-    and ends.used >= quota(ends, ticks_left)
+    and ends.charged_changes >= quota(ends, ticks_left)
     and ceiling >= quota(ends, ticks_left - 1)
     and next_ceiling >= quota(ends, ticks_left - 2)
 }
 
-// How many changes have to have used share, when there are this many ticks left to accept the rest.
-// A stretch only lowers it.
+// How many changes have to have been charged, when there are this many ticks left to accept the
+// rest. A stretch only lowers it.
 spec fn quota(ends: Ends, ticks_left: Int) -> Int {
-  ends.used + (ends.recorded - ends.accepted) - (max(ticks_left, 0) + 1) / 2
+  ends.charged_changes + (ends.recorded - ends.accepted) - (max(ticks_left, 0) + 1) / 2
 }
 
-spec fn ceiling_of(terms: Terms) -> Int { terms.cleared + terms.granted - terms.recalled }
+spec fn ceiling_of(terms: Terms) -> Int { terms.cleared_changes + terms.granted - terms.recalled }
 
 // Stage 3 began with the reports of this tick.
 spec fn is_finishing(region: Region, tick: Int) -> Bool {
@@ -159,10 +164,10 @@ proof fn shelter_meets_quota(before: Region, after: Region, tick: Int, link: Lin
 
   spec shelter = after.shelters[link.shelter]
   spec due = quota(ends_of(after, link), tick - after.network.now)
-  claim shelter.used >= due
+  claim shelter.charged_changes >= due
 
   prove every reader, share in shelter.shares {
-    max(shelter.used, ceiling_of(share.terms)) >= due
+    max(shelter.charged_changes, ceiling_of(share.terms)) >= due
   } by {
     other = Link { shelter: link.shelter, reader }
     prove is_exchange(ends_of(before, other), ends_of(after, other), after.network.now)

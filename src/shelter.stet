@@ -10,26 +10,26 @@ pub data Share { terms: Terms, released: Size = 0 }
 // recalled is still in use.
 pub fn Share.held(self) -> Int { @terms.granted - @released }
 
-// A change that uses share keeps one bed of it, until it's acknowledged.
-pub fn Share.in_use(self, used: Size) -> Int { used - @terms.cleared }
+// The share that's in use right now, which is a bed for each charged change that isn't cleared.
+pub fn Share.in_use(self, charged_changes: Size) -> Int { charged_changes - @terms.cleared_changes }
 
-// What the shelter's `used` will be when the allowance is used up.
-pub fn Share.ceiling(self) -> Int { @terms.cleared + @terms.allowance() }
+// What the shelter's `charged_changes` will be when the allowance is used up.
+pub fn Share.ceiling(self) -> Int { @terms.cleared_changes + @terms.allowance() }
 
-pub spec fn Share.covers(self, used: Size) -> Bool {
-  @in_use(used) <= @held() and @released <= @terms.recalled
+pub spec fn Share.covers(self, charged_changes: Size) -> Bool {
+  @in_use(charged_changes) <= @held() and @released <= @terms.recalled
 }
 
 // Whether no more of the allowance is left than is in use, or the reader may not know of all that
 // was given up.
-pub spec fn Share.calls_for_push(self, used: Int) -> Bool {
-  in_use = used - @terms.cleared
+pub spec fn Share.calls_for_push(self, charged_changes: Int) -> Bool {
+  in_use = charged_changes - @terms.cleared_changes
   @terms.granted - @terms.recalled - in_use <= in_use or @released > @terms.reclaimed
 }
 
 // Takes up newer terms, and gives up as much of what they recall as isn't in use.
-fn Share.renewed(self, terms: Terms, used: Size) -> Share {
-  unused = terms.granted - (used - terms.cleared)
+fn Share.renewed(self, terms: Terms, charged_changes: Size) -> Share {
+  unused = terms.granted - (charged_changes - terms.cleared_changes)
   Share { terms, released: max(@released, min(terms.recalled, unused)) }
 }
 
@@ -38,7 +38,8 @@ pub type Shelter {
 
   // On disk. The register's first `accepted` changes are accepted, and the rest are pending.
   pub readonly accepted: Size,
-  pub readonly used: Size,  // How many of them have used share.
+  // How many accepted ones were in no stretch, and so used share.
+  pub readonly charged_changes: Size,
   pub readonly free: Beds,
   pub readonly shares: List<Share>,  // By reader.
 
@@ -49,14 +50,14 @@ pub type Shelter {
   claim @accepted <= @register.changes.size and @heard.size == @shares.size
   claim @free == @register.opening_free + net_effect(@register.changes[..@accepted])
   claim @free <= @register.capacity
-  claim every share in @shares { share.covers(@used) }
+  claim every share in @shares { share.covers(@charged_changes) }
   claim every reader, share in @shares { share.terms.precedes(@heard[reader]) }
   // While it's down, it knows only what's on its disk.
   claim @is_up or every reader, share in @shares { @heard[reader] == share.terms }
 
 pub spec fn Shelter.has_disk_of(self, other: Shelter) -> Bool {
   @accepted == other.accepted
-    and @used == other.used
+    and @charged_changes == other.charged_changes
     and @free == other.free
     and @shares == other.shares
 }
@@ -65,7 +66,7 @@ pub spec fn Shelter.has_disk_of(self, other: Shelter) -> Bool {
 pub fn Shelter.new(take register: Register, terms: [Terms]) -> Shelter {
   free = register.opening_free
   shares = terms.map(opening => Share { terms: opening })
-  Shelter { register, accepted: 0, used: 0, free, shares, heard: terms, is_up: true }
+  Shelter { register, accepted: 0, charged_changes: 0, free, shares, heard: terms, is_up: true }
 }
 
 pub fn Shelter.pending(self) -> [Change] {
@@ -106,23 +107,24 @@ pub fn Shelter.save(edit self) {
   claim every reader in 0..@shares.size { (old self).report(reader).precedes(@report(reader)) }
 
   // No new change uses share that has been recalled.
-  claim @used == old @used or every share in @shares {
-    @used - share.terms.cleared <= share.terms.granted - share.terms.recalled
+  claim @charged_changes == old @charged_changes or every share in @shares {
+    @charged_changes - share.terms.cleared_changes <= share.terms.granted - share.terms.recalled
   }
 
   // It uses just the share that the changes it accepts were going to need.
-  claim @used + @share_needed() == old @used + (old self).share_needed()
+  claim @charged_changes + @share_needed() == old @charged_changes + (old self).share_needed()
 
   if not @is_up { return }
   for reader in 0..@shares.size {
-    @shares[reader] = @shares[reader].renewed(@heard[reader], @used)
+    @shares[reader] = @shares[reader].renewed(@heard[reader], @charged_changes)
   }
 
   @accepted = @register.stretch_end(@accepted, @free)
-  while @accepted < @register.changes.size and @shares.all(share => @used < share.ceiling()) {
+  while @accepted < @register.changes.size
+      and @shares.all(share => @charged_changes < share.ceiling()) {
     invariant @has_no_stretch()
-    invariant @used + @share_needed() == old @used + (old self).share_needed()
-    invariant 0 <= @used - old @used <= @accepted - old @accepted
+    invariant @charged_changes + @share_needed() == old @charged_changes + (old self).share_needed()
+    invariant 0 <= @charged_changes - old @charged_changes <= @accepted - old @accepted
     invariant @only_nears_figure(old self)
 
     proof if @accepted < @register.recounted {
@@ -130,7 +132,7 @@ pub fn Shelter.save(edit self) {
     }
 
     @free += @register.changes[@accepted].effect
-    @used += 1
+    @charged_changes += 1
     @accepted = @register.stretch_end(@accepted + 1, @free)
   }
 }
@@ -153,10 +155,10 @@ spec fn Shelter.share_needed(self) -> Int {
 // recalled share that isn't in use, and accepts all that it can.
 pub spec fn Shelter.is_saved_from(self, before: Shelter) -> Bool {
   @heard == before.heard
-    and 0 <= @used - before.used <= @accepted - before.accepted
+    and 0 <= @charged_changes - before.charged_changes <= @accepted - before.accepted
     and (every reader, share in @shares {
-      Terms { cleared, granted, recalled, .. } = share.terms
-      in_use = before.used - cleared
+      Terms { cleared_changes, granted, recalled, .. } = share.terms
+      in_use = before.charged_changes - cleared_changes
       share.terms == @heard[reader] and share.released >= min(recalled, granted - in_use)
     })
     and @can_accept_no_more()
@@ -166,7 +168,7 @@ pub spec fn Shelter.is_saved_from(self, before: Shelter) -> Bool {
 pub spec fn Shelter.can_accept_no_more(self) -> Bool {
   @accepted == @register.changes.size
     or (@has_no_stretch() and any share in @shares {
-      @used - share.terms.cleared >= share.terms.granted - share.terms.recalled
+      @charged_changes - share.terms.cleared_changes >= share.terms.granted - share.terms.recalled
     })
 }
 
@@ -179,7 +181,7 @@ pub fn Shelter.report(self, reader: Size) -> Report {
   Report {
     recorded: @register.changes.size,
     accepted: @accepted,
-    used: @used,
+    charged_changes: @charged_changes,
     free: @free,
     granted: share.terms.granted,
     released: share.released,
@@ -189,10 +191,11 @@ pub fn Shelter.report(self, reader: Size) -> Report {
 // A shelter pushes once half of an allowance is in use, so that the acknowledgment can be on its
 // way while it uses the rest. It also pushes until the reader knows of all that it has given up.
 pub fn Shelter.must_push(self, reader: Size) -> Bool {
-  claim result == @shares[reader].calls_for_push(@used)
+  claim result == @shares[reader].calls_for_push(@charged_changes)
 
   share = @shares[reader]
-  2 * share.in_use(@used) >= share.terms.allowance() or share.released > share.terms.reclaimed
+  2 * share.in_use(@charged_changes) >= share.terms.allowance()
+    or share.released > share.terms.reclaimed
 }
 
 pub fn Shelter.crash(edit self) {

@@ -1,7 +1,7 @@
 import random
 
 fn terms(granted: Size, acknowledged: Size = 0, recalled: Size = 0) -> Terms {
-  Terms { acknowledged, cleared: acknowledged, granted, recalled, reclaimed: 0 }
+  Terms { acknowledged, cleared_changes: acknowledged, granted, recalled, reclaimed: 0 }
 }
 
 // A shelter with 10 of its 20 beds free, and one reader for each share.
@@ -23,7 +23,7 @@ test "changes beyond the share wait in order until the earlier ones are acknowle
   var shelter = with_shares([2])
   shelter.enter([:arrival, :arrival, :departure, :arrival])
   expect shelter.report(0)
-    == Report { recorded: 4, accepted: 2, used: 2, free: 8, granted: 2, released: 0 }
+    == Report { recorded: 4, accepted: 2, charged_changes: 2, free: 8, granted: 2, released: 0 }
   expect shelter.pending() == [:departure, :arrival]
 
   shelter.agree(0, terms(2, acknowledged: 1))
@@ -160,7 +160,11 @@ test "a shelter accepts and pushes as a model does that searches for each stretc
       3 => {
         // The reader may answer a report from before some of the stretches.
         report = reports[max(reports.size - 1 - rng.below(3), 0)]
-        shelter.hear(0, Terms { ..terms(share, report.accepted), cleared: report.used })
+        shelter.hear(0, Terms {
+          ..terms(share, report.accepted),
+          cleared_changes: report.charged_changes,
+        })
+
         model.acknowledged = max(model.acknowledged, report.accepted)
       }
       else => {
