@@ -30,7 +30,10 @@ pub data Terms {
 // The share that the reader lets the shelter use for new changes.
 pub fn Terms.allowance(self) -> Int { @granted - @recalled }
 
-// Combines two of a shelter's reports, whichever was sent first.
+// Combines two of a shelter's reports, whichever was sent first. `free` goes up and down, so it has
+// to come from the later one. Only a charged change moves it, since a stretch leaves it where it
+// was. So the report with more of those is the later, and if they have as many, they agree on
+// `free`.
 pub fn Report.merged(self, other: Report) -> Report {
   latest = if other.charged_changes > @charged_changes { other } else { self }
   Report {

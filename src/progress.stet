@@ -1,5 +1,6 @@
-// What a tick achieves, and what it means to have caught up. These are the terms that the claims
-// about ticks and settling use, and none of them is ever run.
+// What a tick achieves, what it means to have caught up, and then the proof that a shift takes four
+// ticks. Other files' claims about ticks and settling use these definitions. None of this is ever
+// run.
 import ./ledger { keeps_only_debtor, same_only_debtor }
 import ./messages { Report, Terms }
 import ./network { Link }
@@ -31,7 +32,7 @@ pub spec data Ends {
   account: Account,
   debt: Int,  // The share that the shelter has yet to give up for others.
   heard_report: Report,
-  owes_terms: Bool,
+  has_terms_due: Bool,
   lent: Size,
   borrowed: Size,
   is_lending: Bool,
@@ -40,13 +41,13 @@ pub spec data Ends {
 
 pub spec fn Ends.is_in_loan(self) -> Bool { @lent > 0 or @borrowed > 0 }
 
-// The reader has heard all that the shelter has saved, and owes it an answer.
+// The reader has heard all that the shelter has saved, and its answer is due.
 pub spec fn Ends.has_reported(self) -> Bool {
   @heard_report.recorded >= @recorded
     and @heard_report.accepted >= @accepted
     and @heard_report.charged_changes >= @charged_changes
     and @heard_report.released >= @share.released
-    and @owes_terms
+    and @has_terms_due
 }
 
 pub spec fn ends_of(region: Region, link: Link) -> Ends {
@@ -61,7 +62,7 @@ pub spec fn ends_of(region: Region, link: Link) -> Ends {
     account: reader.accounts[link.shelter],
     debt: reader.ledger.owed_by[link.shelter],
     heard_report: reader.heard[link.shelter],
-    owes_terms: reader.owes(link.shelter),
+    has_terms_due: reader.has_terms_due(link.shelter),
     lent: reader.loans.lent[link.shelter],
     borrowed: reader.loans.borrowed[link.shelter],
     is_lending: reader.is_lending,
@@ -185,7 +186,7 @@ spec fn report_arrives(before: Ends, after: Ends, number: Int) -> Bool {
 spec fn terms_arrive(before: Ends, after: Ends) -> Bool {
   terms = after.account.terms()
   before.heard_terms.precedes(after.heard_terms)
-    and if before.owes_terms
+    and if before.has_terms_due
         or terms.granted > before.account.granted
         or terms.recalled > terms.reclaimed {
           terms.precedes(after.heard_terms)

@@ -65,7 +65,7 @@ pub type Reader {
   // In memory.
   pub readonly heard: List<Report>,  // By shelter.
   pub readonly is_up: Bool,
-  to_notify: Set<Size>,  // The shelters that are owed their terms.
+  terms_due: Set<Size>,  // The shelters that are due to be sent their terms.
 }
   claim @heard.size == @accounts.size and @ledger.owed_by.size == @accounts.size
   claim @loans.lent.size == @accounts.size
@@ -86,7 +86,7 @@ pub type Reader {
   claim every shelter, account in @accounts { @heard[shelter].is_as_new_as(account.report) }
   // While it's down, it knows only what's on its disk.
   claim @is_up or every shelter, account in @accounts { @heard[shelter] == account.report }
-  claim @is_up or @to_notify.is_empty()
+  claim @is_up or @terms_due.is_empty()
 
 // The share that a shelter will have once every shift is complete, while its loans last.
 pub spec fn Reader.target(self, shelter: Size) -> Int {
@@ -138,7 +138,7 @@ pub fn Reader.new(tolerance: Beds, registers: [Register]) -> Reader {
   heard = accounts.map(account => account.report)
   ledger = Ledger.new(accounts.size)
   loans = Loans.new(accounts.size)
-  Reader { tolerance, accounts, ledger, loans, heard, is_up: true, to_notify: Set() }
+  Reader { tolerance, accounts, ledger, loans, heard, is_up: true, terms_due: Set() }
 }
 
 // This reader's copy of the region's count of free beds.
@@ -156,7 +156,7 @@ pub fn Reader.range(self) -> Range {
 pub fn Reader.hear(edit self, shelter: Size, report: Report) {
   if not @is_up { return }
   @heard[shelter] = @heard[shelter].merged(report)
-  @to_notify.add(shelter)  // Even an old report is answered, since the last answer may be lost.
+  @terms_due.add(shelter)  // Even an old report is answered, since the last answer may be lost.
 }
 
 // Begins to move some share from one shelter to another, after ending the giver's loans to others.
@@ -286,7 +286,7 @@ pub spec fn Reader.is_reviewed_from(self, before: Reader) -> Bool {
   @accounts == before.accounts
     and @heard == before.heard
     and @is_lending == before.is_lending
-    and identical(@to_notify, before.to_notify)
+    and identical(@terms_due, before.terms_due)
     and (if before.loans.open.is_empty() and @loans.open.is_empty() { @ledger == before.ledger })
     and every shelter in 0..@accounts.size {
       is_busy = @sees_busy(shelter)
@@ -333,7 +333,7 @@ pub fn Reader.save(edit self) {
   for shelter in 0..@accounts.size {
     invariant every other, account in @accounts {
       was = (old @accounts)[other]
-      @to_notify.has(other) == ((old @to_notify).has(other) or account.granted > was.granted)
+      @terms_due.has(other) == ((old @terms_due).has(other) or account.granted > was.granted)
         and if other < shelter {
           account.report == @heard[other]
             and account.has_approached_target(was, @target(other), @ledger.owed_by[other])
@@ -347,7 +347,7 @@ pub fn Reader.save(edit self) {
     account.report = @heard[shelter]
     target = account.own_share + @loans.balance(shelter)
     grant = account.approach_target(target, @ledger.owed_by[shelter], @ledger.owed_to[shelter])
-    if grant > 0 { @to_notify.add(shelter) }
+    if grant > 0 { @terms_due.add(shelter) }
   }
 
   prove given_up == given_up_between(old @accounts, @accounts)
@@ -379,7 +379,7 @@ fn Reader.newly_given_up(self) -> List<Int> {
 }
 
 // A running reader's save puts nothing off. It takes up all that it has heard, and recalls and
-// grants all that it can. A shelter that's granted more is owed its terms.
+// grants all that it can. A shelter that's granted more has its terms due.
 pub spec fn Reader.is_saved_from(self, before: Reader) -> Bool {
   @heard == before.heard
     and @loans == before.loans
@@ -390,7 +390,8 @@ pub spec fn Reader.is_saved_from(self, before: Reader) -> Bool {
       account.report == @heard[shelter]
         and @ledger.owed_by[shelter] == max(before.ledger.owed_by[shelter] - given_up, 0)
         and account.has_approached_target(was, @target(shelter), @ledger.owed_by[shelter])
-        and @owes(shelter) == (before.owes(shelter) or account.granted > was.granted)
+        and @has_terms_due(shelter)
+          == (before.has_terms_due(shelter) or account.granted > was.granted)
     })
     and @has_handed_over(before)
 }
@@ -413,24 +414,24 @@ pub spec fn given_up_between(before: [Account], after: [Account]) -> [Int] {
   range_list(0, after.size).map(at => after[at].report.released - before[at].report.released)
 }
 
-pub spec fn Reader.owes(self, shelter: Size) -> Bool { @to_notify.has(shelter) }
+pub spec fn Reader.has_terms_due(self, shelter: Size) -> Bool { @terms_due.has(shelter) }
 
-// Whether a shelter is owed its terms, or has yet to answer a recall.
+// Whether a shelter's terms are due, or it has yet to answer a recall.
 pub spec fn Reader.must_send(self, shelter: Size) -> Bool {
-  @owes(shelter) or @accounts[shelter].recalled > @accounts[shelter].report.released
+  @has_terms_due(shelter) or @accounts[shelter].recalled > @accounts[shelter].report.released
 }
 
 // The terms to send to a shelter now, if any. A recall is repeated until the share is given up.
 pub fn Reader.terms_to_send(edit self, shelter: Size) -> Terms? {
   if not @is_up { return none }
   terms = @accounts[shelter].terms()
-  is_owed = @to_notify.swap_remove(shelter)
-  if is_owed or terms.recalled > terms.reclaimed { terms } else { none }
+  were_due = @terms_due.swap_remove(shelter)
+  if were_due or terms.recalled > terms.reclaimed { terms } else { none }
 }
 
 pub fn Reader.crash(edit self) {
   @heard = @accounts.map(account => account.report)
-  @to_notify = Set()
+  @terms_due = Set()
   @is_up = false
 }
 
@@ -440,6 +441,6 @@ pub fn Reader.restart(edit self) {
   if @is_up { return }
   @is_up = true
   for shelter, account in @accounts {
-    if account.report.granted < account.granted { @to_notify.add(shelter) }
+    if account.report.granted < account.granted { @terms_due.add(shelter) }
   }
 }

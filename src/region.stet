@@ -95,22 +95,23 @@ pub spec fn Region.terms_on(self, link: Link) -> Message {
   :terms(@readers[link.reader].accounts[link.shelter].terms())
 }
 
-// Whether a message's receiver knows all that it says. A reader also owes an answer.
+// Whether a message's receiver knows all that it says. A reader's answer is also due.
 pub spec fn Region.has_heard(self, link: Link, message: Message) -> Bool {
   reader = @readers[link.reader]
   match message {
-    :report(report) => reader.heard[link.shelter].is_as_new_as(report) and reader.owes(link.shelter)
+    :report(report) =>
+      reader.heard[link.shelter].is_as_new_as(report) and reader.has_terms_due(link.shelter)
     :terms(terms) => terms.precedes(@shelters[link.shelter].heard[link.reader])
   }
 }
 
-// No node has forgotten what it had heard, or an answer that it owed.
+// No node has forgotten what it had heard, or an answer that was due.
 spec fn forgets_nothing(before: Region, after: Region) -> Bool {
   every s, shelter in before.shelters {
     every r, reader in before.readers {
       shelter.heard[r].precedes(after.shelters[s].heard[r])
         and after.readers[r].heard[s].is_as_new_as(reader.heard[s])
-        and if reader.owes(s) { after.readers[r].owes(s) }
+        and if reader.has_terms_due(s) { after.readers[r].has_terms_due(s) }
     }
   }
 }
@@ -264,7 +265,8 @@ pub fn Region.record(edit self, shelter: Size, change: Change) -> Bool {
   // No recount is forgotten, and this isn't taken for one.
   claim every s, after in @shelters {
     before = (old @shelters)[s].register
-    after.register.figure == before.figure and after.register.recounted == before.recounted
+    after.register.figure == before.figure
+      and after.register.recount_position == before.recount_position
   }
 
   @shelters[shelter].record(change)
@@ -350,7 +352,8 @@ pub fn Region.send_terms(edit self, link: Link) {
   claim @shelters == old @shelters and @network.only_adds_to(old @network)
   claim every r, before in old @readers {
     @readers[r].heard == before.heard and every s in 0..@shelters.size {
-      link == Link { shelter: s, reader: r } or @readers[r].owes(s) == before.owes(s)
+      link == Link { shelter: s, reader: r }
+        or @readers[r].has_terms_due(s) == before.has_terms_due(s)
     }
   }
 

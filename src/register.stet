@@ -18,19 +18,20 @@ pub type Register {
   // What the latest recount found, and how many changes lead up to that. Until there's been one,
   // the opening count stands for it.
   pub readonly figure: Beds,
-  pub readonly recounted: Size = 0,
+  pub readonly recount_position: Size = 0,
 
-  // For each number of free beds on the way there, from the fewest up, how many changes lead to the
-  // last time that it was reached. This saves searching a long pending list after every change.
+  // The index for stretches. For each number of free beds on the way there, from the fewest up, it
+  // has how many changes lead to the last time that it was reached. This saves searching a long
+  // pending list after every change.
   fewest_free: Beds,
   last_reached: Deque<Size> = Deque.of([0]),
 }
   claim @free == @opening_free + net_effect(@changes)
-  claim @recounted <= @changes.size and @figure == @free_after(@recounted)
+  claim @recount_position <= @changes.size and @figure == @free_after(@recount_position)
   claim every at in 0..@last_reached.size {
-    @last_reached[at] <= @recounted and @free_after(@last_reached[at]) == @fewest_free + at
+    @last_reached[at] <= @recount_position and @free_after(@last_reached[at]) == @fewest_free + at
   }
-  claim every count in 0..=@recounted {
+  claim every count in 0..=@recount_position {
     at = @free_after(count) - @fewest_free
     0 <= at < @last_reached.size and count <= @last_reached[at]
   }
@@ -64,7 +65,7 @@ pub fn Register.record(edit self, change: Change) -> Bool {
   claim result == if change is :arrival { old @free > 0 } else { old @free < @capacity }
   claim @changes == if result { old @changes + [change] } else { old @changes }
   claim @capacity == old @capacity and @opening_free == old @opening_free
-  claim @figure == old @figure and @recounted == old @recounted
+  claim @figure == old @figure and @recount_position == old @recount_position
 
   free = @free + change.effect
   if free < 0 or free > @capacity { return false }
@@ -81,22 +82,23 @@ pub fn Register.recount(edit self, free: Beds) {
 
   @changes.grow_by((free - @free).abs(), if free < @free { :arrival } else { :departure })
   @free = free
-  while @recounted < @changes.size { @recount_next_change() }
+  while @recount_position < @changes.size { @extend_stretch_index() }
 }
 
-fn Register.recount_next_change(edit self) {
-  claim @recounted == old @recounted + 1
+// Adds the next change to `last_reached`, and moves the recount's position and figure past it.
+fn Register.extend_stretch_index(edit self) {
+  claim @recount_position == old @recount_position + 1
 
-  @figure += @changes[@recounted].effect
-  @recounted += 1
+  @figure += @changes[@recount_position].effect
+  @recount_position += 1
   if @figure < @fewest_free {
     @fewest_free = @figure
-    @last_reached.push_front(@recounted)
+    @last_reached.push_front(@recount_position)
     prove every at in 1..@last_reached.size { @last_reached[at] == (old @last_reached)[at - 1] }
   } else if @figure == @fewest_free + @last_reached.size {
-    @last_reached.push_back(@recounted)
+    @last_reached.push_back(@recount_position)
   } else {
-    @last_reached[@figure - @fewest_free] = @recounted
+    @last_reached[@figure - @fewest_free] = @recount_position
   }
 }
 
@@ -106,13 +108,13 @@ pub spec fn Register.is_recount_of(self, before: Register, free: Beds) -> Bool {
     and @capacity == before.capacity
     and @opening_free == before.opening_free
     and before.changes.is_prefix_of(@changes)
-    and @recounted == @changes.size == before.changes.size + (free - before.free).abs()
-    and if @recounted == before.recounted { self == before }
+    and @recount_position == @changes.size == before.changes.size + (free - before.free).abs()
+    and if @recount_position == before.recount_position { self == before }
 }
 
 // A stretch has as many arrivals as departures, and nothing recorded after the latest recount.
 pub spec fn Register.is_stretch(self, start: Int, end: Int) -> Bool {
-  0 <= start < end <= @recounted and @free_after(end) == @free_after(start)
+  0 <= start < end <= @recount_position and @free_after(end) == @free_after(start)
 }
 
 // Where the longest stretch from `start` ends, or `start` if there's none. `free` is the free beds
@@ -120,15 +122,15 @@ pub spec fn Register.is_stretch(self, start: Int, end: Int) -> Bool {
 pub fn Register.stretch_end(self, start: Size, free: Beds) -> Size {
   proved require start <= @changes.size and free == @free_after(start)
   claim result == start or @is_stretch(start, result)
-  claim every end in result + 1..=@recounted { not @is_stretch(start, end) }
+  claim every end in result + 1..=@recount_position { not @is_stretch(start, end) }
 
-  if start < @recounted { @last_reached[free - @fewest_free] } else { start }
+  if start < @recount_position { @last_reached[free - @fewest_free] } else { start }
 }
 
 // Where no stretch starts, the count stays on the side that its next change takes it to, right up
 // to the latest recount. It moves a bed at a time, so it couldn't cross back without ending one.
 pub proof fn never_turns_back(register: Register, start: Int, end: Int) {
-  require 0 <= start < end <= register.recounted
+  require 0 <= start < end <= register.recount_position
   require every other in start + 1..=end { not register.is_stretch(start, other) }
 
   spec moved = register.free_after(end) - register.free_after(start)

@@ -110,8 +110,8 @@ fn send_all(edit region: Region) {
     }
 
     invariant every other: Link {
-      if start.is_working(other) and start.readers[other.reader].owes(other.shelter) {
-        region.readers[other.reader].owes(other.shelter)
+      if start.is_working(other) and start.readers[other.reader].has_terms_due(other.shelter) {
+        region.readers[other.reader].has_terms_due(other.shelter)
           or region.network.is_due(other, start.terms_on(other))
       }
     }

@@ -82,7 +82,7 @@ spec fn is_link_draining(ends: Ends, ticks_left: Int) -> Bool {
 // leave room for the next tick's, and is about to hear terms for the one after that.
 spec fn keeps_pace(ends: Ends, ticks_left: Int) -> Bool {
   ceiling = max(ends.charged_changes, ceiling_of(ends.heard_terms))
-  next_ceiling = if ends.owes_terms {
+  next_ceiling = if ends.has_terms_due {
     max(ceiling, ends.heard_report.charged_changes + 1)
   } else {
     ceiling
@@ -115,15 +115,20 @@ spec fn is_finishing(region: Region, tick: Int) -> Bool {
 
 // Stage 3, this many ticks after it began.
 spec fn is_link_finishing(ends: Ends, ticks: Int) -> Bool {
-  Ends { recorded, account, heard_terms, heard_report, owes_terms, .. } = ends
+  Ends { recorded, account, heard_terms, heard_report, has_terms_due, .. } = ends
   is_answered = heard_terms.acknowledged == recorded and heard_terms.granted == account.granted
   is_recalled = account.granted <= account.recalled + account.own_share
     and account.report.released + ends.debt <= account.recalled
     and heard_terms.recalled == account.recalled
   is_reclaimed = heard_terms.reclaimed == account.recalled
   heard_report.accepted == recorded
-    and (if ticks < 1 { owes_terms } else { is_answered and is_recalled and not ends.is_in_loan() })
-    and (ticks < 2 or (heard_report.released == account.recalled and (is_reclaimed or owes_terms)))
+    and (if ticks < 1 {
+      has_terms_due
+    } else {
+      is_answered and is_recalled and not ends.is_in_loan()
+    })
+    and (ticks < 2
+      or (heard_report.released == account.recalled and (is_reclaimed or has_terms_due)))
     and (ticks < 3 or (is_reclaimed and account.granted == account.recalled + account.own_share))
     and (ticks < 4 or ends.share.terms == account.terms())
 }

@@ -127,8 +127,8 @@ pub fn Shelter.save(edit self) {
     invariant 0 <= @charged_changes - old @charged_changes <= @accepted - old @accepted
     invariant @only_nears_figure(old self)
 
-    proof if @accepted < @register.recounted {
-      never_turns_back(@register, @accepted, @register.recounted)
+    proof if @accepted < @register.recount_position {
+      never_turns_back(@register, @accepted, @register.recount_position)
     }
 
     @free += @register.changes[@accepted].effect
@@ -141,14 +141,20 @@ pub fn Shelter.save(edit self) {
 // figure, and never beyond it.
 pub spec fn Shelter.only_nears_figure(self, before: Shelter) -> Bool {
   figure = @register.figure
-  @accepted > @register.recounted or min(before.free, figure) <= @free <= max(before.free, figure)
+  @accepted > @register.recount_position
+    or min(before.free, figure) <= @free <= max(before.free, figure)
 }
 
 // The pending changes need a bed of share for each bed between the count and the latest recount's
 // figure, however they get there, and one for each change after that recount.
 spec fn Shelter.share_needed(self) -> Int {
-  to_figure = if @accepted < @register.recounted { (@register.figure - @free).abs() } else { 0 }
-  to_figure + @register.changes.size - max(@accepted, @register.recounted)
+  to_figure = if @accepted < @register.recount_position {
+    (@register.figure - @free).abs()
+  } else {
+    0
+  }
+
+  to_figure + @register.changes.size - max(@accepted, @register.recount_position)
 }
 
 // A running shelter's save puts nothing off. It takes up all that it has heard, gives up all the
@@ -173,7 +179,9 @@ pub spec fn Shelter.can_accept_no_more(self) -> Bool {
 }
 
 spec fn Shelter.has_no_stretch(self) -> Bool {
-  every end in @accepted + 1..=@register.recounted { not @register.is_stretch(@accepted, end) }
+  every end in @accepted + 1..=@register.recount_position {
+    not @register.is_stretch(@accepted, end)
+  }
 }
 
 pub fn Shelter.report(self, reader: Size) -> Report {

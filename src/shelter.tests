@@ -110,7 +110,7 @@ test "a stretch brings no push nearer, and holds up no recall" {
 data Model {
   pending: List<Change> = [],
   used_share: List<Bool> = [],  // By accepted change.
-  recounted: Int = 0,
+  recount_position: Int = 0,
   acknowledged: Size = 0,
 }
 
@@ -123,7 +123,7 @@ fn Model.accept(edit self, count: Size, uses_share: Bool) {
 
 fn Model.longest_stretch(self) -> Size {
   var longest = 0
-  for size in 1..=@recounted - @used_share.size {
+  for size in 1..=@recount_position - @used_share.size {
     if 2 * @pending[..size].count(change => change is :arrival) == size { longest = size }
   }
 
@@ -148,7 +148,7 @@ test "a shelter accepts and pushes as a model does that searches for each stretc
         (figure, free) = (rng.below(21), shelter.register.free)
         for _ in figure..free { model.pending.push(:arrival) }
         for _ in free..figure { model.pending.push(:departure) }
-        model.recounted = model.used_share.size + model.pending.size
+        model.recount_position = model.used_share.size + model.pending.size
         shelter.recount(figure)
       }
       1 | 2 => {

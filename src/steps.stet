@@ -1,5 +1,6 @@
-// What each step of a run has to do to the region, and what it has to leave alone. These are terms
-// for the claims in simulation.stet, and none of them is ever run.
+// What each step of a run has to do to the region, and what it has to leave alone. The claims in
+// simulation.stet use these definitions, and two lemmas say what follows for a recount. None of
+// this is ever run.
 import ./network { Conditions, Link }
 import ./progress
 import ./reader { Shift, is_shift }
