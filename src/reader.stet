@@ -218,27 +218,37 @@ pub fn Reader.set_lending(edit self, is_on: Bool) -> Bool {
   @is_up
 }
 
-// Ends and begins loans, by the newest reports. This comes just before a save.
-pub fn Reader.review_loans(edit self) {
-  claim if @is_up { @is_reviewed_from(old self) } else { identical(self, old self) }
+// One atomic write, of both steps. Loans come first, so that a new one is recalled in the same
+// save.
+pub fn Reader.save(edit self) {
+  claim if @is_up { @is_saved_from(old self) } else { identical(self, old self) }
+
+  if not @is_up { return }
+  @review_loans()
+  @take_up_reports()
+}
+
+// Ends and begins loans, by the newest reports.
+fn Reader.review_loans(edit self) {
+  proved require @is_up
+  claim @is_reviewed_from(old self)
 
   // A loan lasts for as long as its reason does.
   spec kept = (old @loans.open).filter(loan => (old self).would_keep(loan))
-  claim if @is_up { kept.is_prefix_of(@loans.open) }
+  claim kept.is_prefix_of(@loans.open)
 
   // No shelter borrows more than it needs, or less while another has share to spare.
   claim every shelter, beds in @loans.borrowed {
     beds <= (old @loans.borrowed)[shelter] or @unmet_need(shelter) >= 0
   }
 
-  claim if @is_up and @is_lending {
+  claim if @is_lending {
     (every shelter in 0..@accounts.size { @unmet_need(shelter) <= 0 })
       or every shelter, account in @accounts {
         @sees_busy(shelter) or @loans.lent[shelter] == account.own_share / 2
       }
   }
 
-  if not @is_up { return }
   proof every_loan_counts(@loans)
   if not @is_lending {
     @loans.end_where(edit @ledger, _ => true)
@@ -301,10 +311,10 @@ pub spec fn Reader.is_reviewed_from(self, before: Reader) -> Bool {
     }
 }
 
-// What a running reader does in a tick.
-pub spec fn Reader.is_reviewed_and_saved_from(self, before: Reader) -> Bool {
+// A running reader saves by reviewing its loans, and then taking up the reports.
+pub spec fn Reader.is_saved_from(self, before: Reader) -> Bool {
   any reviewed: Reader {
-    reviewed.is_reviewed_from(before) and @is_saved_from(reviewed)
+    reviewed.is_reviewed_from(before) and @has_taken_up_reports(reviewed)
   }
 }
 
@@ -314,20 +324,16 @@ fn Reader.standings(self) -> List<Standing> {
   })
 }
 
-// One atomic write, which takes up the reports that were heard, recalls what's owed, and grants
-// what has been given up to the shelters that it was owed to.
-pub fn Reader.save(edit self) {
-  claim @heard == old @heard
-  claim if @is_up { @is_saved_from(old self) }
+// Takes up the reports that were heard, recalls what's owed, and grants what has been given up to
+// the shelters that it was owed to.
+fn Reader.take_up_reports(edit self) {
+  proved require @is_up
+  claim @has_taken_up_reports(old self)
   claim every shelter, account in @accounts {
     before = (old @accounts)[shelter]
-    account.report == (if @is_up { @heard[shelter] } else { before.report })
-      and account.capacity == before.capacity
-      and account.own_share == before.own_share
-      and before.terms().precedes(account.terms())
+    account.capacity == before.capacity and before.terms().precedes(account.terms())
   }
 
-  if not @is_up { return }
   given_up = @newly_given_up()
   @ledger.pay(given_up)
   for shelter in 0..@accounts.size {
@@ -378,9 +384,9 @@ fn Reader.newly_given_up(self) -> List<Int> {
   })
 }
 
-// A running reader's save puts nothing off. It takes up all that it has heard, and recalls and
+// The reader has put nothing off. It takes up all that it has heard, and recalls and
 // grants all that it can. A shelter that's granted more has its terms due.
-pub spec fn Reader.is_saved_from(self, before: Reader) -> Bool {
+pub spec fn Reader.has_taken_up_reports(self, before: Reader) -> Bool {
   @heard == before.heard
     and @loans == before.loans
     and @is_lending == before.is_lending

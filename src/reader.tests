@@ -259,7 +259,6 @@ test "loans, and the shifts that they make, match a plain model" (seed: Int) {
       else => {
         model.review()
         model.ledger.pay(reader.newly_given_up())
-        reader.review_loans()
         reader.save()
         reader.crash()
         reader.restart()
@@ -283,16 +282,15 @@ test "a reader that's down keeps its loans and its setting" {
     released: 0,
   })
 
-  reader.review_loans()
   reader.save()
   expect reader.set_lending(false)
 
   reader.crash()
   expect not reader.set_lending(true)
-  reader.review_loans()
+  reader.save()
   expect reader.loans.open == [Loan { lender: 1, borrower: 0, beds: 1 }]
 
   reader.restart()
-  reader.review_loans()
+  reader.save()
   expect reader.loans.open.is_empty()
 }

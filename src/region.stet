@@ -292,18 +292,12 @@ pub fn Region.set_lending(edit self, reader: Size, is_on: Bool) -> Bool {
 
 pub fn Region.save(edit self, node: Node) {
   claim if node is :shelter(s) and @is_up(node) { @shelters[s].is_saved_from((old @shelters)[s]) }
-  claim if node is :reader(r) and @is_up(node) {
-    @readers[r].is_reviewed_and_saved_from((old @readers)[r])
-  }
-
+  claim if node is :reader(r) and @is_up(node) { @readers[r].is_saved_from((old @readers)[r]) }
   claim changes_only(node, old self, self)
 
   match node {
     :shelter(shelter) => @shelters[shelter].save()
-    :reader(reader) => {
-      @readers[reader].review_loans()
-      @readers[reader].save()
-    }
+    :reader(reader) => @readers[reader].save()
   }
 }
 

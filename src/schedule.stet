@@ -75,7 +75,7 @@ spec fn has_saved(before: Region, after: Region, count: Int) -> Bool {
         and if before.shelters.size + r >= count {
           identical(reader, was)
         } else {
-          not was.is_up or reader.is_reviewed_and_saved_from(was)
+          not was.is_up or reader.is_saved_from(was)
         }
     }
 }
