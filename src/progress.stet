@@ -1,10 +1,11 @@
 // What a tick achieves, what it means to have caught up, and then the proof that a shift takes four
 // ticks. Other files' claims about ticks and settling use these definitions. None of this is ever
 // run.
+import ./account { Account }
 import ./ledger { keeps_only_debtor, same_only_debtor }
 import ./messages { Report, Terms }
 import ./network { Link }
-import ./reader { Account, Reader, given_up_between }
+import ./reader { Reader, given_up_between }
 import ./region { Region }
 import ./shelter { Share }
 

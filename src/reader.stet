@@ -1,5 +1,14 @@
-// The rules that a reader's node follows. What it hears waits in memory, and has no effect until
-// `save` writes it to disk. It displays, acknowledges and grants only by what's on disk.
+// The rules that a reader's node follows. In each tick, a running reader does three things:
+// 1. `save` ends and begins loans, takes up the new reports, and recalls and grants share.
+// 2. `terms_to_send` gives each shelter its terms, if they're due or a recall is unanswered.
+// 3. `hear` keeps each report that arrives in memory, where it has no effect until the next save.
+// So it displays, acknowledges and grants only by what's on disk. Between ticks, `shift` and
+// `set_lending` each make one atomic write of their own.
+//
+// This file has the code that runs. Its two parts have what the claims and their proofs need.
+part reader_claims, reader_proofs
+
+import ./account { Account }
 import ./ledger { Ledger, adds_shift }
 import ./loans { Loan, Loans, Standing, are_shifts, every_loan_counts, total_lent }
 import ./messages { Report, Terms }
@@ -7,50 +16,6 @@ import ./register { Beds, Register }
 
 // The fewest and the most free beds that there can be.
 pub data Range { low: Int, high: Int }
-
-// What a reader keeps about one shelter.
-pub data Account {
-  capacity: Beds,
-  report: Report,
-  own_share: Size,  // What it's meant to have, by the opening division and the shifts since.
-  granted: Size,
-  recalled: Size = 0,
-}
-
-pub fn Account.terms(self) -> Terms {
-  Terms {
-    acknowledged: @report.accepted,
-    cleared_changes: @report.charged_changes,
-    granted: @granted,
-    recalled: @recalled,
-    reclaimed: @report.released,
-  }
-}
-
-// The most share that the shelter may be holding. What's recalled still counts, until the shelter
-// reports that it has given it up.
-pub fn Account.reserved(self) -> Int { @granted - @report.released }
-
-// A shelter can't have fewer free beds than none, or more than it has beds.
-pub fn Account.low(self) -> Int { max(@report.free - @reserved(), 0) }
-pub fn Account.high(self) -> Int { min(@report.free + @reserved(), @capacity) }
-
-// Recalls the share that the shelter owes, and grants all of its target but what it's still owed.
-// Returns how much it granted.
-fn Account.approach_target(edit self, target: Int, debt: Size, awaited: Size) -> Int {
-  @recalled = max(@recalled, @report.released + debt)
-  kept = @reserved() - debt
-  grant = target - awaited - kept
-  @granted += grant
-  grant
-}
-
-// Just what the shelter owes has been recalled, and nothing above its target has been granted.
-pub spec fn Account.has_approached_target(self, before: Account, target: Int, debt: Int) -> Bool {
-  @own_share == before.own_share
-    and @recalled == max(before.recalled, @report.released + debt)
-    and before.granted <= @granted <= @recalled + target
-}
 
 pub type Shift = begun | reader_is_down | leaves_no_share
 
@@ -87,19 +52,6 @@ pub type Reader {
   // While it's down, it knows only what's on its disk.
   claim @is_up or every shelter, account in @accounts { @heard[shelter] == account.report }
   claim @is_up or @terms_due.is_empty()
-
-// The share that a shelter will have once every shift is complete, while its loans last.
-pub spec fn Reader.target(self, shelter: Size) -> Int {
-  @accounts[shelter].own_share + @loans.borrowed[shelter] - @loans.lent[shelter]
-}
-
-pub spec fn Reader.has_disk_of(self, other: Reader) -> Bool {
-  @tolerance == other.tolerance
-    and @accounts == other.accounts
-    and @ledger == other.ledger
-    and @loans == other.loans
-    and @is_lending == other.is_lending
-}
 
 // Divides the tolerance evenly, and gives any odd beds to the first shelters.
 pub fn Reader.new(tolerance: Beds, registers: [Register]) -> Reader {
@@ -141,85 +93,7 @@ pub fn Reader.new(tolerance: Beds, registers: [Register]) -> Reader {
   Reader { tolerance, accounts, ledger, loans, heard, is_up: true, terms_due: Set() }
 }
 
-// This reader's copy of the region's count of free beds.
-pub fn Reader.count(self) -> Int { @accounts.sum(account => account.report.free) }
-
-pub fn Reader.range(self) -> Range {
-  claim @count() - @tolerance <= result.low and result.high <= @count() + @tolerance
-
-  Range {
-    low: @accounts.sum(account => account.low()),
-    high: @accounts.sum(account => account.high()),
-  }
-}
-
-pub fn Reader.hear(edit self, shelter: Size, report: Report) {
-  if not @is_up { return }
-  @heard[shelter] = @heard[shelter].merged(report)
-  @terms_due.add(shelter)  // Even an old report is answered, since the last answer may be lost.
-}
-
-// Begins to move some share from one shelter to another, after ending the giver's loans to others.
-// Any recall waits for the next save.
-pub fn Reader.shift(edit self, beds: Beds, from: Size, to: Size) -> Shift {
-  require from != to
-  claim is_shift(old self, self, beds, from, to, result)
-
-  if not @is_up { return :reader_is_down }
-  if @accounts[from].own_share <= beds { return :leaves_no_share }
-  proof every_loan_counts(@loans)
-  if @loans.lent[from] > 0 { @loans.end_where(edit @ledger, loan => loan.lender == from) }
-  prove @loans.lent[from] == 0
-  prove are_shifts(old @loans, @loans, old @ledger, @ledger)
-  @accounts[from].own_share -= beds
-  @accounts[to].own_share += beds
-  @ledger.add_shift(beds, from, to)
-  :begun
-}
-
-// A shift is refused only for the reason that it gives, and then changes nothing. Otherwise it
-// moves just the beds that were asked for, from one shelter's own share to the other's. It ends the
-// loans that its giver has made, and no others.
-pub spec fn is_shift(
-  before: Reader,
-  after: Reader,
-  beds: Beds,
-  from: Size,
-  to: Size,
-  outcome: Shift,
-) -> Bool {
-  has_enough = from < before.accounts.size and before.accounts[from].own_share - beds >= 1
-  match outcome {
-    :reader_is_down => not before.is_up and after == before
-    :leaves_no_share => before.is_up and not has_enough and after == before
-    :begun => before.is_up
-      and has_enough
-      and after.is_lending == before.is_lending
-      and after.loans.open == before.loans.open.filter(loan => loan.lender != from)
-      and (any returned: Ledger {
-        are_shifts(before.loans, after.loans, before.ledger, returned)
-          and (before.loans.lent[from] > 0 or returned == before.ledger)
-          and adds_shift(returned.debts, after.ledger.debts, beds, from, to)
-      })
-      and after.accounts.size == before.accounts.size
-      and every shelter, account in after.accounts {
-        was = before.accounts[shelter]
-        gained = if shelter == to { beds } else { 0 }
-        lost = if shelter == from { beds } else { 0 }
-        account.own_share == was.own_share + gained - lost
-          and account == Account { ..was, own_share: account.own_share }
-      }
-  }
-}
-
-// Returns false, and does nothing, if the reader is down.
-pub fn Reader.set_lending(edit self, is_on: Bool) -> Bool {
-  if @is_up { @is_lending = is_on }
-  @is_up
-}
-
-// One atomic write, of both steps. Loans come first, so that a new one is recalled in the same
-// save.
+// Both steps are one atomic write. Loans come first, so that the same save recalls their share.
 pub fn Reader.save(edit self) {
   claim if @is_up { @is_saved_from(old self) } else { identical(self, old self) }
 
@@ -268,56 +142,6 @@ fn Reader.review_loans(edit self) {
   @loans.serve(edit @ledger, standings)
 }
 
-pub spec fn Reader.sees_busy(self, shelter: Size) -> Bool {
-  @heard[shelter].recorded > @heard[shelter].accepted
-}
-
-spec fn Reader.unmet_need(self, shelter: Size) -> Int {
-  Report { recorded, accepted, .. } = @heard[shelter]
-  recorded - accepted - 2 * @accounts[shelter].own_share - @loans.borrowed[shelter]
-}
-
-// No loan is about to end, except where its borrower is idle.
-pub spec fn Reader.has_steady_loans(self) -> Bool {
-  every shelter, beds in @loans.lent { beds == 0 or (@is_lending and not @sees_busy(shelter)) }
-}
-
-spec fn Reader.would_keep(self, loan: Loan) -> Bool {
-  @is_lending
-    and loan.lender < @heard.size
-    and loan.borrower < @heard.size
-    and @sees_busy(loan.borrower)
-    and not @sees_busy(loan.lender)
-}
-
-// Only idle shelters are left lending, to busy ones, and only with lending on. While the loans are
-// steady, only an idle shelter gets a new debt. A shelter that's in no loan is left alone.
-pub spec fn Reader.is_reviewed_from(self, before: Reader) -> Bool {
-  @accounts == before.accounts
-    and @heard == before.heard
-    and @is_lending == before.is_lending
-    and identical(@terms_due, before.terms_due)
-    and (if before.loans.open.is_empty() and @loans.open.is_empty() { @ledger == before.ledger })
-    and every shelter in 0..@accounts.size {
-      is_busy = @sees_busy(shelter)
-      (if @loans.lent[shelter] > 0 { @is_lending and not is_busy })
-        and (if @loans.borrowed[shelter] > 0 { @is_lending and is_busy })
-        and (if (is_busy or not @is_lending) and before.has_steady_loans() {
-          @ledger.owed_by[shelter] <= before.ledger.owed_by[shelter]
-        })
-        and if not before.loans.involve(shelter) and not @loans.involve(shelter) {
-          @ledger.is_same_for(shelter, before.ledger)
-        }
-    }
-}
-
-// A running reader saves by reviewing its loans, and then taking up the reports.
-pub spec fn Reader.is_saved_from(self, before: Reader) -> Bool {
-  any reviewed: Reader {
-    reviewed.is_reviewed_from(before) and @has_taken_up_reports(reviewed)
-  }
-}
-
 fn Reader.standings(self) -> List<Standing> {
   List.filled_by(@accounts.size, shelter => {
     Standing { own_share: @accounts[shelter].own_share, pending: @heard[shelter].pending() }
@@ -337,17 +161,7 @@ fn Reader.take_up_reports(edit self) {
   given_up = @newly_given_up()
   @ledger.pay(given_up)
   for shelter in 0..@accounts.size {
-    invariant every other, account in @accounts {
-      was = (old @accounts)[other]
-      @terms_due.has(other) == ((old @terms_due).has(other) or account.granted > was.granted)
-        and if other < shelter {
-          account.report == @heard[other]
-            and account.has_approached_target(was, @target(other), @ledger.owed_by[other])
-            and account.reserved() + @ledger.balance(other) == @target(other)
-        } else {
-          account == was
-        }
-    }
+    invariant @has_taken_up_first(shelter, old self)
 
     edit account = @accounts[shelter]
     account.report = @heard[shelter]
@@ -360,71 +174,11 @@ fn Reader.take_up_reports(edit self) {
   proof reserves_every_target(@accounts, @ledger, @loans, @accounts.size)
 }
 
-// Over all the shelters the debts cancel out, and so do the loans. So what's reserved adds up to
-// the same as their own shares.
-proof fn reserves_every_target(accounts: [Account], ledger: Ledger, loans: Loans, count: Int) {
-  require 0 <= count <= accounts.size == ledger.owed_by.size, loans.lent.size == accounts.size
-  require every shelter, account in accounts {
-    account.reserved() + ledger.balance(shelter) == account.own_share + loans.balance(shelter)
-  }
-
-  claim accounts[..count].sum(account => account.reserved()) + ledger.owed_to[..count].sum()
-    == accounts[..count].sum(account => account.own_share)
-      + ledger.owed_by[..count].sum()
-      + loans.borrowed[..count].sum()
-      - loans.lent[..count].sum()
-
-  if count > 0 { reserves_every_target(accounts, ledger, loans, count - 1) }
-}
-
 // By shelter, the share that it has heard was given up, since it last saved.
 fn Reader.newly_given_up(self) -> List<Int> {
   List.filled_by(@accounts.size, shelter => {
     @heard[shelter].released - @accounts[shelter].report.released
   })
-}
-
-// The reader has put nothing off. It takes up all that it has heard, and recalls and
-// grants all that it can. A shelter that's granted more has its terms due.
-pub spec fn Reader.has_taken_up_reports(self, before: Reader) -> Bool {
-  @heard == before.heard
-    and @loans == before.loans
-    and @is_lending == before.is_lending
-    and (every shelter, account in @accounts {
-      was = before.accounts[shelter]
-      given_up = account.report.released - was.report.released
-      account.report == @heard[shelter]
-        and @ledger.owed_by[shelter] == max(before.ledger.owed_by[shelter] - given_up, 0)
-        and account.has_approached_target(was, @target(shelter), @ledger.owed_by[shelter])
-        and @has_terms_due(shelter)
-          == (before.has_terms_due(shelter) or account.granted > was.granted)
-    })
-    and @has_handed_over(before)
-}
-
-// Each shelter has been granted all the share that was given up for it since `before`, and no
-// other.
-pub spec fn Reader.has_handed_over(self, before: Reader) -> Bool {
-  require @accounts.size == before.accounts.size
-
-  given_up = given_up_between(before.accounts, @accounts)
-  @ledger.is_paid_from(before.ledger, given_up) and every shelter, account in @accounts {
-    grant = account.granted - before.accounts[shelter].granted
-    grant == before.ledger.given_up_for(shelter, given_up)
-  }
-}
-
-pub spec fn given_up_between(before: [Account], after: [Account]) -> [Int] {
-  require before.size == after.size
-
-  range_list(0, after.size).map(at => after[at].report.released - before[at].report.released)
-}
-
-pub spec fn Reader.has_terms_due(self, shelter: Size) -> Bool { @terms_due.has(shelter) }
-
-// Whether a shelter's terms are due, or it has yet to answer a recall.
-pub spec fn Reader.must_send(self, shelter: Size) -> Bool {
-  @has_terms_due(shelter) or @accounts[shelter].recalled > @accounts[shelter].report.released
 }
 
 // The terms to send to a shelter now, if any. A recall is repeated until the share is given up.
@@ -433,6 +187,36 @@ pub fn Reader.terms_to_send(edit self, shelter: Size) -> Terms? {
   terms = @accounts[shelter].terms()
   were_due = @terms_due.swap_remove(shelter)
   if were_due or terms.recalled > terms.reclaimed { terms } else { none }
+}
+
+pub fn Reader.hear(edit self, shelter: Size, report: Report) {
+  if not @is_up { return }
+  @heard[shelter] = @heard[shelter].merged(report)
+  @terms_due.add(shelter)  // Even an old report is answered, since the last answer may be lost.
+}
+
+// Begins to move some share from one shelter to another, after ending the giver's loans to others.
+// Any recall waits for the next save.
+pub fn Reader.shift(edit self, beds: Beds, from: Size, to: Size) -> Shift {
+  require from != to
+  claim is_shift(old self, self, beds, from, to, result)
+
+  if not @is_up { return :reader_is_down }
+  if @accounts[from].own_share <= beds { return :leaves_no_share }
+  proof every_loan_counts(@loans)
+  if @loans.lent[from] > 0 { @loans.end_where(edit @ledger, loan => loan.lender == from) }
+  prove @loans.lent[from] == 0
+  prove are_shifts(old @loans, @loans, old @ledger, @ledger)
+  @accounts[from].own_share -= beds
+  @accounts[to].own_share += beds
+  @ledger.add_shift(beds, from, to)
+  :begun
+}
+
+// Returns false, and does nothing, if the reader is down.
+pub fn Reader.set_lending(edit self, is_on: Bool) -> Bool {
+  if @is_up { @is_lending = is_on }
+  @is_up
 }
 
 pub fn Reader.crash(edit self) {
@@ -448,5 +232,17 @@ pub fn Reader.restart(edit self) {
   @is_up = true
   for shelter, account in @accounts {
     if account.report.granted < account.granted { @terms_due.add(shelter) }
+  }
+}
+
+// This reader's copy of the region's count of free beds.
+pub fn Reader.count(self) -> Int { @accounts.sum(account => account.report.free) }
+
+pub fn Reader.range(self) -> Range {
+  claim @count() - @tolerance <= result.low and result.high <= @count() + @tolerance
+
+  Range {
+    low: @accounts.sum(account => account.low()),
+    high: @accounts.sum(account => account.high()),
   }
 }
