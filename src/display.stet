@@ -1,7 +1,9 @@
 // Shows a region as text: the rows of its timeline, what's pending, lent or owed, and its totals.
+// The words in a row's event column come from events.stet.
 import unicode
+import ./events { Move, counted }
+import ./reader { Reader }
 import ./region { Region }
-import ./register { Change }
 import ./scenario { Setup }
 
 type Column { title: Text, width: Int }
@@ -87,15 +89,6 @@ fn pending_counts(region: Region) -> List<Int> {
   region.shelters.map(shelter => Int(shelter.pending().size))
 }
 
-pub fn counted(change: Change, count: Int) -> Text {
-  count.with_noun(change.name, "{change.name}s")
-}
-
-pub fn fewer_or_more(difference: Int) -> Text {
-  if difference == 0 { return "no change" }
-  if difference < 0 { "{-difference} fewer" } else { "{difference} more" }
-}
-
 // A line for each shelter that has pending changes, which lists them oldest first.
 pub fn pending_lists(setup: Setup, region: Region) -> List<Text> {
   var lines = List<Text>()
@@ -111,24 +104,28 @@ pub fn pending_lists(setup: Setup, region: Region) -> List<Text> {
 
 // A line for each loan, by reader and then oldest first.
 pub fn open_loans(setup: Setup, region: Region) -> List<Text> {
-  var lines = List<Text>()
-  for at, reader in region.readers {
-    for loan in reader.loans.open {
-      lent = setup.describe_move(loan.beds, loan.lender, loan.borrower)
-      lines.push("  lent by {setup.readers[at].name}: {lent}")
-    }
-  }
-
-  lines
+  move_lines(setup, region, "lent", reader => {
+    reader.loans.open.map(loan => Move { beds: loan.beds, from: loan.lender, to: loan.borrower })
+  })
 }
 
 // A line for all that one shelter still owes another, by reader, giver and receiver.
 pub fn awaited_shares(setup: Setup, region: Region) -> List<Text> {
+  move_lines(setup, region, "awaited", reader => {
+    reader.ledger.totals().map(debt => Move { beds: debt.beds, from: debt.from, to: debt.to })
+  })
+}
+
+fn move_lines(
+  setup: Setup,
+  region: Region,
+  verb: Str,
+  moves_of: fn(Reader) -> List<Move>,
+) -> List<Text> {
   var lines = List<Text>()
   for at, reader in region.readers {
-    for debt in reader.ledger.totals() {
-      owed = setup.describe_move(debt.beds, debt.from, debt.to)
-      lines.push("  awaited by {setup.readers[at].name}: {owed}")
+    for move in moves_of(reader) {
+      lines.push("  {verb} by {setup.readers[at].name}: {move.words(setup)}")
     }
   }
 

@@ -1,4 +1,5 @@
 import random
+import ./register { Change }
 import ./script
 
 fn sample_setup() -> Setup {

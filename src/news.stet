@@ -1,8 +1,8 @@
-// Says in words what the nodes have done between two rows of the timeline.
+// Finds what the nodes have done between two rows of the timeline.
+import ./events { Event, Move }
 import ./loans { Loan }
 import ./reader { Range }
 import ./region { Region }
-import ./scenario { Setup }
 import ./shelter { Share }
 
 pub type Snapshot {
@@ -21,50 +21,43 @@ pub fn Snapshot.new(region: Region) -> Snapshot {
   }
 }
 
-pub fn Snapshot.news_since(self, before: Snapshot, setup: Setup) -> List<Text> {
-  var news = List<Text>()
-  for s, shelter in setup.shelters {
-    for r, reader in setup.readers {
-      released = @shares[s][r].released - before.shares[s][r].released
-      gained = @shares[s][r].terms.granted - before.shares[s][r].terms.granted
-      if released > 0 {
-        news.push("{shelter.name} gives up {released} to {reader.name}")
-      }
-
-      if gained > 0 {
-        news.push("{shelter.name} gains {gained} from {reader.name}")
-      }
+pub fn Snapshot.news_since(self, before: Snapshot) -> List<Event> {
+  var news = List<Event>()
+  for shelter, shares in @shares {
+    for reader, share in shares {
+      was = before.shares[shelter][reader]
+      released = share.released - was.released
+      gained = share.terms.granted - was.terms.granted
+      if released > 0 { news.push(:gives_up(shelter, released, reader)) }
+      if gained > 0 { news.push(:gains(shelter, gained, reader)) }
     }
 
-    accepted = @accepted[s] - before.accepted[s]
-    if accepted > 0 { news.push("{shelter.name} accepts {accepted}") }
+    accepted = @accepted[shelter] - before.accepted[shelter]
+    if accepted > 0 { news.push(:accepts(shelter, accepted)) }
   }
 
-  for r, reader in setup.readers {
-    if @ranges[r] != before.ranges[r] { news.push("{reader.name} updates") }
+  for reader, range in @ranges {
+    if range != before.ranges[reader] { news.push(:updates(reader)) }
   }
 
-  for r, reader in setup.readers {
-    news.append(loan_news(before.loans[r], @loans[r], reader.name, setup))
-  }
-
+  for reader, loans in @loans { news.append(loan_news(before.loans[reader], loans, reader)) }
   news
 }
 
 // Between two rows, a reader first ends some loans, oldest first, and then begins others. It never
 // begins one like a loan that it has just ended, so the two lists tell all that happened.
-fn loan_news(before: [Loan], after: [Loan], reader: Str, setup: Setup) -> List<Text> {
-  var news = List<Text>(), kept = 0
+fn loan_news(before: [Loan], after: [Loan], reader: Size) -> List<Event> {
+  var news = List<Event>(), kept = 0
   for loan in before {
     if after.get(kept) == loan {
       kept += 1
     } else {
-      news.push("{reader} returns {setup.describe_move(loan.beds, loan.borrower, loan.lender)}")
+      news.push(:returns(reader, Move { beds: loan.beds, from: loan.borrower, to: loan.lender }))
     }
   }
 
   for loan in after[kept..] {
-    news.push("{reader} lends {setup.describe_move(loan.beds, loan.lender, loan.borrower)}")
+    news.push(:lends(reader, Move { beds: loan.beds, from: loan.lender, to: loan.borrower }))
   }
 
   news

@@ -36,10 +36,6 @@ pub fn Setup.name_of(self, node: Node) -> Str {
   }
 }
 
-pub fn Setup.describe_move(self, beds: Size, from: Size, to: Size) -> Text {
-  "{beds} from {@shelters[from].name} to {@shelters[to].name}"
-}
-
 pub fn Setup.new_region(self, seed: Int) -> Region {
   claim result.readers.map(reader => reader.tolerance) == @readers.map(reader => reader.tolerance)
   claim result.shelters.map(shelter => shelter.register)

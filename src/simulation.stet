@@ -1,5 +1,6 @@
 // Applies a scenario's steps to a region, and prints the timeline as it goes.
 import ./display { Timeline }
+import ./events { Event, Move, describe }
 import ./network { Conditions, Link }
 import ./news { Snapshot }
 import ./progress { has_no_outage, is_tick }
@@ -9,8 +10,6 @@ import ./scenario { Setup, Step }
 import ./schedule
 import ./settling { Plan }
 import ./steps
-
-const refused_while_down = " (refused: the reader is down)"
 
 pub type Simulation { setup: Setup, region: Region, timeline: Timeline, last_seen: Snapshot }
   // The tolerances in the header are the ones that the readers keep to.
@@ -26,7 +25,7 @@ pub fn start(take setup: Setup, seed: Int) -> Simulation {
   region = setup.new_region(seed)
   timeline = Timeline.new(setup)
   Console.print(timeline.header())
-  Console.print(timeline.row(region, "start"))
+  Console.print(timeline.row(region, describe([:start], setup)))
   last_seen = Snapshot.new(region)
   Simulation { setup, region, timeline, last_seen }
 }
@@ -45,11 +44,11 @@ pub fn Simulation.apply(edit self, step: Step) {
     :mend(shelter, reader) => @set_cut(shelter, reader, false)
     :crash(node) => {
       @region.crash(node)
-      @print_row("{@setup.name_of(node)} crashes")
+      @print_row(:crashes(node))
     }
     :restart(node) => {
       @region.restart(node)
-      @print_row("{@setup.name_of(node)} restarts")
+      @print_row(:restarts(node))
     }
     :loss(loss) => @set_conditions(Conditions { ..conditions, loss })
     :repeats(repeats) => @set_conditions(Conditions { ..conditions, repeats })
@@ -61,7 +60,7 @@ pub fn Simulation.apply(edit self, step: Step) {
 }
 
 pub fn Simulation.finish(edit self) {
-  @print_row("end")
+  @print_row(:end)
   @print_lists()
   for line in display.totals(@region) { Console.print(line) }
 }
@@ -83,13 +82,7 @@ fn Simulation.record(edit self, shelter: Size, change: Change, count: Beds) {
 
   // The shelter accepts what it can at once, without waiting for a tick.
   @region.save(:shelter(shelter))
-  var event = "{display.counted(change, count)} at {@setup.shelters[shelter].name}"
-  if recorded < count {
-    reason = if change is :arrival { "full" } else { "empty" }
-    event.add(" ({count - recorded} refused: it's {reason})")
-  }
-
-  @print_row(event)
+  @print_row(:records(shelter, change, count, count - recorded))
 }
 
 fn Simulation.recount(edit self, shelter: Size, free: Beds) {
@@ -106,24 +99,17 @@ fn Simulation.recount(edit self, shelter: Size, free: Beds) {
   difference = free - @region.shelters[shelter].register.free
   @region.recount(shelter, free)
   @region.save(:shelter(shelter))
-  name = @setup.shelters[shelter].name
-  @print_row("recount at {name} finds {free} free ({display.fewer_or_more(difference)})")
+  @print_row(:recounts(shelter, free, difference))
 }
 
 fn Simulation.shift(edit self, reader: Size, beds: Beds, from: Size, to: Size) {
-  refusal = match @region.shift(reader, beds, from, to) {
-    :begun => ""
-    :reader_is_down => refused_while_down
-    :leaves_no_share => " (refused: it would leave no share)"
-  }
-
-  @print_row("{@setup.readers[reader].name} shifts {@setup.describe_move(beds, from, to)}{refusal}")
+  outcome = @region.shift(reader, beds, from, to)
+  @print_row(:shifts(reader, Move { beds, from, to }, outcome))
 }
 
 fn Simulation.set_lending(edit self, reader: Size, is_on: Bool) {
-  refusal = if @region.set_lending(reader, is_on) { "" } else { refused_while_down }
-  verb = if is_on { "starts" } else { "stops" }
-  @print_row("{@setup.readers[reader].name} {verb} lending{refusal}")
+  is_done = @region.set_lending(reader, is_on)
+  @print_row(:sets_lending(reader, is_on, is_done))
 }
 
 fn Simulation.set_cut(edit self, shelter: Size, only_reader: Size?, is_cut: Bool) {
@@ -143,15 +129,12 @@ fn Simulation.set_cut(edit self, shelter: Size, only_reader: Size?, is_cut: Bool
     }
   }
 
-  state = if is_cut { "cut off from" } else { "reconnected to" }
-  other_end = if only_reader is some(reader) { @setup.readers[reader].name } else { "every reader" }
-  @print_row("{@setup.shelters[shelter].name} is {state} {other_end}")
+  @print_row(:sets_cut(shelter, only_reader, is_cut))
 }
 
 pub fn Simulation.set_conditions(edit self, conditions: Conditions) {
   @region.set_conditions(conditions)
-  Conditions { loss, repeats, max_delay } = conditions
-  @print_row("network: {loss}% lost, {repeats}% repeated, delay up to {max_delay}")
+  @print_row(:sets_conditions(conditions))
 }
 
 fn Simulation.tick(edit self) {
@@ -168,7 +151,7 @@ fn Simulation.settle(edit self) {
   claim settling.is_in_time(old @region, @region.network.now)
 
   schedule.end_outages(edit @region)
-  @print_row("all outages end")
+  @print_row(:outages_end)
   plan = Plan.new(@region)
   for now in plan.start..plan.deadline() {
     // No outage can begin here, and so each tick keeps to the plan.
@@ -185,12 +168,14 @@ fn Simulation.settle(edit self) {
 }
 
 // Prints nothing if there's no event, and the nodes have done nothing that would show.
-fn Simulation.print_row(edit self, event: Str?) {
+fn Simulation.print_row(edit self, event: Event?) {
   seen = Snapshot.new(@region)
-  var news = seen.news_since(@last_seen, @setup)
+  var news = seen.news_since(@last_seen)
   @last_seen = seen
   if event is some(cause) { news.insert(0, cause) }
-  if news.size > 0 { Console.print(@timeline.row(@region, news.join("; "))) }
+  if news.size > 0 {
+    Console.print(@timeline.row(@region, describe(news, @setup)))
+  }
 }
 
 fn Simulation.print_lists(self) {
