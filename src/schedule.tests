@@ -2,11 +2,11 @@ import random
 import ./register { Beds, Change, Register }
 import ./settling { Plan }
 
-const tolerances = [4, 9]
+const tolerances: List<Beds> = [4, 9]
 
 // Three shelters, each with 5 of its 10 beds free.
 fn new_region(seed: Int) -> Region {
-  Region.new(List.filled(3, Register.new(5, 10)), [4, 9], seed)
+  Region.new(List.filled(3, Register.new(5, 10)), tolerances, seed)
 }
 
 // The model: what each desk has taken in, and each reader's shares once its shifts are complete.
@@ -19,17 +19,55 @@ fn free_after(changes: [Change]) -> Int {
   5 + changes.sum(change => if change is :arrival { -1 } else { 1 })
 }
 
-// Does one thing at random, with no regard for the order that `tick` keeps.
-fn act(edit region: Region, edit model: Model, edit rng: random.Rng) {
+// What can happen at random, with its weight in each mix. The plain mix has no whole ticks, so the
+// nodes act with no regard for the order that `tick` keeps. Loans need crowds, and time to be made.
+table Action  | plain: Int | lending: Int {
+  crash       | 40         | 40
+  restart     | 120        | 120
+  set_cut     | 40         | 40
+  shift       | 40         | 40
+  record      | 40         | 40
+  recount     | 12         | 12
+  send_report | 160        | 160
+  send_terms  | 160        | 160
+  deliver     | 120        | 120
+  save        | 240        | 240
+  set_lending | 0          | 50
+  crowd       | 0          | 4
+  whole_tick  | 0          | 200
+}
+
+type Mix = plain | lending
+
+fn Mix.weight(self, action: Action) -> Int {
+  match self {
+    :plain => action.plain
+    :lending => action.lending
+  }
+}
+
+fn Mix.draw(self, edit rng: random.Rng) -> Action {
+  var left = rng.below(Action.all.sum(action => @weight(action)))
+  for action in Action.all {
+    left -= @weight(action)
+    if left < 0 { return action }
+  }
+
+  panic("the draw should be below the total weight")
+}
+
+// Does one thing at random, to both the region and the model.
+fn act(edit region: Region, edit model: Model, mix: Mix, edit rng: random.Rng) {
   shelter = rng.below(3)
   reader = rng.below(2)
   link = Link { shelter, reader }
   node: Node = if rng.chance(0.5) { :shelter(shelter) } else { :reader(reader) }
-  match rng.below(25) {
-    0 => region.crash(node)
-    1..=3 => region.restart(node)
-    4 => region.set_cut(link, rng.chance(0.3))
-    5 => {
+  free = free_after(model.changes[shelter])
+  match mix.draw(edit rng) {
+    :crash => region.crash(node)
+    :restart => region.restart(node)
+    :set_cut => region.set_cut(link, rng.chance(0.3))
+    :shift => {
       beds = rng.below(4)
       to = (shelter + rng.between(1, 2)) % 3
       can_begin = region.readers[reader].is_up and beds < model.shares[reader][shelter]
@@ -39,22 +77,29 @@ fn act(edit region: Region, edit model: Model, edit rng: random.Rng) {
         model.shares[reader][to] += beds
       }
     }
-    6 => {
+    :record => {
       change: Change = if rng.chance(0.5) { :arrival } else { :departure }
       is_possible = 0 <= free_after(model.changes[shelter] + [change]) <= 10
       expect region.record(shelter, change) == is_possible
       if is_possible { model.changes[shelter].push(change) }
     }
-    7..=10 => region.send_report(link)
-    11..=14 => region.send_terms(link)
-    15..=17 => region.deliver()
-    18..=23 => region.save(node)
-    else => if rng.chance(0.3) {
-      (figure, free) = (rng.below(11), free_after(model.changes[shelter]))
+    :recount => {
+      figure = rng.below(11)
       region.recount(shelter, figure)
       for _ in figure..free { model.changes[shelter].push(:arrival) }
       for _ in free..figure { model.changes[shelter].push(:departure) }
     }
+    :send_report => region.send_report(link)
+    :send_terms => region.send_terms(link)
+    :deliver => region.deliver()
+    :save => region.save(node)
+    :set_lending => _ = region.set_lending(reader, rng.chance(0.8))
+    :crowd => {
+      // It fills the shelter or empties it, whichever takes more people.
+      change: Change = if free >= 5 { :arrival } else { :departure }
+      while region.record(shelter, change) { model.changes[shelter].push(change) }
+    }
+    :whole_tick => tick(edit region)
   }
 }
 
@@ -71,13 +116,50 @@ fn expect_safe(region: Region, model: Model) {
     expect (region.readers[reader].count() - truth).abs() <= tolerance
     expect region.shelters.sum(shelter => shelter.shares[reader].held()) <= tolerance
   }
+
+  for at, reader in region.readers {
+    for shelter, own_share in model.shares[at] {
+      lent = reader.loans.open.filter(loan => loan.lender == shelter).sum(loan => loan.beds)
+      expect 2 * lent <= own_share and reader.accounts[shelter].own_share == own_share
+    }
+  }
 }
 
 fn expect_caught_up(region: Region, model: Model) {
   expect region.shelters.all(shelter => shelter.pending().is_empty())
+  expect region.readers.all(reader => reader.loans.open.is_empty())
   for reader, shares in model.shares {
     expect region.readers[reader].count() == model.changes.sum(changes => free_after(changes))
     expect region.shelters.map(shelter => shelter.shares[reader].held()) == shares
+  }
+}
+
+// Checks the rules after each of these actions, and then that everything gets through in time.
+fn expect_safe_and_then_settled(mix: Mix, actions: Int, seed: Int) {
+  var region = new_region(seed), model = Model {}, rng = random.stream(seed, 1)
+  region.set_conditions(Conditions { loss: 15, repeats: 30, max_delay: 6 })
+  for _ in 0..actions {
+    act(edit region, edit model, mix, edit rng)
+    expect_safe(region, model)
+  }
+
+  // With a share of 1, each change takes a round trip of two ticks.
+  longest = region.shelters.map(shelter => shelter.pending().size).max() else 0
+  extra = if region.readers.any(reader => reader.is_lending) { 10 } else { 0 }
+  end_outages(edit region)
+  deadline = Plan.new(region).deadline()
+  expect deadline <= region.network.now + 15 + 2 * longest + extra
+  while not is_settled(region) {
+    expect region.network.now < deadline
+    tick(edit region)
+    expect_safe(region, model)
+  }
+
+  // What's settled stays so, up to the deadline and beyond.
+  while region.network.now < deadline + 20 {
+    expect_caught_up(region, model)
+    tick(edit region)
+    expect_safe(region, model)
   }
 }
 
@@ -85,29 +167,14 @@ test "the rules hold in any order of events, and everything gets through afterwa
   seed: Int,
   events: u8,
 ) {
-  var region = new_region(seed), model = Model {}, rng = random.stream(seed, 1)
-  region.set_conditions(Conditions { loss: 15, repeats: 30, max_delay: 6 })
-  for _ in 0..Int(events) * 8 {
-    act(edit region, edit model, edit rng)
-    expect_safe(region, model)
-  }
+  expect_safe_and_then_settled(:plain, Int(events) * 8, seed)
+}
 
-  // With a share of 1, each change takes a round trip of two ticks.
-  longest = region.shelters.map(shelter => shelter.pending().size).max() else 0
-  end_outages(edit region)
-  deadline = Plan.new(region).deadline()
-  expect deadline <= region.network.now + 15 + 2 * longest
-  while not is_settled(region) {
-    expect region.network.now < deadline
-    tick(edit region)
-    expect_safe(region, model)
-  }
-
-  // What's settled stays so.
-  for _ in 0..20 {
-    expect_caught_up(region, model)
-    tick(edit region)
-  }
+test "the rules hold with lending too, and every loan is returned afterward" (
+  seed: Int,
+  events: u8,
+) {
+  expect_safe_and_then_settled(:lending, Int(events) * 5, seed)
 }
 
 test "changes get through a network that goes on losing half of its messages" (seed: Int) {
@@ -124,7 +191,7 @@ test "changes get through a network that goes on losing half of its messages" (s
 test "changes and shifts get through while losses and crashes go on" (seed: Int) {
   var region = new_region(seed), model = Model {}, rng = random.stream(seed, 1)
   region.set_conditions(Conditions { loss: 50, repeats: 30, max_delay: 6 })
-  for _ in 0..500 { act(edit region, edit model, edit rng) }
+  for _ in 0..500 { act(edit region, edit model, :plain, edit rng) }
   for link in links(region) { region.set_cut(link, false) }
 
   deadline = region.network.now + 3000
@@ -276,49 +343,4 @@ test "a long chain of shifts takes no longer than one shift" {
 
   for _ in 0..4 { tick(edit region) }
   expect held(region) == List.filled(29, 1) + [91]
-}
-
-fn expect_loans_within_bounds(region: Region, model: Model) {
-  for at, reader in region.readers {
-    for shelter, own_share in model.shares[at] {
-      lent = reader.loans.open.filter(loan => loan.lender == shelter).sum(loan => loan.beds)
-      expect 2 * lent <= own_share and reader.accounts[shelter].own_share == own_share
-    }
-  }
-}
-
-test "the rules hold with lending too, and every loan is returned afterward" (
-  seed: Int,
-  events: u8,
-) {
-  var region = new_region(seed), model = Model {}, rng = random.stream(seed, 1)
-  region.set_conditions(Conditions { loss: 15, repeats: 30, max_delay: 6 })
-  for _ in 0..Int(events) * 4 {
-    if rng.chance(0.05) { _ = region.set_lending(rng.below(2), rng.chance(0.8)) }
-    if rng.chance(0.004) { fill_or_empty(edit region, edit model, rng.below(3)) }
-    act(edit region, edit model, edit rng)
-    if rng.chance(0.2) { tick(edit region) }
-    expect_safe(region, model)
-    expect_loans_within_bounds(region, model)
-  }
-
-  longest = region.shelters.map(shelter => shelter.pending().size).max() else 0
-  extra = if region.readers.any(reader => reader.is_lending) { 10 } else { 0 }
-  end_outages(edit region)
-  plan = Plan.new(region)
-  expect plan.deadline() <= region.network.now + 15 + 2 * longest + extra
-  for _ in plan.start..plan.deadline() {
-    tick(edit region)
-    expect_safe(region, model)
-    expect_loans_within_bounds(region, model)
-  }
-
-  expect region.readers.all(reader => reader.loans.open.is_empty())
-  expect_caught_up(region, model)
-}
-
-// Whichever takes the larger crowd.
-fn fill_or_empty(edit region: Region, edit model: Model, shelter: Size) {
-  change: Change = if free_after(model.changes[shelter]) >= 5 { :arrival } else { :departure }
-  while region.record(shelter, change) { model.changes[shelter].push(change) }
 }
