@@ -6,9 +6,10 @@ fn with_tolerance(tolerance: Beds) -> Reader {
   Reader.new(tolerance, List.filled(3, Register.new(10, 20)))
 }
 
-// From a shelter where nobody has come or gone.
-fn share_report(granted: Size, released: Size) -> Report {
-  Report { recorded: 0, accepted: 0, charged_changes: 0, free: 10, granted, released }
+// From a shelter that opened with 10 free beds, and where people have only arrived.
+fn report(granted: Size, released: Size = 0, accepted: Size = 0, pending: Size = 0) -> Report {
+  recorded = accepted + pending
+  Report { recorded, accepted, charged_changes: accepted, free: 10 - accepted, granted, released }
 }
 
 fn Reader.allowances(self) -> List<Int> { @accounts.map(account => account.terms().allowance()) }
@@ -37,24 +38,8 @@ test "a range leaves out counts that the shelters couldn't have" {
 
 test "a late report doesn't undo a newer one" {
   var reader = with_tolerance(6)
-  reader.hear(0, Report {
-    recorded: 2,
-    accepted: 2,
-    charged_changes: 2,
-    free: 8,
-    granted: 2,
-    released: 0,
-  })
-
-  reader.hear(0, Report {
-    recorded: 1,
-    accepted: 1,
-    charged_changes: 1,
-    free: 9,
-    granted: 2,
-    released: 0,
-  })
-
+  reader.hear(0, report(granted: 2, accepted: 2))
+  reader.hear(0, report(granted: 2, accepted: 1))
   reader.save()
   expect reader.count() == 28
   expect reader.terms_to_send(0)?.acknowledged == 2
@@ -62,7 +47,7 @@ test "a late report doesn't undo a newer one" {
 }
 
 test "the newest report gives the pending count, in whatever order they arrive" {
-  first = Report { recorded: 5, accepted: 2, charged_changes: 2, free: 8, granted: 2, released: 0 }
+  first = report(granted: 2, accepted: 2, pending: 3)
   reports = [first, Report { ..first, recorded: 9 }, Report { ..first, recorded: 9, accepted: 4 }]
   (one, other) = (each(0..3), each(0..3))
   var reader = with_tolerance(6)
@@ -73,15 +58,7 @@ test "the newest report gives the pending count, in whatever order they arrive" 
 
 test "a report isn't acknowledged before it's saved, and a crash forgets it" {
   var reader = with_tolerance(6)
-  reader.hear(0, Report {
-    recorded: 2,
-    accepted: 2,
-    charged_changes: 2,
-    free: 8,
-    granted: 2,
-    released: 0,
-  })
-
+  reader.hear(0, report(granted: 2, accepted: 2))
   expect reader.terms_to_send(0)?.acknowledged == 0
   reader.crash()
   reader.restart()
@@ -96,7 +73,7 @@ test "share is granted only as fast as it's given up" {
   expect reader.allowances() == [1, 4, 4]
   expect reader.range() == Range { low: 18, high: 42 }
 
-  reader.hear(0, share_report(granted: 4, released: 2))
+  reader.hear(0, report(granted: 4, released: 2))
   reader.save()
   expect reader.allowances() == [1, 6, 4]
   expect reader.terms_to_send(1)?.granted == 6
@@ -115,13 +92,13 @@ test "after a crash, a grant is repeated once, unless the shelter has reported i
   var reader = with_tolerance(12)
   expect reader.shift(3, 0, 1) == :begun
   reader.save()
-  reader.hear(0, share_report(granted: 4, released: 3))
+  reader.hear(0, report(granted: 4, released: 3))
   reader.save()
 
   is_reported = each(false, true)
-  if is_reported { reader.hear(1, share_report(granted: 7, released: 0)) }
+  if is_reported { reader.hear(1, report(granted: 7)) }
 
-  reader.hear(1, share_report(granted: 4, released: 0))  // A late one.
+  reader.hear(1, report(granted: 4))  // A late one.
   reader.save()
   for shelter in 0..3 { _ = reader.terms_to_send(shelter) }
 
@@ -140,7 +117,7 @@ test "share that's shifted back isn't granted again while its recall may be on t
   reader.save()
   expect reader.allowances() == [1, 4, 4]
 
-  reader.hear(0, share_report(granted: 4, released: 3))
+  reader.hear(0, report(granted: 4, released: 3))
   reader.save()
   expect reader.allowances() == [4, 4, 4]
 }
@@ -156,7 +133,7 @@ test "share that's given up goes to the shelter that its shift named" {
   var reader = Reader.new(16, List.filled(4, Register.new(10, 20)))
   expect reader.shift(3, 2, 3) == :begun and reader.shift(3, 0, 1) == :begun
   reader.save()
-  reader.hear(2, share_report(granted: 4, released: 3))
+  reader.hear(2, report(granted: 4, released: 3))
   reader.save()
   expect reader.allowances() == [1, 4, 1, 7]
 }
@@ -167,7 +144,7 @@ test "a crash keeps the order of a giver's shifts, and how much of each is left"
   for released, allowances in [[1, 4, 4], [1, 4, 5], [1, 4, 6], [1, 5, 6]] {
     reader.crash()
     reader.restart()
-    reader.hear(0, share_report(granted: 4, released: released))
+    reader.hear(0, report(granted: 4, released: released))
     reader.save()
     expect reader.allowances() == allowances
   }
@@ -273,15 +250,7 @@ test "loans, and the shifts that they make, match a plain model" (seed: Int) {
 test "a reader that's down keeps its loans and its setting" {
   var reader = with_tolerance(12)
   expect reader.set_lending(true)
-  reader.hear(0, Report {
-    recorded: 9,
-    accepted: 0,
-    charged_changes: 0,
-    free: 10,
-    granted: 4,
-    released: 0,
-  })
-
+  reader.hear(0, report(granted: 4, pending: 9))
   reader.save()
   expect reader.set_lending(false)
 
