@@ -115,9 +115,7 @@ pub proof fn settled_is_caught_up(region: Region, reader: Size) {
 // Whatever is down or cut off, each running node accepts or grants all that it can, and the two
 // ends of each working link hear from each other.
 pub spec fn is_tick(before: Region, after: Region) -> Bool {
-  after.shelters.size == before.shelters.size
-    and after.readers.size == before.readers.size
-    and after.network.now == before.network.now + 1
+  after.network.now == before.network.now + 1
     and after.has_outages_of(before)
     and (every shelter in after.shelters { not shelter.is_up or shelter.can_accept_no_more() })
     and (every r, reader in after.readers {

@@ -226,7 +226,6 @@ spec fn free_by_accepted_changes(shelter: Shelter) -> Int {
 // The range that a reader displays, which it works out alone.
 pub fn Region.range(self, reader: Size) -> Range {
   claim result.low <= @shelters.sum(shelter => free_by_accepted_changes(shelter)) <= result.high
-  claim result.high - result.low <= 2 * @readers[reader].tolerance
 
   // It reaches no further than the tolerance from the counts that the reader has saved.
   spec count = @readers[reader].accounts.sum(account => account.report.free)

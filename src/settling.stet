@@ -134,7 +134,7 @@ spec fn is_link_finishing(ends: Ends, ticks: Int) -> Bool {
 }
 
 pub proof fn tick_stays_on_course(before: Region, after: Region, plan: Plan) {
-  require is_on_course(before, plan), is_perfect_tick(before, after), after.has_requests_of(before)
+  require is_on_course(before, plan), is_perfect_tick(before, after)
   claim is_on_course(after, plan)
 
   if is_draining(before, plan.heartbeat) { tick_goes_on_draining(before, after, plan.heartbeat) }

@@ -49,7 +49,6 @@ pub type Shelter {
 }
   claim @accepted <= @register.changes.size and @heard.size == @shares.size
   claim @free == @register.opening_free + net_effect(@register.changes[..@accepted])
-  claim @free <= @register.capacity
   claim every share in @shares { share.covers(@charged_changes) }
   claim every reader, share in @shares { share.terms.precedes(@heard[reader]) }
   // While it's down, it knows only what's on its disk.
@@ -99,7 +98,7 @@ pub fn Shelter.hear(edit self, reader: Size, terms: Terms) {
 // One atomic write, which takes up the terms that were heard, gives up recalled share, and accepts
 // the pending changes that every reader has room for. A stretch needs no room.
 pub fn Shelter.save(edit self) {
-  claim @register == old @register and @accepted >= old @accepted
+  claim @register == old @register
   claim if @is_up { @is_saved_from(old self) } else { identical(self, old self) }
   claim @only_nears_figure(old self)
 

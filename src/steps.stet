@@ -68,7 +68,7 @@ pub proof fn recount_decides_room(before: Region, after: Region, shelter: Size, 
 pub proof fn second_recount_adds_nothing(states: [Region], shelter: Size, free: Beds) {
   require states.size == 3, every state in states { shelter < state.shelters.size }
   require recounts(states[0], states[1], shelter, free)
-  require recounts(states[1], states[2], shelter, free), states[2].follows(states[1])
+  require recounts(states[1], states[2], shelter, free)
   claim states[2].shelters[shelter].register == states[1].shelters[shelter].register
 }
 
