@@ -1,54 +1,110 @@
 # Bed counts within a margin
 
-Shelters accept arrivals on their own, but limit how much they keep unreported. So each reader of
-the regional count of free beds knows how wrong its copy can be. `beds` runs these nodes on a
-simulated network, with losses, crashes and shifting shares, and prints each reader's range beside
-the true count.
+An emergency agency can live with a slightly old count of free shelter beds, if it knows how wrong
+that count could be. This program has the rules that shelters and agencies follow to keep such a
+count. Its command, `beds`, plays them on a simulated network with lost messages and crashes, and
+prints what each agency sees beside the truth.
 
-    stet build                          # writes tmp/main
-    tmp/main run examples/storm.txt     # plays a script
-    tmp/main random                     # makes up a run; see random --help
-    tmp/main random --lend              # the same run, with every reader lending
-    tmp/main random --seed 7 --shelters 4 --tolerance 8 --tolerance 40 --loss 50
+## The idea
+A **change** is one person taking a bed or freeing one. A shelter's desk writes each change in its
+**register**. A **reader** is an agency that keeps a copy of the region's count, and its
+**tolerance** is the most beds by which that copy may be wrong.
 
-Here are some rows from the first. examples/storm.out has them all.
+The tolerance is divided among the shelters, and each one's part is its **share**. A shelter
+**accepts** a change only if the changes that a reader hasn't yet acknowledged will still fit in its
+share. Otherwise the change is **pending**, and waits its turn. The **true count** is the free beds
+by the accepted changes, and each reader displays a **range** that always holds it.
 
-    tick  true  county ±8  shares  state ±20  shares  pending  event
-    3     48    40..56     4/4     30..70     10/10   0/0      north is cut off from every reader
-    3     44    40..56     4/4     30..70     10/10   12/0     16 arrivals at north; north accepts 4
-    3     44    40..56     4/4     30..70     10/10   13/0     1 departure at north
-      pending at north: 12 arrivals, 1 departure
-    9     36    32..48     4/1     22..62     10/10   5/0      north accepts 4; south gives up 3 to county
-    13    33    25..41     7/1     13..53     10/10   0/0      end
+**A range leaves out pending changes.** People who are waiting to be counted still have their beds.
+So during an outage or a rush, the beds that are really free can be outside the range, and the range
+gives no sign of that. Only the pending list shows it.
 
-`true` is the free beds, by the changes accepted so far. `shares` and `pending` have a number for
-each shelter: the share that it holds of that reader's tolerance, and its changes that are waiting.
+## A first run
+A script lists the shelters and the readers, and then says what happens to them. Time passes in
+**ticks**, and on a good network a message takes one tick. In this script, ten people come to north
+while it's cut off from the county. Run these commands in the project's folder.
 
-## A busload
-In examples/busload.txt, 150 people come to one of 12 shelters. Without its `lend county on`, the
-last of them is accepted in tick 149.
+```sh
+stet build
+tmp/main run - <<'END'
+shelter north 30 of 40
+shelter south 20 of 30
+reader county 8
+cut north
+arrive north 10
+tick 3
+show
+mend north
+tick 6
+END
+```
 
-    tick  true  county ±24  shares                               pending                    event
-    0     253   231..277    2/2/2/2/2/2/2/2/2/2/2/2              148/0/0/0/0/0/0/0/0/0/0/0  150 arrivals at arena; arena accepts 2
-    3     251   229..277    2/2/2/2/2/2/2/2/2/2/2/2              146/0/0/0/0/0/0/0/0/0/0/0  arena accepts 2
-    5     249   227..275    2/2/2/2/2/2/2/2/2/2/2/2              144/0/0/0/0/0/0/0/0/0/0/0  arena accepts 2
-    149   105   83..131     2/2/2/2/2/2/2/2/2/2/2/2              0/0/0/0/0/0/0/0/0/0/0/0    arena accepts 2
+The first builds the command as tmp/main, and the second prints this.
 
-With it, each idle shelter lends half of its share, and that takes 27 ticks. The share then goes back.
+```text
+tick  true  county ±8  shares  pending  event
+0     50    42..58     4/4     0/0      start
+0     50    42..58     4/4     0/0      north is cut off from every reader
+0     46    42..58     4/4     6/0      10 arrivals at north; north accepts 4
+  pending at north: 6 arrivals
+3     46    42..58     4/4     6/0      north is reconnected to every reader
+5     46    38..54     4/4     6/0      county updates
+6     42    38..54     4/4     2/0      north accepts 4
+7     42    34..50     4/4     2/0      county updates
+8     40    34..50     4/4     0/0      north accepts 2
+9     40    32..48     4/4     0/0      county updates
+9     40    32..48     4/4     0/0      end
+  nothing is pending
+messages: 14 sent, 0 repeated, 3 lost
+changes: 10 recorded, 10 accepted, 0 pending
+```
 
-    tick  true  county ±24  shares                               pending                    event
-    0     253   231..277    2/2/2/2/2/2/2/2/2/2/2/2              148/0/0/0/0/0/0/0/0/0/0/0  150 arrivals at arena; arena accepts 2
-    2     253   229..277    2/2/2/2/2/2/2/2/2/2/2/2              148/0/0/0/0/0/0/0/0/0/0/0  county updates; county lends 1 from hall1 to arena; …
-    5     238   227..266    13/1/1/1/1/1/1/1/1/1/1/1             133/0/0/0/0/0/0/0/0/0/0/0  arena gains 11 from county; arena accepts 13
-    7     225   214..262    13/1/1/1/1/1/1/1/1/1/1/1             120/0/0/0/0/0/0/0/0/0/0/0  arena accepts 13
-    27    105   84..132     13/1/1/1/1/1/1/1/1/1/1/1             0/0/0/0/0/0/0/0/0/0/0/0    arena accepts 3
-    31    105   81..129     13/1/1/1/1/1/1/1/1/1/1/1             0/0/0/0/0/0/0/0/0/0/0/0    county updates; county returns 1 from arena to hall1; …
-    34    105   81..129     2/2/2/2/2/2/2/2/2/2/2/2              0/0/0/0/0/0/0/0/0/0/0/0    hall1 gains 1 from county; hall2 gains 1 from county; …
+In each row, `true` is the true count, and `county ±8` is the county's range. `shares` and `pending`
+have a number for each shelter, which are the share that it holds and its changes that are waiting.
+
+North accepts four of the ten arrivals, since its share is 4, and the true count falls to 46. The
+other six are pending, so the range of 42..58 leaves out the 40 beds that are really free. Once the
+link is mended, north reports, the county acknowledges that, and north accepts the rest in turn.
+
+Here are some more runs to try.
+- `tmp/main run examples/storm.txt` has two readers, a crash and a shift of share.
+  examples/storm.out is its output.
+- `tmp/main run examples/busload.txt` brings 150 people to one of 12 shelters. The other shelters
+  lend it share, so the last person is accepted in tick 27. Without the line `lend county on`, that
+  takes until tick 149.
+- `tmp/main random` makes up a run, and `tmp/main random --lend` plays the same one with every reader
+  lending. `tmp/main random --help` lists the other options.
+
+## Scripts
+`tmp/main run FILE` plays a script from a file. It lists its shelters, then its readers, and then its
+steps, and `#` starts a comment. A mistake is reported before anything runs, with exit code 2.
+
+| Line | Meaning |
+|-|-|
+| `shelter north 30 of 40` | North is a shelter with 30 of its 40 beds free. |
+| `reader county 8` | County is a reader with a tolerance of 8 beds, which is divided evenly among the shelters. |
+| `arrive north 3`, `leave north 1` | People take beds or free them. |
+| `recount north 27` | Staff count 27 free beds, which may be from 0 to all of the shelter's beds. Each bed of difference from the desk's register is a change. |
+| `shift county 2 from south to north` | The reader begins to move some share. It's a mistake to name the same shelter twice. |
+| `lend county on`, `lend county off` | The reader starts or stops lending idle shelters' share to busy ones. Lending is off at first. Once it's off, the next tick ends every loan. |
+| `cut north`, `mend north` | A shelter's links to all the readers are cut or mended. `cut north county` names just one. |
+| `crash north`, `restart north` | A shelter or a reader crashes, and loses what it has heard but not saved. It's silent until it restarts. |
+| `loss 30`, `repeats 10` | The network loses this percentage of messages, or sends them twice. Both start at 0. |
+| `delay 4` | Messages take from 1 to 4 ticks. The delay starts at 1. |
+| `tick`, `tick 5` | One tick passes, or several do. |
+| `show` | The pending lists, the loans and then the share that's still owed are printed, as they are at the end of a run. |
+| `settle` | All outages end, and the network becomes perfect. Ticks pass until everyone has caught up, no loan is left and no share is owed. |
 
 ## How it works
-- **A shelter** (src/shelter.stet) accepts a change only if its unacknowledged changes, apart from
-  stretches, will still fit in its share of every reader's tolerance. It pushes a report once half of
-  a share is in use.
+- **Each shelter and reader is a node,** with a disk that survives a crash. In each tick, the nodes
+  save what they've heard, then send, and then hear. They act only on what they've saved.
+- **A shelter** accepts a change only if its unacknowledged changes, apart from the stretches
+  described below, will still fit in its share of every reader's tolerance. It pushes, or sends a
+  report to a reader, once half of its share is in use. It also reports to every reader in every
+  tenth tick.
+- **A reader** saves a report before it acknowledges it. Its range is the counts that it has saved,
+  give or take the share that each shelter may be holding.
+- **Messages** hold running totals, so they can be lost, repeated or reordered.
 - **A recount** sets the desk's register to the figure that staff counted, by an arrival for each bed
   fewer or a departure for each bed more. Those wait their turn, so `true` moves in the same row as
   far as the shares allow, and the rest is pending.
@@ -57,29 +113,28 @@ With it, each idle shelter lends half of its share, and that takes 27 ticks. The
   shelter accepts the longest stretch all together, first and again after each other change. It moves
   no count, so it uses no share, brings no push nearer and holds up no recall. The usual reports carry
   it. So a mistyped recount goes no further once it's corrected.
-- **A reader** (src/reader.stet) saves a report before it acknowledges it. Its range is the counts
-  that it has saved, give or take the share that each shelter may be holding.
-- **To shift a share,** the reader recalls it. The shelter waits until it's out of use, saves that
-  it has given it up, and reports that. Only then does the reader grant it to another.
-- **Shifts that overlap** (src/ledger.stet) are finished separately. The reader saves who owes what
-  to whom, and what a shelter gives up pays its own debts, oldest first, a part at a time if need be.
-- **In a chain, a giver first passes on share that it's still owed,** and owes only the rest itself.
-  If north still owes south 2, a shift of 3 from south to east leaves north owing east 2, and south
-  owing east 1. What the new receiver itself owes the giver goes first, and is simply canceled. Then
-  the newest goes first. A recall is never taken back, so a shelter may give up share for a shift
-  that has been undone, and then gains it again.
-- **With lending on** (src/loans.stet), a shelter is busy if its newest report shows changes pending,
-  and otherwise idle. In each tick, just before it saves, the reader ends each loan whose borrower is
-  idle or whose lender is busy. It then serves the busy shelters, longest queue first. Each needs its
-  pending count, less twice its own share, less what it has borrowed. The idle ones lend that in
-  script order, each up to half of its own share. A loan is a shift, and its end is a shift back.
+- **A shift** moves share from one shelter, the giver, to another, the receiver. The reader recalls
+  the share. The giver waits until it's out of use, saves that it has given it up, and reports that.
+  Only then does the reader grant it to the receiver.
+- **Shifts that overlap** are finished separately. The reader saves who owes what to whom, and what
+  a shelter gives up pays its own debts, oldest first, a part at a time if need be.
+- **In a chain of shifts, a giver first passes on share that it's still owed,** and owes only the
+  rest itself. If north still owes south 2, a shift of 3 from south to east leaves north owing east
+  2, and south owing east 1. What the new receiver itself owes the giver goes first, and is simply
+  canceled. Then the newest goes first. A recall is never taken back, so a shelter may give up share
+  for a shift that has been undone, and then gains it again.
 - **A shelter's own share** comes from the opening division and `shift` steps alone. A `shift` step
   goes by that, and first ends the loans that its giver has made.
+- **A loan** is a shift that a reader with lending on begins by itself, and its end is a shift back.
+  A shelter is busy if its newest report shows changes pending, and otherwise idle. As it saves in
+  each tick, the reader ends each loan whose borrower is idle or whose lender is busy. It then serves
+  the busy shelters, longest queue first. Each needs its pending count, less twice its own share,
+  less what it has borrowed. The idle ones lend that in script order, each up to half of its own
+  share.
 - **Share that's still owed** for a shift, a loan or a loan's end is listed until the reader has saved
   that it was given up, as in `awaited by county: 4 from c to a`. There's one total for each reader,
   giver and receiver, sorted by those in script order, even if the reader is down. Share recalled for
   a shift that has been undone is owed to nobody, and gets no line.
-- **Messages** (src/messages.stet) hold running totals, so they can be lost, repeated or reordered.
 
 ## Limits
 - A shelter goes by its smallest share, so every reader that holds it back has to lend.
@@ -88,45 +143,35 @@ With it, each idle shelter lends half of its share, and that takes 27 ticks. The
 - One reader that's down ends up stalling every shelter.
 - Ending 100,000 loans at once takes seconds.
 
-## Scripts
-A script lists its shelters, then its readers, and then its steps. `#` starts a comment. A mistake
-is reported before anything runs, with exit code 2.
-
-| Line | Meaning |
-|-|-|
-| `shelter north 30 of 40` | A shelter with 30 of its 40 beds free |
-| `reader county 8` | A reader whose count may be off by 8 beds, divided evenly among the shelters |
-| `arrive north 3`, `leave north 1` | People take beds or free them |
-| `recount north 27` | Staff count 27 free beds, which may be from 0 to all of the shelter's beds. Each bed of difference from the desk's register is a change |
-| `shift county 2 from south to north` | Begin to move some share. It's a mistake to name the same shelter twice |
-| `lend county on`, `lend county off` | Start or stop lending. It starts off. Once it's off, the next tick ends every loan |
-| `cut north`, `mend north` | Cut or mend all of a shelter's links, or one, as in `cut north county` |
-| `crash north`, `restart north` | Any node can crash, which loses what it has heard but not saved. It's silent until it restarts |
-| `loss 30`, `repeats 10` | The percentage of messages to lose, or to send twice. Both start at 0 |
-| `delay 4` | Messages take from 1 to 4 ticks. It starts at 1 |
-| `tick`, `tick 5` | In each tick the nodes save, then send, and then hear |
-| `show` | Print the pending lists, the loans and then the share that's awaited, as the end of a run does |
-| `settle` | End all outages, make the network perfect, and tick until everyone has caught up, no loan is left and no share is owed |
-
 ## What's proved
-These hold for any number of nodes, and any order of changes, shifts, loans, saves, crashes and
-messages. Most of their claims are in src/region.stet and src/reader.stet.
-- The true count is within every reader's range. That count leaves out pending changes, so the beds
-  that are free by the desks' registers may be outside it.
-- A row's cells hold that count, those ranges, each share that's held and the length of each pending
-  list.
-- A range reaches no further than the tolerance from its reader's count. It's never below zero, or
-  above the region's beds.
-- The shares on the shelters' disks never add up to more than the tolerance, and no shelter has more
-  share in use than it holds. Share that it has given up comes back only by a new grant, and a reader
-  never hears that it's given up before that's saved. Once a shelter has saved a recall, no new change
-  uses that share.
+An agency can rely on these five promises. They're proved for any number of nodes, and any order of
+changes, shifts, loans, saves, crashes and messages.
+1. **The true count is within every reader's range.** That count leaves out pending changes.
+2. **A range reaches no further than the tolerance** from its reader's count.
+3. **No share is held twice.** The shares on the shelters' disks never add up to more than the
+   tolerance, and a shelter is granted only share that has been saved as given up.
+4. **No change is lost.** Only a full shelter refuses an arrival, and only an empty one refuses a
+   departure, even during a crash. No recorded change is discarded, repeated or reordered, and what's
+   accepted stays accepted.
+5. **Everything catches up once the outages end.** After `settle`, every change is accepted and every
+   reader's count is the true one.
+
+The proofs are about the simulated world. There, a save is atomic, disks and the desks' registers
+survive a crash, and messages are never corrupted. Catching up is only proved once every node is
+running and the network loses and delays nothing. No proof rules out a panic, since indexes and
+overflow are checked at run time.
+
+### More about the nodes
+These also hold in any order of events.
+- A row's cells hold the true count, each running reader's range, each share that's held and the
+  length of each pending list.
+- A range is never below zero, or above the region's beds.
+- No shelter has more share in use than it holds. Share that it has given up comes back only by a new
+  grant, and a reader never hears that it's given up before that's saved. Once a shelter has saved a
+  recall, no new change uses that share.
 - From a recount until all the changes up to it are accepted, that shelter's part of `true` never
   moves away from the latest figure, or past it. Those changes use a bed of share for each bed that
   the count moves, so a stretch uses none. Each later change uses one.
-- Only a full shelter refuses an arrival, and only an empty one refuses a departure, even during
-  a crash.
-- No recorded change is discarded, repeated or reordered, and what's accepted stays accepted.
 - The shelters' own shares always add up to the tolerance. Lending never changes them. Only a `shift`
   step does, by just what was asked.
 - A `shift` step is refused only if the reader is down or it would leave the giver none of its own
@@ -153,8 +198,8 @@ messages. Most of their claims are in src/region.stet and src/reader.stet.
 - From its crash until its restart, a shelter or reader sends nothing, hears nothing and saves
   nothing. Only the desk's register changes.
 
-These are about the command's steps and ticks (src/steps.stet, src/schedule.stet and
-src/settling.stet), from any state.
+### More about steps and ticks
+These hold from any state.
 - Once it has been read, a step acts on just the nodes, links or setting that it names, with the
   numbers that it gives. A crash saves nothing. Each reader keeps the tolerance that it was given.
 - After a recount, the desk's register has just that many free beds, and later arrivals and
@@ -179,17 +224,13 @@ src/settling.stet), from any state.
   any reader has lending on. By then every change is accepted and acknowledged, no loan is left,
   no share is owed, each shelter holds just its own share, and every reader's count is the true one.
 
-The proofs are about the simulated world. There, a save is atomic, disks and the desks' registers
-survive a crash, and messages are never corrupted. Catching up is only proved once every node is
-running and the network loses and delays nothing. No proof rules out a panic, since indexes and
-overflow are checked at run time.
-
 ## What's only tested
+Tests check the following on many runs, but no proof covers them.
 - Changes and shifts get through while losses and crashes go on.
-- Which debts a giver in a chain passes on first, and that they keep their turn to be paid.
+- A giver in a chain passes on debts in the order given above, and they keep their turn to be paid.
 - In every tick, a reader makes and keeps just the loans that the rule for loans calls for.
-- The order in which loans end, busy shelters are served and idle ones lend, and which debts a loan or
-  its end adds or passes on.
+- Loans end, busy shelters are served and idle ones lend in the right order, and a loan or its end
+  adds or passes on the right debts.
 - An acknowledgment frees just the share that its changes used, even with stretches among them.
 - A late report never changes the pending count that a reader goes by.
 - A shift still takes four ticks if other shelters' shifts and outages begin in the middle of it.
@@ -198,5 +239,21 @@ overflow are checked at run time.
 - The network loses, repeats and delays messages as it's set to.
 - Scripts and options are read correctly, a run starts with the beds that they give, and their steps
   are played in order.
-- The rest of what's printed: the header, when there's a row, how its cells are laid out, its event,
-  the pending lists, the loans, the awaited share and the totals.
+- The rest of what's printed is right. That's the header, when there's a row, how its cells are laid
+  out, its event, the pending lists, the loans, the awaited share and the totals.
+
+## Working on the code
+A change has to pass `stet prove --thorough`, and then `stet test --thorough --scripts`. NOTES.md has
+the rules to keep. The code is in src/, and a module's tests are in the .tests file beside it.
+
+| To find | Read |
+|-|-|
+| A shelter's rules | shelter.stet and register.stet |
+| A reader's rules | reader.stet, and then account.stet, ledger.stet for shifts and loans.stet |
+| What they send each other | messages.stet and network.stet |
+| The whole region, and most of the promises | region.stet |
+| What happens in a tick | schedule.stet |
+| How a run is read, made up and played | main.stet, script.stet, generator.stet, scenario.stet and simulation.stet |
+| What's printed | events.stet for an event's words, news.stet for what the nodes did, and display.stet for the rest |
+| The claims' definitions, and the longer proofs | reader_claims.stet, reader_proofs.stet, steps.stet, progress.stet and settling.stet |
+| Tests of the whole command | main.tests, end_to_end/ by subject, and the project's test/run.sh for the largest inputs |

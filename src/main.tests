@@ -1,10 +1,26 @@
 // These tests run the real main on a simulated machine. end_to_end/ has more, by subject.
 import server/scenarios { CommandResult, run_command, write_file }
 
+const readme: [u8] = embed "../README.md"
 const storm_script: [u8] = embed "../examples/storm.txt"
 const storm_output: [u8] = embed "../examples/storm.out"
 
 pub fn with_tool(scene: fn()) { scenarios.run(main, autostart: false, scene) }
+
+// The README's text between the first `start` and the next `end`.
+fn in_readme(start: Str, end: Str) -> Text {
+  text = readme.utf8_lossy()
+  rest = text.cut_text(start).1 else panic("the README should have this")
+  rest.cut_text(end).0
+}
+
+test "the README's first run prints what it shows" with scenarios {
+  script = in_readme("tmp/main run - <<'END'\n", "END\n")
+  with_tool(() => {
+    expect run_command("run -", input: script)
+      == CommandResult { stdout: in_readme("```text\n", "```") }
+  })
+}
 
 test "the example prints what it's said to" with scenarios {
   with_tool(() => {
